@@ -1,0 +1,84 @@
+// A drive is the list of crossings that a motorist meets on one lap of a closed road. Knot theory
+// calls it a Gauss code. Each crossing is in it twice, once from above and once from below.
+pub data Pass { crossing: Int, is_over: Bool }
+
+// The other way through the same crossing.
+pub fn Pass.partner(self) -> Pass { Pass { crossing: @crossing, is_over: not @is_over } }
+
+// In a simple twist, the road goes through a crossing and comes straight back to it.
+pub spec fn with_twist(drive: [Pass], at: Int, pass: Pass) -> [Pass] {
+  require 0 <= at <= drive.size
+
+  drive[..at] + [pass, pass.partner()] + drive[at..]
+}
+
+// Takes out every simple twist, including those that only show once another has gone.
+pub fn untwist(drive: [Pass]) -> List<Pass> {
+  claim result == untwisted(drive)
+
+  var kept = List<Pass>()
+  for at, pass in drive {
+    invariant kept == without_pairs(drive[..at])
+
+    if kept.last() == pass.partner() { _ = kept.pop() } else { kept.push(pass) }
+  }
+
+  // A lap may begin in the middle of a twist, whose two passes are then its first and its last.
+  var from = 0, to = kept.size
+  while to - from >= 2 and kept[to - 1] == kept[from].partner() {
+    invariant 0 <= from <= to <= kept.size
+    invariant without_ends(kept[from..to]) == without_ends(kept)
+
+    from += 1
+    to -= 1
+  }
+
+  kept[from..to]
+}
+
+pub spec fn untwisted(drive: [Pass]) -> [Pass] { without_ends(without_pairs(drive)) }
+
+spec fn without_pairs(drive: [Pass]) -> [Pass] {
+  claim every pass in result { drive.has(pass) }
+
+  last = drive.last() else return []
+  kept = without_pairs(drive[..drive.size - 1])
+  if kept.last() == last.partner() { kept[..kept.size - 1] } else { kept + [last] }
+}
+
+spec fn without_ends(drive: [Pass]) -> [Pass] {
+  if drive.size < 2 or drive[drive.size - 1] != drive[0].partner() { return drive }
+  without_ends(drive[1..drive.size - 1])
+}
+
+pub spec fn is_new_to(drive: [Pass], pass: Pass) -> Bool {
+  every other in drive { other.crossing != pass.crossing }
+}
+
+pub proof fn twist_comes_out(drive: [Pass], at: Int, pass: Pass) {
+  require 0 <= at <= drive.size and is_new_to(drive, pass)
+  claim untwisted(with_twist(drive, at, pass)) == untwisted(drive)
+
+  pair_cancels(drive, at, pass)
+}
+
+pub proof fn twist_at_start_comes_out(drive: [Pass], pass: Pass) {
+  require is_new_to(drive, pass)
+  claim untwisted([pass] + drive + [pass.partner()]) == untwisted(drive)
+
+  first_pass_stays(drive, pass)
+}
+
+proof fn pair_cancels(drive: [Pass], at: Int, pass: Pass) {
+  require 0 <= at <= drive.size and is_new_to(drive, pass)
+  claim without_pairs(with_twist(drive, at, pass)) == without_pairs(drive)
+
+  if at < drive.size { pair_cancels(drive[..drive.size - 1], at, pass) }
+}
+
+proof fn first_pass_stays(drive: [Pass], pass: Pass) {
+  require is_new_to(drive, pass)
+  claim without_pairs([pass] + drive) == [pass] + without_pairs(drive)
+
+  if drive.size > 0 { first_pass_stays(drive[..drive.size - 1], pass) }
+}
