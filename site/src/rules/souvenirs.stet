@@ -7,6 +7,7 @@ pub Badge is Json
 
 // The badges are in the order that they were won, and no number has two.
 pub type Collection { pub readonly badges: List<Badge> = [] }
+  // allow(slow-guard): Badges are won by hand, one at a time, so the list stays short.
   claim every later in 0..@badges.size {
     every earlier in 0..later { @badges[earlier].determinant != @badges[later].determinant }
   }
