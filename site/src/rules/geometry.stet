@@ -1,0 +1,22 @@
+// Where things are in the picture. x runs east and y runs south.
+import vectors { Vec2 }
+import ./board { Cell }
+import ./tile { Side }
+
+pub type Point = Vec2<F64>
+
+pub const cell_size = 100.0
+pub const land_width = F64(board.columns) * cell_size
+pub const land_height = F64(board.rows) * cell_size
+
+pub fn middle(cell: Cell) -> Point {
+  Point { x: F64(cell.column) + 0.5, y: F64(cell.row) + 0.5 } * cell_size
+}
+
+// From the middle of a tile to the middle of one of its sides.
+pub fn edge(side: Side) -> Point {
+  Point { x: F64(side.dx), y: F64(side.dy) } * (cell_size / 2.0)
+}
+
+// The SVG transform that puts a drawing in a cell.
+pub fn move_to(cell: Cell) -> Text { "translate({middle(cell).x} {middle(cell).y})" }
