@@ -2,7 +2,7 @@ main {
   display: grid;
   grid-template:
     "tools stage panel" auto
-    / 4.75rem minmax(0, max(32rem, (100dvh - 2rem) * 12 / 11)) minmax(19rem, 22rem);
+    / 4.75rem minmax(0, max(32rem, (100dvh - 4.25rem) * 12 / 11)) minmax(19rem, 22rem);
   gap: 1rem;
   place-content: center;
   min-height: 100dvh;

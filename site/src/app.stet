@@ -1,16 +1,17 @@
-import ./rules/board { sketched }
 import ./views/land { Land }
-
-const first_map = sketched(".\n....╭─╮\n...╭┃─═─╮\n...││.│.│\n...╰═─╯.│\n....╰─..│")
+import ./views/signpost { Signpost }
+import ./views/toolbox { Hint, Toolbox }
 
 view Page() {
   <main class="light">
-    <div class="stage"><Land land={first_map}/></div>
+    <Toolbox/>
+    <div class="stage"><Land/><Hint/></div>
     <div class="panel">
       <header>
         <h1>"The Knotted Mountain Road"</h1>
         <p class="muted">"Motorists here prize a properly tangled drive."</p>
       </header>
+      <Signpost/>
     </div>
   </main>
 }

@@ -1,9 +1,92 @@
-import test_tabs { css, open_tab }
+import test_tabs { css }
+import ./player {
+  begin_drag, close_gap, determinant, drag, draw_ring, figures, headline, lanes, open_page, tap,
+}
 
 with test_tabs
 
 test "the first map has two bridges, a tunnel and a gap" {
-  tab = open_tab("/")
+  tab = open_page()
   expect tab.count(css(".land .bridge")) == 2 and tab.count(css(".land .tunnel")) == 1
   expect tab.count(css(".barrier")) == 2 and tab.count(css(".land .paved")) == 0
+  expect determinant(tab) == "?"
+}
+
+test "closing the gap paves the road, and makes a trefoil" {
+  tab = open_page()
+  close_gap(tab)
+  expect determinant(tab) == "3" and headline(tab) == "You tied the trefoil!"
+  expect figures(tab) == "26 km, 3 crossings, 0 simple twists"
+  expect tab.count(css(".barrier")) == 0 and tab.count(css(".land .lane.paved")) == 26
+}
+
+test "a tap swaps a crossing, and the one that results isn't called unknotted" {
+  tab = open_page()
+  close_gap(tab)
+  expect tab.attribute(css(".land .tunnel"), "transform") == "rotate(90)"
+  tap(tab, 4, 2)
+  expect tab.attribute(css(".land .tunnel"), "transform") is none
+  expect determinant(tab) == "1" and headline(tab) == "Knotted? It could go either way"
+  expect tab.is_visible("A plain ring gives 1, but so do some true knots. A 1 proves nothing.")
+}
+
+test "twists lengthen the road, and leave its number and its name alone" {
+  tab = open_page()
+  close_gap(tab)
+  tab.click("Twist")
+  expect tab.count(css(".twist-spot")) == 7
+  for (column, row) in [(8, 2), (8, 5), (3, 2), (3, 4), (2, 1)] { tap(tab, column, row) }
+  expect figures(tab) == "46 km, 8 crossings, 5 simple twists"
+  expect determinant(tab) == "3" and headline(tab) == "You tied the trefoil!"
+}
+
+test "a road can be built a piece at a time" {
+  tab = open_page()
+  tab.click("Straight")
+  tap(tab, 6, 5)
+  tap(tab, 7, 5)
+  tab.click("Bend")
+  tap(tab, 8, 5)
+  tab.click("Tunnel")
+  tap(tab, 6, 2)
+  expect determinant(tab) == "3" and tab.count(css(".land .tunnel")) == 2
+  tap(tab, 6, 2)
+  expect determinant(tab) == "1"
+}
+
+test "rubbing back and forth erases, and the open road has no number" {
+  tab = open_page()
+  close_gap(tab)
+  tab.click("Erase")
+  drag(tab, [(5, 5), (7, 5), (5, 5)])
+  expect lanes(tab) == 23 and determinant(tab) == "?"
+}
+
+test "each closed road has its own number" {
+  tab = open_page()
+  draw_ring(tab)
+  close_gap(tab)
+  expect determinant(tab) == "3"
+  tab.click("Road 1")
+  expect determinant(tab) == "1" and figures(tab) == "4 km, 0 crossings, 0 simple twists"
+}
+
+test "a drag that backs up to its start isn't a tap" {
+  tab = open_page()
+  begin_drag(tab, [(0, 0), (2, 0)])
+  expect lanes(tab) == 27
+  player.point(tab, 0, 0)
+  tab.pointer_up()
+  expect lanes(tab) == 24
+}
+
+test "a second finger is ignored, and a touch that's interrupted lays nothing" {
+  tab = open_page()
+  tab.finger_down(css(".land"), 50.0, 50.0)
+  tab.finger_move(css(".land"), 250.0, 50.0)
+  tab.finger_down(css(".land"), 1050.0, 650.0, finger: 2)
+  tab.finger_up(finger: 2)
+  expect lanes(tab) == 27
+  tab.cancel_touch()
+  expect lanes(tab) == 24
 }

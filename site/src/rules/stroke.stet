@@ -8,7 +8,7 @@ import ./tile { Piece, Side, Strand, Tile, opposite }
 const reach = 0.62
 
 // The cells that a drag has been through. Each is next to the one before.
-pub type Stroke { cells: List<Cell> } where cells.size > 0
+pub type Stroke { pub readonly cells: List<Cell> } where cells.size > 0
 
 pub fn Stroke.new(start: Cell) -> Stroke { Stroke { cells: [start] } }
 pub fn Stroke.head(self) -> Cell { @cells[@cells.size - 1] }

@@ -1,18 +1,34 @@
 // The map, on which the roads are laid.
 import ../rules/board { Board, Cell, cells }
-import ../rules/geometry { land_height, land_width, move_to }
+import ../rules/geometry { Point, land_height, land_width, move_to }
 import ../rules/road { closed_roads }
 import ../rules/tile { Side }
+import ../rules/tools { can_twist }
+import ../state/hand
 import ./tiles { Barrier, Lane, Overpass }
 
-pub view Land(land: Board) {
-  live paved = paved_sides(land)
+pub view Land() {
+  live paved = paved_sides(hand.preview)
 
-  <svg class="land" viewBox="0 0 {land_width} {land_height}" role="img" aria-label="The map">
+  <svg
+    class="land"
+    viewBox="0 0 {land_width} {land_height}"
+    role="img"
+    aria-label="The map"
+    on.pointerdown={if event.button == 0 { hand.press(event.id, in_cells(event)) }}
+    on.pointermove={hand.move(event.id, in_cells(event))}
+    on.pointerup={hand.release(event.id)}
+    on.pointercancel={hand.cancel()}
+  >
     <Fields/>
-    <Lanes land={land} paved={@paved}/>
-    <Structures land={land} paved={@paved}/>
+    <Lanes land={hand.preview} paved={@paved}/>
+    <Structures land={hand.preview} paved={@paved}/>
+    if hand.tool == :twist { <TwistSpots land={hand.preview}/> }
   </svg>
+}
+
+fn in_cells(event: PointerEvent) -> Point {
+  Point { x: event.x, y: event.y } * (F64(board.columns) / event.width)
 }
 
 type Sides = Set<(Cell, Side)>
@@ -59,5 +75,13 @@ view Structures(land: Board, paved: Sides) {
       }
       for side in land.loose_ends(cell) { <Barrier side={side}/> }
     </g>
+  }
+}
+
+view TwistSpots(land: Board) {
+  for cell in cells key cell.index() {
+    if can_twist(land, cell) {
+      <circle class="twist-spot" r="45" transform={move_to(cell)}/>
+    }
   }
 }

@@ -1,0 +1,33 @@
+// What a player does and sees, for the page's tests.
+import test_tabs { BrowserTab, css, open_tab }
+
+pub fn open_page() -> BrowserTab { open_tab("/") }
+
+pub fn point(tab: BrowserTab, column: Int, row: Int) {
+  tab.point_at(css(".land"), F64(column) * 100.0 + 50.0, F64(row) * 100.0 + 50.0)
+}
+
+// Presses on the first cell, and moves through the others without letting go.
+pub fn begin_drag(tab: BrowserTab, path: [(Int, Int)]) {
+  for i, (column, row) in path {
+    point(tab, column, row)
+    if i == 0 { tab.pointer_down() }
+  }
+}
+
+pub fn drag(tab: BrowserTab, path: [(Int, Int)]) {
+  begin_drag(tab, path)
+  tab.pointer_up()
+}
+
+pub fn tap(tab: BrowserTab, column: Int, row: Int) { drag(tab, [(column, row)]) }
+
+// The first map is a trefoil with a gap. Its crossings are at (4, 2), (6, 2) and (4, 4).
+pub fn close_gap(tab: BrowserTab) { drag(tab, [(5, 5), (8, 5)]) }
+
+pub fn draw_ring(tab: BrowserTab) { drag(tab, [(0, 0), (1, 0), (1, 1), (0, 1), (0, 0)]) }
+
+pub fn determinant(tab: BrowserTab) -> Text { tab.texts(css(".determinant")).join(" ") }
+pub fn headline(tab: BrowserTab) -> Text { tab.texts(css(".signpost h2")).join(" ") }
+pub fn figures(tab: BrowserTab) -> Text { tab.texts(css(".figures li")).join(", ") }
+pub fn lanes(tab: BrowserTab) -> Int { tab.count(css(".land .lane")) }

@@ -1,0 +1,44 @@
+.signpost { padding: 1rem; border: 1px solid var(--rule); border-radius: 14px; background: var(--cream) }
+
+.reading { display: flex; flex-wrap: wrap; gap: 0.6rem 1rem; align-items: center }
+.reading > :last-child { flex: 1 1 9rem }
+h2 { font-size: 1.25rem; line-height: 1.15 }
+.explanation { margin-top: 0.3rem; line-height: 1.35 }
+
+.roundel { display: flex; flex-direction: column-reverse; align-items: center; gap: 0.3rem }
+.roundel span { font-size: 0.65rem; font-weight: 700; letter-spacing: 0.08em; text-transform: uppercase }
+
+.determinant {
+  display: grid;
+  place-items: center;
+  min-width: 5.5rem;
+  height: 5.5rem;
+  padding: 0 0.5rem;
+  border: 0.6rem solid var(--brick);
+  border-radius: 3rem;
+  background: white;
+  font-size: 2.1rem;
+}
+
+.determinant.long { font-size: 1.4rem }
+
+.figures {
+  display: flex;
+  justify-content: space-between;
+  margin: 0.8rem 0 0;
+  padding: 0.6rem 0 0;
+  border-top: 2px dashed var(--rule);
+  font-weight: 600;
+  list-style: none;
+}
+
+.figures li { margin: 0 }
+.aside { margin-top: 0.4rem; color: var(--muted-foreground) }
+.choice { display: flex; flex-wrap: wrap; gap: 0.3rem; margin-top: 0.7rem }
+.choice [aria-pressed="true"] { background: var(--pine); color: white }
+
+@media (prefers-reduced-motion: no-preference) {
+  .determinant { animation: flip-up 0.45s ease-out }
+}
+
+@keyframes flip-up { from { transform: rotateY(90deg) } }
