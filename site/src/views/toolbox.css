@@ -1,4 +1,5 @@
 .toolbox { grid-area: tools; display: flex; flex-direction: column; justify-content: end; gap: 2px }
+hr { margin: 0.3rem 0.6rem; border-color: var(--rule) }
 
 button {
   display: grid;

@@ -1,7 +1,9 @@
 // The buttons beside the map.
 import icons { Icon }
+import ../rules/board { Board }
 import ../rules/tile { Piece }
 import ../rules/tools { Tool }
+import ../state/country
 import ../state/hand
 import ./tiles { Lane, Overpass }
 
@@ -29,7 +31,30 @@ pub view Toolbox() {
         {slot.label}
       </button>
     }
+    <hr class="wide-only"/>
+    <Command
+      label="Undo"
+      icon={icons.undo_2}
+      disabled={not country.can_undo}
+      on.click={country.go_back()}
+    />
+    <Command
+      label="Redo"
+      icon={icons.redo_2}
+      disabled={not country.can_redo}
+      on.click={country.go_forward()}
+    />
+    <Command
+      label="Clear"
+      icon={icons.trash_2}
+      disabled={country.land.is_empty()}
+      on.click={country.build(Board())}
+    />
   </div>
+}
+
+view Command(label: Str, icon: icons.Drawing, ...button) {
+  <button class="plain" ...><Icon class="picture" name={icon}/>{label}</button>
 }
 
 view Sample(piece: Piece) {

@@ -1,0 +1,48 @@
+import test_tabs
+import ../player { close_gap, determinant, draw_ring, lanes, open_page, tap }
+
+with test_tabs
+
+test "a stroke and a clearing are each one step to undo and redo" {
+  tab = open_page()
+  close_gap(tab)
+  tab.click("Clear")
+  expect lanes(tab) == 0 and tab.is_disabled("Clear")
+  tab.click("Undo")
+  expect determinant(tab) == "3"
+  tab.click("Undo")
+  expect lanes(tab) == 24 and tab.is_disabled("Undo")
+  tab.click("Redo")
+  expect determinant(tab) == "3"
+}
+
+test "a tap that changes nothing isn't a step" {
+  tab = open_page()
+  tab.click("Erase")
+  tap(tab, 0, 0)
+  expect tab.is_disabled("Undo")
+}
+
+test "the map outlasts a reload, and one that can't be read gives way to the first map" {
+  tab = open_page()
+  close_gap(tab)
+  tab.reload()
+  expect determinant(tab) == "3"
+  tab.store(:local, "map", `"not a map"`)
+  tab.reload()
+  expect lanes(tab) == 24
+}
+
+test "another tab's road shows here, and can't be undone from here" {
+  (here, there) = (open_page(), open_page())
+  close_gap(here)
+  draw_ring(there)
+  expect lanes(here) == 30 and here.is_disabled("Undo")
+}
+
+test "roads can still be built when the browser won't save them" {
+  tab = open_page()
+  tab.set_storage_full(true)
+  close_gap(tab)
+  expect determinant(tab) == "3"
+}
