@@ -1,3 +1,5 @@
+import widgets/toasts
+import ./views/badges { Souvenirs }
 import ./views/land { Land }
 import ./views/signpost { Signpost }
 import ./views/toolbox { Hint, Toolbox }
@@ -12,6 +14,8 @@ view Page() {
         <p class="muted">"Motorists here prize a properly tangled drive."</p>
       </header>
       <Signpost/>
+      <Souvenirs/>
     </div>
+    <toasts.ToastList/>
   </main>
 }

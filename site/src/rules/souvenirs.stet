@@ -20,16 +20,20 @@ pub fn Collection.has(self, determinant: Int) -> Bool {
   @badges.any(badge => badge.determinant == determinant)
 }
 
-pub fn Collection.award(edit self, badge: Badge) {
+// Returns true if the badge was added.
+pub fn Collection.award(edit self, badge: Badge) -> Bool {
   // A badge is added exactly when its number is new.
   spec is_new = every held in old @badges { held.determinant != badge.determinant }
+  claim result == is_new
   claim if is_new { @badges == old @badges + [badge] } else { identical(self, old self) }
 
   // No badge is ever lost or replaced, and a number that's been found never goes without one.
   claim every held in old @badges { @badges.has(held) }
   claim @has(badge.determinant)
 
-  if not @has(badge.determinant) { @badges.push(badge) }
+  if @has(badge.determinant) { return false }
+  @badges.push(badge)
+  true
 }
 
 // The smallest numbers that are still to be found. A knot's determinant is always odd.

@@ -1,6 +1,9 @@
 fn collected(numbers: [Int]) -> Collection {
   var collection = Collection()
-  for i, determinant in numbers { collection.award(Badge { determinant, sketch: "map {i}" }) }
+  for i, determinant in numbers {
+    _ = collection.award(Badge { determinant, sketch: "map {i}" })
+  }
+
   collection
 }
 

@@ -1,6 +1,7 @@
 // The map as it stands, its history, and the road on it that's being looked at.
 import storage
 import extra/undo
+import ./glovebox
 import ../rules/board { Board, sketched }
 import ../rules/road { Road, closed_roads }
 
@@ -36,9 +37,10 @@ pub fn go_forward() {
   if @history.redo(edit later) { show(later) }
 }
 
-// A road that has just closed or changed becomes the featured one.
+// A road that has just closed or changed may earn a badge, and becomes the featured one.
 fn show(next: Board) {
   fresh = closed_roads(next).filter(road => not @roads.has(road))
   @saved.set(next.sketch())
+  for road in fresh { glovebox.collect(road, next) }
   if fresh.max_by(road => road.steps.size) is some(road) { feature(road) }
 }

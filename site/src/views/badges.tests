@@ -1,0 +1,48 @@
+import test_tabs { BrowserTab, css }
+import ../player { close_gap, determinant, draw_ring, open_page, tap }
+
+with test_tabs
+
+fn badges(tab: BrowserTab) -> List<Text> { tab.texts(css(".enamel text")) }
+
+test "each new number earns a badge, and they're shown in order" {
+  tab = open_page()
+  expect tab.texts(css(".tally")) == ["0 badges"]
+  close_gap(tab)
+  expect badges(tab) == ["3"] and tab.is_visible("A new souvenir, for the number 3!")
+  expect tab.texts(css(".wanted text")) == ["1", "5", "7", "9", "11", "13", "15"]
+  tap(tab, 4, 2)
+  expect badges(tab) == ["1", "3"] and tab.texts(css(".tally")) == ["2 badges"]
+}
+
+test "a number earns nothing the second time, even after a reload" {
+  tab = open_page()
+  close_gap(tab)
+  expect tab.count(css(".toast")) == 1
+  tab.reload()
+  tab.click("Twist")
+  tap(tab, 8, 2)
+  tab.click("Undo")
+  expect badges(tab) == ["3"] and tab.count(css(".toast")) == 0
+}
+
+test "two tabs add to one collection" {
+  (here, there) = (open_page(), open_page())
+  close_gap(here)
+  draw_ring(there)
+  tap(here, 4, 2)
+  expect badges(here) == ["1", "3"] and badges(there) == ["1", "3"]
+  expect here.count(css(".toast")) == 1
+}
+
+test "a badge outlasts its road, and brings it back" {
+  tab = open_page()
+  draw_ring(tab)
+  close_gap(tab)
+  tab.click("Clear")
+  tab.click("Revisit badge 3")
+  expect determinant(tab) == "3"
+  tab.click("Road 1")
+  tab.click("Revisit badge 3")
+  expect determinant(tab) == "3"
+}
