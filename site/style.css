@@ -14,3 +14,5 @@
   --brick: #b8402c;
   --gold: #f3c14b;
 }
+
+h2 { font-family: var(--font-heading) }

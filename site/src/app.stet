@@ -2,12 +2,13 @@ import widgets/toasts
 import ./views/badges { Souvenirs }
 import ./views/land { Land }
 import ./views/signpost { Signpost }
+import ./views/sky { Sky }
 import ./views/toolbox { Hint, Toolbox }
 
 view Page() {
   <main class="light">
     <Toolbox/>
-    <div class="stage"><Land/><Hint/></div>
+    <div class="stage"><Sky/><Land/><Hint/></div>
     <div class="panel">
       <header>
         <h1>"The Knotted Mountain Road"</h1>

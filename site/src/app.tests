@@ -90,3 +90,10 @@ test "a second finger is ignored, and a touch that's interrupted lays nothing" {
   tab.cancel_touch()
   expect lanes(tab) == 24
 }
+
+test "inns and mountains stand by the road, and go when it does" {
+  tab = open_page()
+  expect tab.count(css(".inn")) > 0 and tab.count(css(".mountain")) > 0
+  tab.click("Clear")
+  expect tab.count(css(".inn, .mountain, .hill")) == 0
+}

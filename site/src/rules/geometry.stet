@@ -8,6 +8,7 @@ pub type Point = Vec2<F64>
 pub const cell_size = 100.0
 pub const land_width = F64(board.columns) * cell_size
 pub const land_height = F64(board.rows) * cell_size
+pub const sky_height = 400.0
 
 pub fn middle(cell: Cell) -> Point {
   Point { x: F64(cell.column) + 0.5, y: F64(cell.row) + 0.5 } * cell_size

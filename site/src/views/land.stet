@@ -5,6 +5,7 @@ import ../rules/road { closed_roads }
 import ../rules/tile { Side }
 import ../rules/tools { can_twist }
 import ../state/hand
+import ./scenery { Scenery }
 import ./tiles { Barrier, Lane, Overpass }
 
 pub view Land() {
@@ -21,6 +22,7 @@ pub view Land() {
     on.pointercancel={hand.cancel()}
   >
     <Fields/>
+    <Scenery land={hand.preview}/>
     <Lanes land={hand.preview} paved={@paved}/>
     <Structures land={hand.preview} paved={@paved}/>
     if hand.tool == :twist { <TwistSpots land={hand.preview}/> }
