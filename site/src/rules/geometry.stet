@@ -1,7 +1,9 @@
 // Where things are in the picture. x runs east and y runs south.
+import math
 import vectors { Vec2 }
 import ./board { Cell }
-import ./tile { Side }
+import ./road { Step }
+import ./tile { Side, opposite }
 
 pub type Point = Vec2<F64>
 
@@ -21,3 +23,13 @@ pub fn edge(side: Side) -> Point {
 
 // The SVG transform that puts a drawing in a cell.
 pub fn move_to(cell: Cell) -> Text { "translate({middle(cell).x} {middle(cell).y})" }
+
+// The point on the road's center line that's this fraction of the way through a step.
+pub fn along(step: Step, fraction: F64) -> Point {
+  (from, to) = (edge(step.entry), edge(step.exit))
+  if step.exit == opposite(step.entry) { return middle(step.cell) + from.mix(to, fraction) }
+
+  // A bend is a quarter of a circle around the tile's corner.
+  angle = fraction * math.pi / 2.0
+  middle(step.cell) + from * (1.0 - angle.sin()) + to * (1.0 - angle.cos())
+}
