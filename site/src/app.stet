@@ -1,5 +1,7 @@
 import widgets/toasts
+import ./state/country
 import ./views/badges { Souvenirs }
+import ./views/flight { Flight }
 import ./views/land { Land }
 import ./views/signpost { Signpost }
 import ./views/sky { Sky }
@@ -8,7 +10,12 @@ import ./views/toolbox { Hint, Toolbox }
 view Page() {
   <main class="light">
     <Toolbox/>
-    <div class="stage"><Sky/><Land/><Hint/></div>
+    <div class="stage">
+      <Sky/>
+      <Land/>
+      <Hint/>
+      if country.featured is some(road) { <Flight road={road}/> }
+    </div>
     <div class="panel">
       <header>
         <h1>"The Knotted Mountain Road"</h1>

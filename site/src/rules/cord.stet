@@ -16,19 +16,31 @@ const tension = 0.02
 const firmness = 0.4
 const momentum = 0.85
 
-// A bead moves too little in one tick to jump through another strand.
+// A bead moves too little in one pull to jump through another strand.
 const top_speed = 0.06
-const ticks_per_pull = 5
+
+// Finding which beads are close is slow, so it's only done every few pulls.
+const pulls_per_survey = 5
 
 // A loop with no knot would shrink to nothing, so it stops at this length. Any knot needs more.
 const ring_length = 14.0
 
 // The cord counts as taut once this many pulls in a row have gained nothing.
-const patience = 60
+const patience = 300
+
+// Even a cord that never stops trembling is left alone in the end.
+const most_pulls = 12_000
 
 type Bead { place: Vector, velocity: Vector = Vector.zero() }
 
-pub type Cord { beads: List<Bead>, shortest_length: F64, idle_pulls: Int = 0 }
+pub type Cord {
+  beads: List<Bead>,
+  close_pairs: List<(Int, Int)> = [],
+  shortest_length: F64,
+  noted_radius: F64 = 0.0,
+  pub readonly pulls: Int = 0,
+  idle_pulls: Int = 0,
+}
 
 pub fn Cord.new(road: Road) -> Cord {
   var beads = List<Bead>()
@@ -51,7 +63,7 @@ pub fn Cord.new(road: Road) -> Cord {
 }
 
 pub fn Cord.points(self) -> List<Vector> { @beads.map(bead => bead.place) }
-pub fn Cord.is_taut(self) -> Bool { @idle_pulls >= patience }
+pub fn Cord.is_taut(self) -> Bool { @idle_pulls >= patience or @pulls >= most_pulls }
 
 pub fn Cord.center(self) -> Vector {
   var total = Vector.zero()
@@ -59,17 +71,33 @@ pub fn Cord.center(self) -> Vector {
   total / F64(@beads.size)
 }
 
+pub fn Cord.radius(self) -> F64 {
+  center = @center()
+  var farthest = 0.0
+  for bead in @beads { farthest = max(farthest, (bead.place - center).length()) }
+  farthest
+}
+
 // Draws the cord a little tighter.
 pub fn Cord.pull(edit self) {
-  pairs = close_pairs(@beads)
-  for _ in 0..ticks_per_pull { tick(edit @beads, pairs) }
+  if @pulls % pulls_per_survey == 0 {
+    respace(edit @beads)
+    @close_pairs = close_pairs(@beads)
+  }
+
+  move_beads(edit @beads, @close_pairs)
   @keep_length(min(ring_length, @shortest_length))
   @level()
-  respace(edit @beads)
+  @note_progress()
+}
 
-  now = length(@beads)
-  if now < @shortest_length * 0.995 {
-    @shortest_length = now
+// A ring keeps its length while it unfolds, so a change of radius counts as progress too.
+fn Cord.note_progress(edit self) {
+  @pulls += 1
+  (now, radius) = (length(@beads), @radius())
+  if now < @shortest_length * 0.995 or (radius - @noted_radius).abs() > radius * 0.03 {
+    @shortest_length = min(now, @shortest_length)
+    @noted_radius = radius
     @idle_pulls = 0
   } else {
     @idle_pulls += 1
@@ -86,9 +114,10 @@ fn length(beads: [Bead]) -> F64 {
   total
 }
 
-// The beads that could touch during this pull. Near neighbors on the cord are meant to overlap.
+// The beads that could touch before the next survey. Near neighbors on the cord are meant to
+// overlap.
 fn close_pairs(beads: [Bead]) -> List<(Int, Int)> {
-  range = 1.0 + 2.0 * top_speed * F64(ticks_per_pull)
+  range = 1.0 + 2.0 * top_speed * F64(pulls_per_survey)
   var pairs = List<(Int, Int)>()
   for i, bead in beads {
     for j in i + 3..min(beads.size, beads.size + i - 2) {
@@ -99,7 +128,7 @@ fn close_pairs(beads: [Bead]) -> List<(Int, Int)> {
   pairs
 }
 
-fn tick(edit beads: List<Bead>, pairs: [(Int, Int)]) {
+fn move_beads(edit beads: List<Bead>, pairs: [(Int, Int)]) {
   for i in 0..beads.size {
     attract(edit beads, i, (i + 1) % beads.size, link(beads, i) * tension)
   }

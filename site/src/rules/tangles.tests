@@ -1,6 +1,9 @@
-// Boards for other tests to use.
+// Boards, and a way to measure a cord, for other tests to use.
 import ./board { Board, Cell, sketched }
+import ./cord { Vector }
+import ./determinant { determinant }
 import ./tile { Tile }
+import ./twists { Pass }
 
 pub type Junction = Tile where it.second is not none
 
@@ -28,3 +31,24 @@ pub const largest = sketched("""
   ╭═║═║═║═║═║╮
   ╰╯╰╯╰╯╰╯╰╯╰╯
   """)
+
+// Reads the crossings off a cord as it's seen from above, without looking at its road.
+pub fn seen_determinant(points: [Vector]) -> Int {
+  links = List.filled_by(points.size, i => points[(i + 1) % points.size] - points[i])
+  var passes = List<(F64, Pass)>()
+  for i in 0..points.size {
+    for j in i + 2..min(points.size, points.size + i - 1) {
+      (first, second, gap) = (links[i], links[j], points[j] - points[i])
+      along_first = gap.cross(second).z / first.cross(second).z
+      along_second = gap.cross(first).z / first.cross(second).z
+      if 0.0 <= along_first < 1.0 and 0.0 <= along_second < 1.0 {
+        is_over = first.z * along_first > gap.z + second.z * along_second
+        pass = Pass { crossing: passes.size, is_over }
+        passes.push((F64(i) + along_first, pass))
+        passes.push((F64(j) + along_second, pass.partner()))
+      }
+    }
+  }
+
+  determinant(passes.sorted_by(pair => pair.0.ordered_bits()).map(pair => pair.1))
+}

@@ -5,8 +5,8 @@ pub view Sky() {
   <svg class="sky" viewBox="0 0 {land_width} {sky_height}" aria-hidden="true">
     <circle cx="1010" cy="190" r="92" fill="#fff6d650"/>
     <circle cx="1010" cy="190" r="60" fill="#fff3c4"/>
-    <Cloud x={130} y={90}/>
-    <Cloud x={880} y={74}/>
+    <Cloud x={230} y={150}/>
+    <Cloud x={850} y={110}/>
     <path
       d="M0 290L70 240L190 300L330 262L450 340L540 318L620 350L720 312L800 336L900 256L1010 300L1130 230L1200 270V400H0Z"
       fill="#bfd0d6"

@@ -1,0 +1,15 @@
+.flight, .grip { position: absolute; top: 0; left: 0; width: 100% }
+
+/* The cord passes over the map, where the player may go on building. */
+.flight { pointer-events: none; will-change: transform }
+.grip { aspect-ratio: 3; cursor: grab; touch-action: pan-y }
+.grip:active { cursor: grabbing }
+
+.caption, button { position: absolute; top: 0.6rem; margin: 0 }
+.caption { left: 0.9rem; color: #1d3f52; font-weight: 600; line-height: 1.8rem; pointer-events: none }
+button { right: 0.6rem }
+
+@media (max-width: 600px) {
+  .caption { max-width: 4.5rem; font-size: 0.7rem; line-height: 1.2 }
+  button { font-size: 0.7rem }
+}

@@ -1,0 +1,60 @@
+// The featured road lifts off the map as a cord, tightens as it rises, and hangs in the sky.
+import icons { Icon }
+import ../rules/ascent { end_of_twirl, posed, pulls_due }
+import ../rules/cord { Cord, Vector }
+import ../rules/geometry { land_height, land_width, sky_height }
+import ../rules/road { Road }
+import ./motion { Frames, prefers_stillness }
+import ./rope { Rope }
+
+// With reduced motion, the cord is tightened out of sight, by this many pulls in each frame.
+const hurried_pulls = 40
+
+pub view Flight(road: Road) {
+  var cord = Cord(road)
+  var seconds = 0.0
+  var replays = 0
+  var roll = Vector.zero()
+  var is_still = false
+  var is_held = false
+
+  task fly {
+    restart on road, @replays
+
+    @cord = Cord(road)
+    @roll = Vector.zero()
+    @is_still = prefers_stillness()
+    @seconds = if @is_still { end_of_twirl } else { 0.0 }
+    var frames = Frames()
+    while @seconds < end_of_twirl or not @cord.is_taut() {
+      now = await Window.next_frame()
+      @seconds += frames.seconds_until(now)
+      due = if @is_still { @cord.pulls + hurried_pulls } else { pulls_due(@seconds) }
+      while @cord.pulls < due and not @cord.is_taut() { @cord.pull() }
+    }
+  }
+
+  live pose = posed(@cord, @seconds, @roll)
+
+  <svg
+    class="flight"
+    viewBox="0 0 {land_width} {sky_height + land_height}"
+    role="img"
+    aria-label="The road as a cord"
+  >
+    if @cord.is_taut() or not @is_still { <Rope points={@pose.points} scale={@pose.scale}/> }
+  </svg>
+  <div
+    class="grip"
+    on.pointerdown={@is_held = event.button == 0}
+    on.pointermove={if @is_held { @roll += Vector { x: event.dx, y: event.dy, z: 0.0 } / 80.0 }}
+    on.pointerup={@is_held = false}
+    on.pointercancel={@is_held = false}
+  ></div>
+  <p class="caption">
+    if @cord.is_taut() { "Taut. Drag to turn it." } else { "Pulling tight…" }
+  </p>
+  <button class="small" on.click={@replays += 1}>
+    <Icon name={icons.rotate_ccw}/>"Pull again"
+  </button>
+}
