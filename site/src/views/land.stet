@@ -5,6 +5,7 @@ import ../rules/road { closed_roads }
 import ../rules/tile { Side }
 import ../rules/tools { can_twist }
 import ../state/hand
+import ./car { Car }
 import ./scenery { Scenery }
 import ./tiles { Barrier, Lane, Overpass }
 
@@ -24,7 +25,9 @@ pub view Land() {
     <Fields/>
     <Scenery land={hand.preview}/>
     <Lanes land={hand.preview} paved={@paved}/>
+    <Car is_beneath={true}/>
     <Structures land={hand.preview} paved={@paved}/>
+    <Car is_beneath={false}/>
     if hand.tool == :twist { <TwistSpots land={hand.preview}/> }
   </svg>
 }
