@@ -12,12 +12,21 @@ main {
 
 .stage {
   grid-area: stage;
+  container-type: inline-size;
   position: relative;
   align-self: start;
   overflow: hidden;
   border-radius: 14px;
   box-shadow: 0 0 0 1px var(--rule), 0 8px 24px #5b452226;
   user-select: none;
+}
+
+.invitation {
+  position: absolute;
+  inset: 9cqw 0 auto;
+  color: #1d3f52;
+  font: italic 3.6cqw / 1.25 var(--font-heading);
+  text-align: center;
 }
 
 /* The panel is as tall as the stage, and scrolls if it has more to show. */

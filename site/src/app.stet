@@ -1,4 +1,5 @@
 import widgets/toasts
+import ./views/tour_menu { TourMenu }
 import ./state/country
 import ./views/badges { Souvenirs }
 import ./views/flight { Flight }
@@ -14,7 +15,11 @@ view Page() {
       <Sky/>
       <Land/>
       <Hint/>
-      if country.featured is some(road) { <Flight road={road}/> }
+      if country.featured is some(road) {
+        <Flight road={road}/>
+      } else {
+        <p class="invitation">"Close the loop,"<br/>"and see what knot you've built."</p>
+      }
     </div>
     <div class="panel">
       <header>
@@ -22,6 +27,7 @@ view Page() {
         <p class="muted">"Motorists here prize a properly tangled drive."</p>
       </header>
       <Signpost/>
+      <div class="row"><TourMenu/></div>
       <Souvenirs/>
     </div>
     <toasts.ToastList/>

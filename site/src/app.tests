@@ -43,7 +43,6 @@ test "twists lengthen the road, and leave its number and its name alone" {
 test "a road can be built a piece at a time" {
   tab = open_page()
   tab.click("Straight")
-  tap(tab, 6, 5)
   tap(tab, 7, 5)
   tab.click("Bend")
   tap(tab, 8, 5)

@@ -31,6 +31,11 @@ pub fn Board.is_met(self, cell: Cell, side: Side) -> Bool {
   cell.neighbor(side) is some(next) and @at(next).is_open(opposite(side))
 }
 
+// Whether this is an empty field that a road leads into.
+pub fn Board.is_gap(self, cell: Cell) -> Bool {
+  @at(cell) == :meadow and Side.all.any(side => @is_met(cell, side))
+}
+
 // The sides of a cell at which its road stops short.
 pub fn Board.loose_ends(self, cell: Cell) -> List<Side> {
   Side.all.filter(side => @at(cell).is_open(side) and not @is_met(cell, side))

@@ -29,7 +29,7 @@ pub fn sight(land: Board, cell: Cell) -> Sight? {
   if land.at(cell) != :meadow { return none }
 
   // The field ahead of a loose end stays clear, so that it doesn't look blocked.
-  if Side.all.any(side => land.is_met(cell, side)) { return none }
+  if land.is_gap(cell) { return none }
   is_roadside = Side.all.any(side => cell.neighbor(side) is some(next) and land.at(next) != :meadow)
   grown(soils[cell.index()], is_roadside, bustle(land, cell))
 }

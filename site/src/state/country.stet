@@ -1,11 +1,12 @@
 // The map as it stands, its history, and the road on it that's being looked at.
 import storage
 import extra/undo
+import ../rules/tours { Tour }
 import ./glovebox
-import ../rules/board { Board, sketched }
+import ../rules/board { Board }
 import ../rules/road { Road, closed_roads }
 
-const first_map = sketched(".\n....╭─╮\n...╭┃─═─╮\n...││.│.│\n...╰═─╯.│\n....╰─..│")
+const first_map = Tour.clover.map()
 
 var history = undo.History<Board>.new()
 var chosen: Road? = none

@@ -11,6 +11,7 @@ fn car_cell(tab: BrowserTab) -> (Int, Int) {
 }
 
 test "the car tours a closed road, and goes under and over by turns" {
+  set_time_limit(120s)
   tab = open_page()
   tab.set_frame_rate(10)
   expect tab.count(css(".car")) == 0

@@ -5,3 +5,11 @@
 
 .field { fill: #bcd28a }
 .twist-spot { fill: #ffffff30; stroke: white; stroke-width: 5; stroke-dasharray: 12 8.2 }
+.gap circle { fill: var(--cream) }
+.gap path { stroke: var(--pine); stroke-width: 5; stroke-linecap: round }
+
+@media (prefers-reduced-motion: no-preference) {
+  .gap circle { animation: beckon 0.8s ease-in-out 8 alternate }
+}
+
+@keyframes beckon { to { transform: scale(1.3) } }

@@ -24,6 +24,7 @@ pub view Land() {
   >
     <Fields/>
     <Scenery land={hand.preview}/>
+    <Gaps land={hand.preview}/>
     <Lanes land={hand.preview} paved={@paved}/>
     <Car is_beneath={true}/>
     <Structures land={hand.preview} paved={@paved}/>
@@ -56,6 +57,15 @@ view Fields() {
         rx="12"
         transform={move_to(cell)}
       />
+    }
+  }
+}
+
+// Marks the fields where a road is waiting to go on.
+view Gaps(land: Board) {
+  for cell in cells key cell.index() {
+    if land.is_gap(cell) {
+      <g class="gap" transform={move_to(cell)}><circle r="24"/><path d="M-11 0H11M0-11V11"/></g>
     }
   }
 }
