@@ -3,13 +3,14 @@ import ./views/tour_menu { TourMenu }
 import ./state/country
 import ./views/badges { Souvenirs }
 import ./views/flight { Flight }
+import ./views/keys
 import ./views/land { Land }
 import ./views/signpost { Signpost }
 import ./views/sky { Sky }
 import ./views/toolbox { Hint, Toolbox }
 
 view Page() {
-  <main class="light">
+  <main class="light" on.keydown={keys.press_anywhere(event)}>
     <Toolbox/>
     <div class="stage">
       <Sky/>

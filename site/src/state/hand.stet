@@ -1,15 +1,20 @@
 // The tool in the player's hand, and what they're in the middle of doing with it. The map only
 // changes when a gesture ends, so one that's interrupted leaves nothing behind.
 import ../rules/board { Board, Cell }
-import ../rules/geometry { Point }
+import ../rules/geometry { Point, cell_size, middle }
 import ../rules/stroke { Stroke }
+import ../rules/tile { Side }
 import ../rules/tools { Tool, tapped }
 import ./country
 
 // `touched` keeps the cells that the stroke has backed out of, too.
 type Gesture { pointer: Int, stroke: Stroke, touched: Set<Cell> }
 
+// This stands in for a pointer's id when the keys make a gesture.
+const keyboard = -1
+
 pub var tool = Tool.draw
+pub var cursor = Cell(board.columns / 2, board.rows / 2)
 var gesture: Gesture? = none
 
 // The map as it would be if the gesture ended now, unless it's still only a tap.
@@ -49,6 +54,19 @@ pub fn move(pointer: Int, to: Point) {
 pub fn release(pointer: Int) {
   ended = @gesture else return
   if ended.pointer != pointer { return }
+  @cursor = ended.stroke.head()
   country.build(ended.outcome(country.land, @tool))
   cancel()
+}
+
+pub fn move_cursor(side: Side) { @cursor = @cursor.neighbor(side) else @cursor }
+
+pub fn tap_cursor() { country.build(tapped(country.land, @cursor, @tool)) }
+
+// Does what a drag of one cell would.
+pub fn drag_cursor(side: Side) {
+  next = @cursor.neighbor(side) else return
+  press(keyboard, middle(@cursor) / cell_size)
+  move(keyboard, middle(next) / cell_size)
+  release(keyboard)
 }

@@ -5,6 +5,10 @@
 
 .field { fill: #bcd28a }
 .twist-spot { fill: #ffffff30; stroke: white; stroke-width: 5; stroke-dasharray: 12 8.2 }
+.cursor { fill: none; stroke-width: 6 }
+.land:focus { outline: none }
+.land:focus-visible .cursor { stroke: var(--ink) }
+
 .gap circle { fill: var(--cream) }
 .gap path { stroke: var(--pine); stroke-width: 5; stroke-linecap: round }
 

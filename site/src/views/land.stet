@@ -6,6 +6,7 @@ import ../rules/tile { Side }
 import ../rules/tools { can_twist }
 import ../state/hand
 import ./car { Car }
+import ./keys
 import ./scenery { Scenery }
 import ./tiles { Barrier, Lane, Overpass }
 
@@ -15,8 +16,10 @@ pub view Land() {
   <svg
     class="land"
     viewBox="0 0 {land_width} {land_height}"
-    role="img"
+    role="application"
+    tabindex="0"
     aria-label="The map"
+    on.keydown={keys.press_on_map(event)}
     on.pointerdown={if event.button == 0 { hand.press(event.id, in_cells(event)) }}
     on.pointermove={hand.move(event.id, in_cells(event))}
     on.pointerup={hand.release(event.id)}
@@ -30,7 +33,25 @@ pub view Land() {
     <Structures land={hand.preview} paved={@paved}/>
     <Car is_beneath={false}/>
     if hand.tool == :twist { <TwistSpots land={hand.preview}/> }
+    <rect
+      class="cursor"
+      x="-47"
+      y="-47"
+      width="94"
+      height="94"
+      rx="12"
+      transform={move_to(hand.cursor)}
+    />
   </svg>
+  <p class="whereabouts sr-only" aria-live="polite">{describe(hand.preview, hand.cursor)}</p>
+}
+
+fn describe(land: Board, cell: Cell) -> Text {
+  tile = land.at(cell)
+  place = "Column {cell.column + 1}, row {cell.row + 1}: {tile.piece.name.replace("_", " ")}"
+  if tile == :meadow { return place }
+  routes = tile.strands().map(strand => "{strand.from.name} to {strand.to.name}")
+  "{place}, {routes.join(if tile.is_crossing() { " over " } else { " and " })}"
 }
 
 fn in_cells(event: PointerEvent) -> Point {
