@@ -3,6 +3,7 @@ import ./views/tour_menu { TourMenu }
 import ./state/country
 import ./views/badges { Souvenirs }
 import ./views/flight { Flight }
+import ./views/guidebook { Guidebook }
 import ./views/keys
 import ./views/land { Land }
 import ./views/signpost { Signpost }
@@ -28,7 +29,7 @@ view Page() {
         <p class="muted">"Motorists here prize a properly tangled drive."</p>
       </header>
       <Signpost/>
-      <div class="row"><TourMenu/></div>
+      <div class="row"><TourMenu/><Guidebook/></div>
       <Souvenirs/>
     </div>
     <toasts.ToastList/>

@@ -1,4 +1,6 @@
+import json
 import test_tabs { css }
+import ./rules/tangles { largest }
 import ./player {
   begin_drag, close_gap, determinant, drag, draw_ring, figures, headline, lanes, open_page, tap,
 }
@@ -95,4 +97,32 @@ test "inns and mountains stand by the road, and go when it does" {
   expect tab.count(css(".inn")) > 0 and tab.count(css(".mountain")) > 0
   tab.click("Clear")
   expect tab.count(css(".inn, .mountain, .hill")) == 0
+}
+
+test "the guidebook warns about a 1, and keeps the keys from the map" {
+  tab = open_page()
+  close_gap(tab)
+  tab.click("Guidebook")
+  expect tab.is_visible("a 1 doesn't prove that a road is unknotted.")
+  tab.press("ctrl+z")
+  tab.click("Close")
+  expect tab.count(css("dialog")) == 0 and determinant(tab) == "3"
+}
+
+test "the largest number fits a phone, and so does its badge" {
+  tab = open_page()
+  tab.resize(360, 740)
+  tab.store(:local, "map", json.encode(largest.sketch()))
+  tap(tab, 1, 1)
+  tap(tab, 1, 1)
+  expect determinant(tab) == "1,606,806,171" and tab.is_visible("Revisit badge 1606806171")
+  expect not tab.overflows_horizontally(css("html"))
+}
+
+test "random clicks and reloads don't break the page" {
+  set_time_limit(120s)
+  tab = open_page()
+  tab.set_frame_rate(2)
+  close_gap(tab)
+  tab.run_random_steps(40)
 }

@@ -1,0 +1,64 @@
+// The help, and the mathematics behind the number.
+import icons { Icon }
+import widgets/dialog
+import widgets/shortcuts
+import ./keys
+
+pub view Guidebook() {
+  var is_open = false
+
+  <button on.click={@is_open = true}><Icon name={icons.book_open}/>"Guidebook"</button>
+  if @is_open {
+    <dialog.Dialog
+      class="guidebook"
+      aria-label="The motorist's guidebook"
+      on.close={@is_open = false}
+    >
+      <header class="row">
+        <h2>"The motorist's guidebook"</h2>
+        <button class="ghost icon end" aria-label="Close" on.click={@is_open = false}>
+          <Icon name={icons.x}/>
+        </button>
+      </header>
+      <Building/>
+      <Mathematics/>
+      <Keys/>
+    </dialog.Dialog>
+  }
+}
+
+view Building() {
+  <h3>"Building"</h3>
+  <p>
+    "Drag across the fields to lay a road, or place it a piece at a time. Let it cross itself, and "
+    "bring it back to its start. If you close it in one stroke, its crossings are woven over and "
+    "under for you. Tap any crossing to swap which strand is on top."
+  </p>
+}
+
+view Mathematics() {
+  <h3>"The determinant"</h3>
+  <p>
+    "The underpasses cut a closed road into stretches. Each crossing gives a row of whole numbers: "
+    "2 for the stretch on top, and −1 for each of the two that end beneath it. Strike out one row "
+    "and one column, take the determinant of what's left, and drop its sign."
+  </p>
+  <p>
+    "Twisting or sliding the road never changes that number, so roads with different numbers are "
+    "different knots. A plain ring gives 1, so any other number means a true knot."
+  </p>
+  <p>
+    "It doesn't work the other way round. Different knots can share a number, and "
+    <strong>"a 1 doesn't prove that a road is unknotted."</strong>
+    " Finish Impostor's Gorge to see for yourself."
+  </p>
+}
+
+view Keys() {
+  <h3>"Keys"</h3>
+  <p>
+    "On the map, the arrows move a cursor, Enter taps, and Shift with an arrow lays road. Escape "
+    "abandons a drag."
+  </p>
+  <shortcuts.Sheet class="keys" commands={keys.commands}/>
+}
