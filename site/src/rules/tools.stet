@@ -25,12 +25,16 @@ fn placed(land: Board, cell: Cell, piece: Piece) -> Tile {
   same_roads else best_fit(land, cell, piece.tiles())
 }
 
-// The tile that joins the most of its neighbors' roads, with the fewest strands.
+// The tile that joins the most of its neighbors' roads, with the fewest strands. An end that's
+// left over points at another gap if it can, so that gaps can be filled in any order.
 fn best_fit(land: Board, cell: Cell, choices: [Tile]) -> Tile {
   met = Side.all.filter(side => land.is_met(cell, side))
-  best = choices.min_by(tile => (met.count(side => not tile.is_open(side)), tile.strands().size))
+  gaps = Side.all.filter(side => cell.neighbor(side) is some(next) and land.is_gap(next))
+  best = choices.min_by(tile => (missed(tile, met), tile.strands().size, missed(tile, gaps)))
   best else panic("there's no tile to choose")
 }
+
+fn missed(tile: Tile, sides: [Side]) -> Int { sides.count(side => not tile.is_open(side)) }
 
 // A twist replaces a bend. The road goes straight on, loops round through the three cells on the
 // outside of the bend, and crosses itself. This gives those cells' tiles, if they're all free.

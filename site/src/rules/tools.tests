@@ -15,6 +15,11 @@ test "the drawing tool fills a gap, and swaps a crossing" {
   expect tapped(sketched("═━"), Cell(1, 0), :draw) == sketched("═┃")
 }
 
+test "a gap of two fields can be filled from its corner first" {
+  corner_first = tapped(sketched("..│\n─.."), Cell(2, 1), :draw)
+  expect tapped(corner_first, Cell(1, 1), :draw) == sketched("..│\n──╯")
+}
+
 test "a bridge that becomes a tunnel keeps the same strand on top" {
   expect tapped(sketched("║"), Cell(0, 0), :place(:tunnel)) == sketched("┃")
 }
