@@ -40,6 +40,9 @@ main {
   padding: 0 0.25rem;
 }
 
+.row > :global(button) { background: var(--cream); box-shadow: inset 0 0 0 1px var(--rule) }
+.row > :global(button:hover) { background: white }
+
 h1 { font-size: 1.9rem; line-height: 1.05; color: var(--pine) }
 header p { margin-top: 0.4rem }
 

@@ -4,7 +4,8 @@ import ./cord { Cord, Vector, map_scale, rolled }
 import ./geometry { land_width, sky_height }
 
 const perch = Vector { x: land_width / 2.0, y: sky_height / 2.0 - 10.0, z: 0.0 }
-const room_in_sky = 178.0
+const room_above = 178.0
+const room_beside = 340.0
 const largest_scale = 84.0
 
 // These are in seconds from the start of the flight.
@@ -31,16 +32,24 @@ pub data Pose { points: List<Vector>, scale: F64 }
 // `roll` is how far the player has turned it.
 pub fn posed(cord: Cord, seconds: F64, roll: Vector) -> Pose {
   center = cord.center()
-  offsets = cord.points().map(point => point - center)
-  radius = cord.radius() + 0.3
+  twirl = 2.0 * math.pi * eased(seconds, arrival, end_of_twirl)
+  offsets = cord.points().map(point => rolled(point - center, twirl + roll.x, roll.y))
 
   height = eased(seconds, lift_off, arrival)
-  scale = map_scale + (min(room_in_sky / radius, largest_scale) - map_scale) * height
+  scale = map_scale + (scale_in_sky(offsets) - map_scale) * height
   on_map = center * map_scale + Vector { x: 0.0, y: sky_height, z: 0.0 }
   place = on_map.mix(perch, height)
-  twirl = 2.0 * math.pi * eased(seconds, arrival, end_of_twirl)
-  Pose {
-    points: offsets.map(offset => place + rolled(offset, twirl + roll.x, roll.y) * scale),
-    scale,
+  Pose { points: offsets.map(offset => place + offset * scale), scale }
+}
+
+// As large as will fit, with a margin for the cord's own width.
+fn scale_in_sky(offsets: [Vector]) -> F64 {
+  margin = 0.3
+  var scale = largest_scale
+  for offset in offsets {
+    scale = min(scale, room_above / (offset.y.abs() + margin))
+    scale = min(scale, room_beside / (offset.length() + margin))
   }
+
+  scale
 }

@@ -1,0 +1,1 @@
+span { padding-block: 0.35rem }
