@@ -48,6 +48,15 @@ test "the cord starts on the road, and ends in the sky as the same knot" {
   expect drawn_rope(tab).size == lying.size
 }
 
+// A mirror image has the same determinant, so the test above wouldn't notice one.
+test "the cord has the same strand on top as the road" {
+  rope = drawn_rope(open_closed_trefoil())
+  at_tunnel = rope.filter(point => (point.x - 450.0).hypot(point.y - 650.0) < 20.0)
+  from_bottom = at_tunnel.sorted_by(point => point.z.ordered_bits())
+  runs_north = from_bottom.map(point => point.x.is_near(450.0, 1.0))
+  expect runs_north == [false, false, false, false, true, true, true, true]
+}
+
 test "changing the road in mid-flight starts a new cord, and opening it takes the cord away" {
   tab = open_closed_trefoil()
   wait(2s)
