@@ -46,3 +46,11 @@ test "a badge outlasts its road, and brings it back" {
   tab.click("Revisit badge 3")
   expect determinant(tab) == "3"
 }
+
+test "one piece that closes two roads earns both badges" {
+  tab = open_page()
+  tab.store(:local, "map", `".╭╮\n╭═║╮\n╰║╯│\n.╰─.╮\n...╰╯"`)
+  tab.click("Two bends")
+  tap(tab, 3, 3)
+  expect badges(tab) == ["1", "3"]
+}
