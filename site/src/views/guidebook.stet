@@ -32,7 +32,7 @@ view Building() {
   <p>
     "Drag across the fields to lay a road, or place it a piece at a time. Let it cross itself, and "
     "bring it back to its start. If you close it in one stroke, its crossings are woven over and "
-    "under for you. Tap any crossing to swap which strand is on top."
+    "under for you. With Draw, tap a crossing to swap which strand is on top."
   </p>
 }
 
