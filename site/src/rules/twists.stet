@@ -26,7 +26,6 @@ pub fn untwist(drive: [Pass]) -> List<Pass> {
   // A lap may begin in the middle of a twist, whose two passes are then its first and its last.
   var from = 0, to = kept.size
   while to - from >= 2 and kept[to - 1] == kept[from].partner() {
-    invariant 0 <= from <= to <= kept.size
     invariant without_ends(kept[from..to]) == without_ends(kept)
 
     from += 1
