@@ -20,6 +20,11 @@ button[aria-pressed="true"]:enabled { background: var(--pine); color: white }
 
 .hint { margin: 0; padding: 0.4rem 0.5rem; background: var(--pine); color: white; text-align: center }
 
+@media (max-height: 670px) {
+  .picture { width: 1.5rem; height: 1.5rem }
+  button { padding: 0.15rem 0 }
+}
+
 @media (max-width: 960px) {
   .toolbox { display: grid; grid-template-columns: repeat(auto-fit, minmax(3.6rem, 1fr)) }
   button { font-size: 0.68rem }
