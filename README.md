@@ -24,7 +24,7 @@ It's a page of HTML and SVG with no server, written in Stet. Stet's pages are ex
 
 **A badge is awarded only for a number that's new to the collection.** It's proved that a collection never has a number twice, that an award adds a badge exactly when its number is new, and that it never loses or replaces one (souvenirs.stet). Offering each closed road's number, and saving the collection, are only tested.
 
-**A result of one is never claimed as proof that the road is unknotted.** It's proved that the verdict is "undecided" exactly when the determinant is 1, and that its words then say that a 1 proves nothing (verdict.stet). That the page shows those words is only tested.
+**A result of one is never claimed as proof that the road is unknotted.** It's proved that the verdict is "undecided" exactly when the determinant is 1, and that its words then say that the number can't tell a plain ring from some true knots (verdict.stet). That the page shows those words is only tested.
 
 It's also proved that no tile's road forks, and that when the verdict says which knots a road must be among, it leaves out none of those in the table that fit. The table itself was entered by hand.
 
@@ -34,7 +34,7 @@ The rest is only tested. That includes the cord, which is a simulation in floati
 
 - Each closed loop is a road of its own, and its crossings with other roads don't count. So there are no links, and every determinant is odd.
 - A 1 earns a badge like any other number, and is undecided even for a road with no crossings. The ready-made roads earn badges too.
-- A knot is named only if nothing else fits its determinant and its crossings, of which there may be seven, apart from twists. Mirror images count as one knot.
+- A knot is named only if nothing else fits its determinant and its crossings, and only if it has at most seven of those, apart from twists. Mirror images count as one knot.
 - A new strand goes over an old one. If the stroke closes the road, the crossings that it made are woven over and under by turns, since otherwise no doodle would ever be knotted.
 - The map and the badges are saved in the browser, and shared by its tabs. Undo doesn't take a badge back.
 

@@ -29,7 +29,9 @@ test "a tap swaps a crossing, and the one that results isn't called unknotted" {
   tap(tab, 4, 2)
   expect tab.attribute(css(".land .tunnel"), "transform") is none
   expect determinant(tab) == "1" and headline(tab) == "Knotted? It could go either way"
-  expect tab.is_visible("A plain ring gives 1, but so do some true knots. A 1 proves nothing.")
+  expect tab.is_visible(
+    "A plain ring gives 1, but so do some true knots. This number can't tell them apart."
+  )
 }
 
 test "twists lengthen the road, and leave its number and its name alone" {

@@ -31,7 +31,8 @@ pub fn Verdict.headline(self) -> Text {
 
 pub fn Verdict.explanation(self) -> Text {
   match self {
-    :undecided => "A plain ring gives 1, but so do some true knots. A 1 proves nothing."
+    :undecided =>
+      "A plain ring gives 1, but so do some true knots. This number can't tell them apart."
     :one_of([_]) => "No other knot gives this number with so few crossings."
     :one_of(knots) => {
       titles = knots.map(knot => "the {knot.title}")
@@ -46,5 +47,5 @@ pub fn Verdict.explanation(self) -> Text {
 pub proof fn one_proves_nothing(crossings: Int) {
   claim judge(1, crossings).headline() == "Knotted? It could go either way"
   claim judge(1, crossings).explanation()
-    == "A plain ring gives 1, but so do some true knots. A 1 proves nothing."
+    == "A plain ring gives 1, but so do some true knots. This number can't tell them apart."
 }
