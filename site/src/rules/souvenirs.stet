@@ -36,6 +36,39 @@ pub fn Collection.award(edit self, badge: Badge) -> Bool {
   true
 }
 
+// Reads a saved collection. If it's damaged, this keeps each badge that can still be made out,
+// since one that was dropped would be awarded again. It gives none if there's no such badge.
+pub fn Collection.recover(text: Str) -> Collection? {
+  claim if json.try_decode<Collection>(text) is some(whole) { result == whole }
+
+  if json.try_decode<Collection>(text) is some(whole) { return whole }
+  found = legible_badges(text)
+  if found.is_empty() { none } else { gathered(found) }
+}
+
+// A badge needs only its number to count as won.
+data Remnant is Json { determinant: Int }
+
+// The text as a whole may not be JSON, so this tries what's between each pair of braces.
+fn legible_badges(text: Str) -> List<Badge> {
+  text.split('{').list().filter_map(piece => {
+    (members, some(_)) = piece.cut('}') else return none
+    entry = "\{{members}}"
+    json.try_decode<Badge>(entry)
+      else Badge { determinant: (try json.try_decode<Remnant>(entry)).determinant, sketch: "" }
+  })
+}
+
+fn gathered(found: [Badge]) -> Collection {
+  // No number is lost, and no badge is made up.
+  claim every badge in found { result.has(badge.determinant) }
+  claim every badge in result.badges { found.has(badge) }
+
+  var collection = Collection()
+  for badge in found { _ = collection.award(badge) }
+  collection
+}
+
 // The smallest numbers that are still to be found. A knot's determinant is always odd.
 pub fn Collection.wanted(self, count: Size) -> List<Int> {
   var missing = List.filled_by(@badges.size + count, i => 2 * i + 1).filter(n => not @has(n))

@@ -21,3 +21,32 @@ test "a saved collection that has a number twice is refused" {
   expect json.try_decode<Collection>("\{\"badges\":[{badge}]}") is not none
   expect json.try_decode<Collection>("\{\"badges\":[{badge},{badge}]}") is none
 }
+
+test "a saved collection reads back whole" (numbers: List<Int>) {
+  expect Collection.recover(json.encode(collected(numbers))) == collected(numbers)
+}
+
+test "of two saved badges for one number, the first is recovered" {
+  saved = [(3, "map 0"), (3, "map 1"), (5, "map 2")].map(((determinant, sketch)) => Badge {
+    determinant,
+    sketch,
+  })
+
+  expect Collection.recover("\{\"badges\":{json.encode(saved)}}") == collected([3, 3, 5])
+}
+
+test "a badge whose map is damaged keeps its number, and one with no number is dropped" {
+  recovered = Collection.recover(`[{"determinant":7,"sketch":0},{"determinant":"x","sketch":""}]`)
+  expect recovered?.badges == [Badge { determinant: 7, sketch: "" }]
+}
+
+// A cut in the middle of 153 mustn't leave a badge for 1 or 15.
+test "a saved collection that's cut short keeps just the badges that are whole" {
+  numbers = [3, 153, 5]
+  text = json.encode(collected(numbers))
+  for size in 0..text.size {
+    left = text.first_bytes(size)
+    whole = left.bytes.count(byte => byte == '}')
+    expect Collection.recover(left) == if whole == 0 { none } else { collected(numbers[..whole]) }
+  }
+}

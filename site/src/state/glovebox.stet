@@ -5,7 +5,7 @@ import ../rules/board { Board }
 import ../rules/road { Road }
 import ../rules/souvenirs { Badge, Collection }
 
-live saved = storage.slot("badges", Collection())
+live saved = storage.slot("badges", Collection(), from_text: Collection.recover)
 
 pub live collection = @saved.value
 

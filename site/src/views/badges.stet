@@ -52,7 +52,8 @@ pub view Souvenirs() {
 }
 
 fn revisit(badge: Badge) {
-  if Board.from_sketch(badge.sketch) is some(land) { country.build(land) }
+  // A badge from a damaged collection may have no map.
+  if Board.from_sketch(badge.sketch) is some(land) and not land.is_empty() { country.build(land) }
   if country.roads.first_where(road => road.determinant() == badge.determinant) is some(road) {
     country.feature(road)
   }

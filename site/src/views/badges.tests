@@ -54,3 +54,60 @@ test "one piece that closes two roads earns both badges" {
   tap(tab, 3, 3)
   expect badges(tab) == ["1", "3"]
 }
+
+const three = `{"determinant":3,"sketch":".╭╮\n╭═║╮\n╰║╯│\n.╰─╯"}`
+const five = `{"determinant":5,"sketch":"─"}`
+
+fn open_with_saved(text: Str) -> BrowserTab {
+  tab = open_page()
+  tab.store(:local, "badges", text)
+  tab.reload()
+  tab
+}
+
+test "a damaged collection keeps its badges, and none of them is awarded again" {
+  damaged = each(
+    "\{\"badges\":[{three},{three},{five}]}",
+    "\{\"badges\":[{three},null,{five}]}",
+    "\{\"badges\":[{three},{five},\{\"determinant\":1",
+  )
+
+  tab = open_with_saved(damaged)
+  expect badges(tab) == ["3", "5"]
+  close_gap(tab)
+  expect determinant(tab) == "3" and tab.count(css(".toast")) == 0
+  tap(tab, 4, 2)
+  expect tab.count(css(".toast")) == 1
+  tab.reload()
+  expect badges(tab) == ["1", "3", "5"] and tab.stored(:local, "badges.replaced") == damaged
+}
+
+test "a saved text with no badge in it is set aside, and a new collection begins" {
+  tab = open_with_saved("scribble")
+  close_gap(tab)
+  tab.reload()
+  expect badges(tab) == ["3"] and tab.stored(:local, "badges.unread") == "scribble"
+}
+
+test "a badge that has lost its map leaves the player's map alone" {
+  tab = open_with_saved(`{"badges":[{"determinant":5}]}`)
+  close_gap(tab)
+  tab.click("Revisit badge 5")
+  expect determinant(tab) == "3"
+}
+
+test "a badge that another tab has just saved is neither awarded again nor lost" {
+  tab = open_page()
+  tab.store(:local, "badges", "\{\"badges\":[{three},{five}]}", is_heard: false)
+  close_gap(tab)
+  expect badges(tab) == ["3", "5"] and tab.count(css(".toast")) == 0
+}
+
+test "a number earns one badge even when the browser won't save it" {
+  tab = open_page()
+  tab.set_storage_full(true)
+  close_gap(tab)
+  tap(tab, 4, 2)
+  tap(tab, 4, 2)
+  expect badges(tab) == ["1", "3"] and tab.count(css(".toast")) == 2
+}
