@@ -1,4 +1,5 @@
 // What a player does and sees, for the page's tests.
+import json
 import test_tabs { BrowserTab, css, open_tab }
 
 pub fn open_page() -> BrowserTab { open_tab("/") }
@@ -26,6 +27,13 @@ pub fn tap(tab: BrowserTab, column: Int, row: Int) { drag(tab, [(column, row)]) 
 pub fn close_gap(tab: BrowserTab) { drag(tab, [(5, 5), (8, 5)]) }
 
 pub fn draw_ring(tab: BrowserTab) { drag(tab, [(0, 0), (1, 0), (1, 1), (0, 1), (0, 0)]) }
+
+// Undo brings the map back as if the player had just built it.
+pub fn build(tab: BrowserTab, sketch: Str) {
+  tab.store(:local, "map", json.encode(sketch))
+  tab.click("Clear")
+  tab.click("Undo")
+}
 
 pub fn determinant(tab: BrowserTab) -> Text { tab.texts(css(".determinant")).join(" ") }
 pub fn headline(tab: BrowserTab) -> Text { tab.texts(css(".signpost h2")).join(" ") }

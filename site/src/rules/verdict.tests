@@ -12,6 +12,7 @@ test "knots that share a number are all offered" {
 // The knot 8₁₉ has eight crossings, and the trefoil's determinant.
 test "past the end of the table, no knot is named for sure" {
   expect judge(3, 8) == :knotted(:trefoil)
+  expect judge(3, 8).explanation() == "The trefoil gives this number, but so may a larger knot."
   expect judge(45, 8) == :knotted(none)
 }
 
