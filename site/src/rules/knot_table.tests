@@ -1,0 +1,106 @@
+import ./determinant { determinant }
+import ./twists { Pass }
+
+// Reads a Dowker code. The passes are numbered from 1, and the code lists the even pass that shares
+// a crossing with each odd one. The odd pass is on top, unless the number is negative.
+fn drive_of(code: [Int]) -> List<Pass> {
+  var drive = List.filled(2 * code.size, Pass { crossing: 0, is_over: true })
+  for crossing, even in code {
+    drive[2 * crossing] = Pass { crossing, is_over: even > 0 }
+    drive[even.abs() - 1] = Pass { crossing, is_over: even < 0 }
+  }
+
+  drive
+}
+
+// How to tie each knot. This goes by the title, since that's what the player is told. The granny
+// and the reef differ only in mirroring one half, which no determinant can see.
+fn dowker_code(title: Str) -> List<Int> {
+  match title {
+    "trefoil" => [4, 6, 2]
+    "figure-eight" => [4, 6, 8, 2]
+    "cinquefoil" => [6, 8, 10, 2, 4]
+    "three-twist knot" => [4, 8, 10, 2, 6]
+    "stevedore" => [4, 8, 12, 10, 2, 6]
+    "granny" => [4, 6, 2, 10, 12, 8]
+    "reef knot" => [4, 6, 2, -10, -12, -8]
+    "Miller Institute knot" => [4, 8, 10, 12, 2, 6]
+    "knot 6₃" => [4, 8, 10, 2, 12, 6]
+    "septafoil" => [8, 10, 12, 14, 2, 4, 6]
+    "five-twist knot" => [4, 10, 14, 12, 2, 8, 6]
+    "knot 7₃" => [6, 10, 12, 14, 2, 4, 8]
+    "endless knot" => [6, 10, 12, 14, 4, 2, 8]
+    "trefoil joined to a figure-eight" => [4, 6, 2, 10, 12, 14, 8]
+    "knot 7₅" => [4, 10, 12, 14, 2, 8, 6]
+    "knot 7₆" => [4, 8, 12, 2, 14, 6, 10]
+    "knot 7₇" => [4, 8, 10, 12, 2, 14, 6]
+    else => panic("there's no code for the {title}")
+  }
+}
+
+test "each row has the crossings and the determinant of the knot that it names" {
+  for knot in Knot.all {
+    code = dowker_code(knot.title)
+    drive = drive_of(code)
+    expect is_reduced(drive) and can_be_drawn(drive)
+    expect (knot, knot.crossings, knot.determinant) == (knot, code.size, determinant(drive))
+    expect Knot.all.count(other => other.title == knot.title) == 1
+  }
+}
+
+// Any knot this small can be drawn going over and under by turns, and such a drawing has the fewest
+// crossings that it can if it's reduced. So this finds them all, with no table to go by.
+test "the table has just the numbers that turn up when every small knot is drawn" {
+  size = each(1..=most_crossings_listed)
+  drives = orders(List.filled_by(size, i => 2 * i + 2)).map(code => drive_of(code))
+  drawn = drives.filter(drive => is_reduced(drive) and can_be_drawn(drive))
+  listed = Knot.all.filter(knot => knot.crossings == size)
+  expect Set.of(drawn.map(drive => determinant(drive)))
+    == Set.of(listed.map(knot => knot.determinant))
+}
+
+fn orders(numbers: [Int]) -> List<List<Int>> {
+  if numbers.is_empty() { return [[]] }
+  numbers.flat_map(last => orders(numbers.filter(n => n != last)).map(rest => rest + [last]))
+}
+
+fn partner_of(drive: [Pass], at: Int) -> Int {
+  drive.find(drive[at].partner()) else panic("a pass has no partner")
+}
+
+// No crossing could be undone by turning over the loop on one side of it.
+fn is_reduced(drive: [Pass]) -> Bool {
+  for from in 0..drive.size {
+    to = partner_of(drive, from)
+    if from < to and every at in from..to { from <= partner_of(drive, at) <= to } { return false }
+  }
+
+  true
+}
+
+// By Euler's formula, a drawing on flat ground has two more regions than crossings. Each bit of
+// `hands` says whether the lower strand of a crossing comes from the left or the right.
+fn can_be_drawn(drive: [Pass]) -> Bool {
+  partners = List.filled_by(drive.size, at => partner_of(drive, at))
+  crossings = drive.size / 2
+  any hands in 0..(1 << (crossings - 1)) { regions(drive, partners, hands) == crossings + 2 }
+}
+
+// Walks round each region, by turning left at every crossing.
+fn regions(drive: [Pass], partners: [Int], hands: Int) -> Int {
+  var walked = List.filled(2 * drive.size, false), count = 0
+  for start in 0..walked.size {
+    if not walked[start] { count += 1 }
+    var at = start / 2, is_forward = start % 2 == 1
+    while not walked[2 * at + Int(is_forward)] {
+      walked[2 * at + Int(is_forward)] = true
+      if drive[at].is_over == (((hands >> drive[at].crossing) & 1) == 1) {
+        is_forward = not is_forward
+      }
+
+      at = (partners[at] + if is_forward { 1 } else { -1 }).floor_mod(drive.size)
+    }
+  }
+
+  count
+}
