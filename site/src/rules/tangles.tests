@@ -1,7 +1,9 @@
 // Boards, and a way to measure a cord, for other tests to use.
-import ./board { Board, Cell, sketched }
+import random
+import ./board { Board, Cell, cells, sketched }
 import ./cord { Vector }
 import ./determinant { determinant }
+import ./road { closed_roads }
 import ./tile { Tile }
 import ./twists { Pass }
 
@@ -31,6 +33,20 @@ pub const largest = sketched("""
   ╭═║═║═║═║═║╮
   ╰╯╰╯╰╯╰╯╰╯╰╯
   """)
+
+// The largest road with some of its junctions changed, though never so as to split it in two.
+pub fn large_tangle(seed: u32) -> Board {
+  junctions = cells.filter(cell => largest.at(cell).second is not none)
+  tiles = Tile.all.filter(tile => tile.second is not none)
+  var rng = random.new(seed), board = largest
+  for _ in 0..rng.below(120) {
+    var changed = board
+    changed.put(junctions[rng.below(junctions.size)], tiles[rng.below(tiles.size)])
+    if closed_roads(changed).size == 1 { board = changed }
+  }
+
+  board
+}
 
 // Reads the crossings off a cord as it's seen from above, without looking at its road.
 pub fn seen_determinant(points: [Vector]) -> Int {
