@@ -2,16 +2,66 @@
 import ./board { Board, Cell, cells }
 import ./determinant { determinant }
 import ./tile { Level, Side, opposite }
-import ./twists { Pass, untwist }
+import ./twists { Pass, is_paired, untwist }
+
+part proofs/lap
 
 // One trip through one tile.
 pub data Step { cell: Cell, entry: Side, exit: Side, level: Level }
 
 // One lap of a closed road.
 pub type Road { pub readonly steps: List<Step> }
+  claim is_lap(@steps)
+
+spec fn is_lap(steps: [Step]) -> Bool {
+  is_trail(steps)
+    and steps.size > 0
+    and leads_to(steps[steps.size - 1], steps[0].cell, steps[0].entry)
+}
+
+// Each step leads to the next, and no stretch is driven twice.
+spec fn is_trail(steps: [Step]) -> Bool {
+  (every step in steps {
+    step.exit != step.entry and (step.level == :ground or step.exit == opposite(step.entry))
+  })
+    and (every i in 1..steps.size { leads_to(steps[i - 1], steps[i].cell, steps[i].entry) })
+    and (every i, a in steps {
+      every j, b in steps { i == j or are_apart(a, b) }
+    })
+}
+
+spec fn leads_to(step: Step, cell: Cell, entry: Side) -> Bool {
+  entry == opposite(step.exit)
+    and cell.column == step.cell.column + step.exit.dx
+    and cell.row == step.cell.row + step.exit.dy
+}
+
+spec fn touches(step: Step, cell: Cell, side: Side) -> Bool {
+  step.cell == cell and (step.entry == side or step.exit == side)
+}
+
+// Two steps in one tile use different sides, and if either is off the ground, one is over the
+// other.
+spec fn are_apart(a: Step, b: Step) -> Bool {
+  not touches(a, b.cell, b.entry)
+    and not touches(a, b.cell, b.exit)
+    and (a.cell != b.cell
+      or (a.level, b.level) is (:ground, :ground) | (:over, :under) | (:under, :over))
+}
+
+spec fn lies_on(board: Board, steps: [Step]) -> Bool {
+  every step in steps {
+    tile = board.at(step.cell)
+    tile.exit(step.entry) == step.exit and tile.level(step.entry) == step.level
+  }
+}
 
 // The closed roads, in the reading order of their first tiles.
 pub fn closed_roads(board: Board) -> List<Road> {
+  claim every road in result { lies_on(board, road.steps) }
+  claim never panics
+  claim terminates
+
   var roads = List<Road>(), driven = Set<(Cell, Side)>()
   for cell in cells {
     for strand in board.at(cell).strands() {
@@ -25,8 +75,21 @@ pub fn closed_roads(board: Board) -> List<Road> {
 
 // Drives until the car is back where it began, or gives none if the road runs out first.
 fn follow(board: Board, start: Cell, start_side: Side, edit driven: Set<(Cell, Side)>) -> Road? {
+  claim if result is some(road) { lies_on(board, road.steps) }
+
   var steps = List<Step>(), cell = start, entry = start_side
   loop {
+    invariant is_trail(steps) and lies_on(board, steps)
+    invariant every step in steps { not touches(step, cell, entry) }
+    invariant if steps.last() is some(last) {
+      leads_to(last, cell, entry) and steps[0].cell == start and steps[0].entry == start_side
+    } else {
+      cell == start and entry == start_side
+    }
+
+    decreases 4 * cells.size - steps.size
+
+    proof a_trail_is_short(steps)
     tile = board.at(cell)
     exit = try tile.exit(entry)
     steps.push(Step { cell, entry, exit, level: tile.level(entry) })
@@ -35,6 +98,7 @@ fn follow(board: Board, start: Cell, start_side: Side, edit driven: Set<(Cell, S
     cell = try cell.neighbor(exit)
     entry = opposite(exit)
     if cell == start and entry == start_side { return Road { steps } }
+    proof meets_only_the_start(steps, cell, entry)
   }
 }
 
@@ -47,7 +111,40 @@ pub fn Road.crosses_another(self) -> Bool {
   @steps.any(step => step.level != :ground and not @crosses_itself(step))
 }
 
+spec fn is_crossed(steps: [Step], step: Step) -> Bool {
+  step.level != :ground and any other in steps { other.cell == step.cell and other != step }
+}
+
+spec fn pass_at(step: Step) -> Pass {
+  Pass { crossing: step.cell.index(), is_over: step.level == :over }
+}
+
+// The passes that the first `count` steps make over and under the lap's other steps.
+spec fn passes(steps: [Step], count: Int) -> [Pass] {
+  require 0 <= count <= steps.size
+
+  if count == 0 { return [] }
+  step = steps[count - 1]
+  if is_crossed(steps, step) {
+    passes(steps, count - 1) + [pass_at(step)]
+  } else {
+    passes(steps, count - 1)
+  }
+}
+
 pub fn Road.drive(self) -> List<Pass> {
+  claim result == passes(@steps, @steps.size)
+  claim is_paired(result) by { passes_are_paired(@steps) }
+  claim result.size <= 100 by { passes_are_few(@steps) }
+
+  prove every step in @steps { @crosses_itself(step) == is_crossed(@steps, step) } by {
+    if step.level != :ground { a_crossing_has_two_steps(@steps, step) }
+  }
+
+  prove every n in 0..=@steps.size {
+    @steps[..n].filter(step => @crosses_itself(step)).map(pass_at) == passes(@steps, n)
+  }
+
   own = @steps.filter(step => @crosses_itself(step))
   own.map(step => Pass { crossing: step.cell.index(), is_over: step.level == :over })
 }

@@ -5,6 +5,11 @@ pub data Pass { crossing: Int, is_over: Bool }
 // The other way through the same crossing.
 pub fn Pass.partner(self) -> Pass { Pass { crossing: @crossing, is_over: not @is_over } }
 
+// Each crossing is met exactly twice, once from above and once from below.
+pub spec fn is_paired(drive: [Pass]) -> Bool {
+  drive.all_distinct(pass => pass) and every pass in drive { drive.has(pass.partner()) }
+}
+
 // In a simple twist, the road goes through a crossing and comes straight back to it.
 pub spec fn with_twist(drive: [Pass], at: Int, pass: Pass) -> [Pass] {
   require 0 <= at <= drive.size
