@@ -1,12 +1,55 @@
 // The determinant of a knot, worked out exactly in whole numbers.
-import ./twists { Pass, is_new_to, untwist, with_twist }
+import ./matrix {
+  Crossing, Matrix, absolute_minor, entry, has_room, holds, leading_minor, most_rows,
+}
+import ./twists { Pass, is_new_to, is_paired, untwist, untwisted, with_twist }
 
-type Matrix = List<List<i128>>
+part proofs/arcs
 
-pub fn determinant(drive: [Pass]) -> Int { diagram_determinant(untwist(drive)) }
+// The textbook's definition: strike one row and one column from the crossings' matrix, take the
+// determinant of the rest, and drop its sign.
+pub spec fn knot_determinant(drive: [Pass]) -> Int {
+  rows = crossings(drive)
+  if rows.size == 0 { 1 } else { leading_minor(rows[..rows.size - 1]).abs() }
+}
+
+spec fn crossings(drive: [Pass]) -> [Crossing] {
+  drive.filter(pass => not pass.is_over).map(under => crossing_at(drive, under))
+}
+
+// The arcs are numbered as they're driven, and the last underpass leads back onto arc 0.
+spec fn crossing_at(drive: [Pass], under: Pass) -> Crossing {
+  arcs = underpass_count(drive)
+  (over, before) = (underpasses_before(drive, under.partner()), underpasses_before(drive, under))
+  Crossing {
+    over: if over == arcs { 0 } else { over },
+    before,
+    after: if before + 1 == arcs { 0 } else { before + 1 },
+  }
+}
+
+spec fn underpass_count(drive: [Pass]) -> Int { drive.count(pass => not pass.is_over) }
+
+spec fn underpasses_before(drive: [Pass], pass: Pass) -> Int {
+  underpass_count(drive[..drive.find(pass) else 0])
+}
+
+pub spec fn is_measurable(drive: [Pass]) -> Bool {
+  is_paired(drive) and drive.size <= 2 * most_rows
+}
+
+pub fn determinant(drive: [Pass]) -> Int {
+  proved require is_measurable(drive)
+  claim result == knot_determinant(untwisted(drive))
+  claim never panics
+
+  proof twists.untwisting_keeps_pairs(drive)
+  diagram_determinant(untwist(drive))
+}
 
 // Adding a simple twist never changes the determinant, wherever it goes and whichever way it turns.
 pub proof fn twist_changes_nothing(drive: [Pass], twisted: [Pass], at: Int, pass: Pass) {
+  require is_measurable(drive) and is_measurable(twisted)
   require 0 <= at <= drive.size and is_new_to(drive, pass)
   require twisted == with_twist(drive, at, pass) or twisted == [pass] + drive + [pass.partner()]
   claim determinant(twisted) == determinant(drive)
@@ -15,21 +58,43 @@ pub proof fn twist_changes_nothing(drive: [Pass], twisted: [Pass], at: Int, pass
   twists.twist_at_start_comes_out(drive, pass)
 }
 
-// Strikes one row and one column from the crossings' matrix, and takes the determinant of the rest.
 fn diagram_determinant(drive: [Pass]) -> Int {
+  proved require is_measurable(drive)
+  claim result == knot_determinant(drive)
+  claim never panics
+
   if drive.is_empty() { return 1 }
+  proof half_are_underpasses(drive)
   matrix = crossing_matrix(drive)
-  Int(absolute_minor(matrix, matrix.size - 1))
+  size = matrix.size - 1
+  absolute_minor(matrix, size, proof_only(crossings(drive)[..size]))
 }
 
 // The underpasses cut the road into arcs, and each arc has a column. Each crossing has a row, with
 // 2 for the arc on top, and -1 for each of the two arcs that end beneath it.
 fn crossing_matrix(drive: [Pass]) -> Matrix {
-  underpasses = drive.filter(pass => not pass.is_over).map(pass => pass.crossing)
+  proved require is_measurable(drive)
+  claim result.size == crossings(drive).size and holds(result, crossings(drive))
+  claim never panics
+
+  underpasses = drive.filter(pass => not pass.is_over)
   size = underpasses.size
   var matrix = List.filled(size, List.filled(size, i128(0))), arc = 0
-  for pass in drive {
-    row = underpasses.find(pass.crossing) else panic("a crossing has no underpass")
+  proof underpasses_are_distinct(drive)
+  for at, pass in drive {
+    invariant arc == arc_after(drive, at)
+    invariant matrix.size == size and has_room(matrix, size)
+    invariant every i in 0..size {
+      every j in 0..size { matrix[i][j] == entry_so_far(drive, at, underpasses[i], j) }
+    }
+
+    proof one_more_pass(drive, at)
+    row = underpasses.find(Pass { ..pass, is_over: false })
+      else panic("a crossing has no underpass")
+    prove every i in 0..size { (underpasses[i].crossing == pass.crossing) == (i == row) }
+    prove every j in 0..size { -2 <= matrix[row][j] <= 2 }
+    prove 0 <= arc < size <= matrix[row].size
+    spec (before, arc_before) = (matrix, arc)
     if pass.is_over {
       matrix[row][arc] += 2
     } else {
@@ -37,30 +102,22 @@ fn crossing_matrix(drive: [Pass]) -> Matrix {
       arc = (arc + 1) % size
       matrix[row][arc] -= 1
     }
+
+    prove arc == arc_after(drive, at + 1)
+    prove every i in 0..size { i == row or matrix[i] == before[i] }
+    prove every j in 0..size {
+      matrix[row][j] - before[row][j]
+        == if pass.is_over { 2 * Int(j == arc) } else { -Int(j == arc_before) - Int(j == arc) }
+    }
+
+    prove every i in 0..size {
+      every j in 0..size {
+        matrix[i][j] == entry_so_far(drive, at + 1, underpasses[i], j)
+      }
+    } by {
+      a_pass_adds_to_its_row(drive, at, underpasses[i], j)
+    }
   }
 
   matrix
-}
-
-// The determinant of the first `size` rows and columns, without its sign. This is Bareiss's
-// elimination, in which every division is exact. Each entry along the way is a minor of the matrix,
-// and those are at most 2^size, so an i128 holds the products for up to 63 crossings.
-fn absolute_minor(take matrix: Matrix, size: Int) -> i128 {
-  var last_pivot: i128 = 1
-  for step in 0..size {
-    offset = matrix[step..size].find_where(row => row[step] != 0) else return 0
-    matrix.swap(step, step + offset)
-    pivot = matrix[step][step]
-    for row in step + 1..size {
-      factor = matrix[row][step]
-      for column in step + 1..size {
-        scaled = matrix[row][column] * pivot - matrix[step][column] * factor
-        matrix[row][column] = scaled / last_pivot
-      }
-    }
-
-    last_pivot = pivot
-  }
-
-  last_pivot.abs()
 }

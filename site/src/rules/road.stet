@@ -1,8 +1,8 @@
 // Following the tiles, to find the roads that have closed into loops.
 import ./board { Board, Cell, cells }
-import ./determinant { determinant }
+import ./determinant { determinant, knot_determinant }
 import ./tile { Level, Side, opposite }
-import ./twists { Pass, is_paired, untwist }
+import ./twists { Pass, is_paired, untwist, untwisted }
 
 part proofs/lap
 
@@ -149,7 +149,15 @@ pub fn Road.drive(self) -> List<Pass> {
   own.map(step => Pass { crossing: step.cell.index(), is_over: step.level == :over })
 }
 
-pub fn Road.determinant(self) -> Int { determinant(@drive()) }
+pub fn Road.determinant(self) -> Int {
+  // On any road that fits the map, nothing overflows and every crossing has its underpass.
+  claim never panics
+  claim terminates
+  claim result == knot_determinant(untwisted(passes(@steps, @steps.size)))
+
+  determinant(@drive())
+}
+
 pub fn Road.crossing_count(self) -> Int { @drive().size / 2 }
 
 // How many of the crossings are simple twists.

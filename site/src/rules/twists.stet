@@ -86,3 +86,44 @@ proof fn first_pass_stays(drive: [Pass], pass: Pass) {
 
   if drive.size > 0 { first_pass_stays(drive[..drive.size - 1], pass) }
 }
+
+pub proof fn untwisting_keeps_pairs(drive: [Pass]) {
+  require is_paired(drive)
+  claim is_paired(untwisted(drive)) and untwisted(drive).size <= drive.size
+
+  pairs_come_out(drive, [])
+  ends_come_off(without_pairs(drive))
+}
+
+pub proof fn one_twist_fewer(before: [Pass], pass: Pass, after: [Pass]) {
+  require is_paired(before + [pass, pass.partner()] + after)
+  claim is_paired(before + after) and is_new_to(before + after, pass)
+}
+
+proof fn pairs_come_out(drive: [Pass], rest: [Pass]) {
+  require is_paired(drive + rest)
+  decreases drive.size
+  claim is_paired(without_pairs(drive) + rest) and without_pairs(drive).size <= drive.size
+
+  if drive.last() is some(last) {
+    earlier = drive[..drive.size - 1]
+    kept = without_pairs(earlier)
+    prove earlier + ([last] + rest) == drive + rest
+    pairs_come_out(earlier, [last] + rest)
+    if kept.last() == last.partner() {
+      prove kept + ([last] + rest) == kept[..kept.size - 1] + [last.partner(), last] + rest
+      one_twist_fewer(kept[..kept.size - 1], last.partner(), rest)
+    } else {
+      prove kept + ([last] + rest) == without_pairs(drive) + rest
+    }
+  }
+}
+
+proof fn ends_come_off(drive: [Pass]) {
+  require is_paired(drive)
+  claim is_paired(without_ends(drive)) and without_ends(drive).size <= drive.size
+
+  if drive.size >= 2 and drive[drive.size - 1] == drive[0].partner() {
+    ends_come_off(drive[1..drive.size - 1])
+  }
+}
