@@ -2,9 +2,9 @@
 import ./matrix {
   Crossing, Matrix, absolute_minor, entry, has_room, holds, leading_minor, most_rows,
 }
-import ./twists { Pass, is_new_to, is_paired, untwist, untwisted, with_twist }
+import ./twists { Pass, is_evenly_spaced, is_new_to, is_paired, untwist, untwisted, with_twist }
 
-part proofs/arcs
+part proofs/arcs, proofs/start
 
 // The textbook's definition: strike one row and one column from the crossings' matrix, take the
 // determinant of the rest, and drop its sign.
@@ -45,6 +45,14 @@ pub fn determinant(drive: [Pass]) -> Int {
 
   proof twists.untwisting_keeps_pairs(drive)
   diagram_determinant(untwist(drive))
+}
+
+// It doesn't matter where a lap starts.
+pub proof fn any_start_will_do(drive: [Pass], start: Int) {
+  require is_paired(drive) and is_evenly_spaced(drive) and 0 <= start <= drive.size
+  claim knot_determinant(drive[start..] + drive[..start]) == knot_determinant(drive)
+
+  the_start_moves(drive, start)
 }
 
 // Adding a simple twist never changes the determinant, wherever it goes and whichever way it turns.

@@ -1,5 +1,5 @@
 // The matrix of a road's crossings, and its determinant in whole numbers.
-part proofs/rows, proofs/bound, proofs/bareiss
+part proofs/rows, proofs/bound, proofs/bareiss, proofs/striking
 
 // The underpasses cut a road into arcs. At each crossing, one arc goes over the ends of two others.
 pub spec data Crossing { over: Int, before: Int, after: Int }

@@ -10,6 +10,14 @@ pub spec fn is_paired(drive: [Pass]) -> Bool {
   drive.all_distinct(pass => pass) and every pass in drive { drive.has(pass.partner()) }
 }
 
+// As Gauss noticed of any loop on flat ground, an even number of passes lie between a crossing's
+// two.
+pub spec fn is_evenly_spaced(drive: [Pass]) -> Bool {
+  every i in 0..drive.size {
+    every j in 0..drive.size { drive[j] != drive[i].partner() or (i + j) % 2 == 1 }
+  }
+}
+
 // In a simple twist, the road goes through a crossing and comes straight back to it.
 pub spec fn with_twist(drive: [Pass], at: Int, pass: Pass) -> [Pass] {
   require 0 <= at <= drive.size

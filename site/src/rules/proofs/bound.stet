@@ -5,7 +5,7 @@ part of matrix
 // A row that has 1 for one arc, and -1 for another.
 spec fn link(from: Int, to: Int) -> Crossing { Crossing { over: from, before: from, after: to } }
 
-spec fn Crossing.merged(self, from: Int, to: Int) -> Crossing {
+pub spec fn Crossing.merged(self, from: Int, to: Int) -> Crossing {
   Crossing {
     over: if @over == from { to } else { @over },
     before: if @before == from { to } else { @before },
