@@ -4,7 +4,7 @@ import ./matrix {
 }
 import ./twists { Pass, is_evenly_spaced, is_new_to, is_paired, untwist, untwisted, with_twist }
 
-part proofs/arcs, proofs/start
+part proofs/arcs, proofs/start, proofs/twist
 
 // The textbook's definition: strike one row and one column from the crossings' matrix, take the
 // determinant of the rest, and drop its sign.
@@ -64,6 +64,28 @@ pub proof fn twist_changes_nothing(drive: [Pass], twisted: [Pass], at: Int, pass
 
   twists.twist_comes_out(drive, at, pass)
   twists.twist_at_start_comes_out(drive, pass)
+}
+
+// The lemma above would hold for any arithmetic, since the twists are taken out first. These two
+// say that the textbook's number doesn't change either, when they're left in.
+pub proof fn the_matrix_ignores_a_twist(drive: [Pass], at: Int, pass: Pass) {
+  require 0 <= at <= drive.size
+
+  spec twisted = with_twist(drive, at, pass)
+
+  require is_paired(twisted) and is_evenly_spaced(twisted)
+
+  claim knot_determinant(twisted) == knot_determinant(drive)
+
+  a_twist_may_go(drive[..at], pass, drive[at..])
+}
+
+pub proof fn untwisting_changes_nothing(drive: [Pass]) {
+  require is_paired(drive) and is_evenly_spaced(drive)
+  claim knot_determinant(untwisted(drive)) == knot_determinant(drive)
+
+  pairs_may_go(drive, [])
+  ends_may_go(twists.without_pairs(drive))
 }
 
 fn diagram_determinant(drive: [Pass]) -> Int {

@@ -50,7 +50,7 @@ pub fn untwist(drive: [Pass]) -> List<Pass> {
 
 pub spec fn untwisted(drive: [Pass]) -> [Pass] { without_ends(without_pairs(drive)) }
 
-spec fn without_pairs(drive: [Pass]) -> [Pass] {
+pub spec fn without_pairs(drive: [Pass]) -> [Pass] {
   claim every pass in result { drive.has(pass) }
 
   last = drive.last() else return []
@@ -58,7 +58,7 @@ spec fn without_pairs(drive: [Pass]) -> [Pass] {
   if kept.last() == last.partner() { kept[..kept.size - 1] } else { kept + [last] }
 }
 
-spec fn without_ends(drive: [Pass]) -> [Pass] {
+pub spec fn without_ends(drive: [Pass]) -> [Pass] {
   if drive.size < 2 or drive[drive.size - 1] != drive[0].partner() { return drive }
   without_ends(drive[1..drive.size - 1])
 }

@@ -39,6 +39,20 @@ proof fn a_row_may_go_last(rows: [Crossing], at: Int, columns: [Int]) {
   }
 }
 
+// At a twist, the arc on top is one of the two beneath, so its row is a link.
+pub proof fn a_twists_row_comes_out(rows: [Crossing]) {
+  require rows.size > 0 and 0 <= rows[0].over <= 1 and rows[0].before == 0 and rows[0].after == 1
+  claim leading_minor(rows).abs()
+    == minor(rows[1..].map(row => row.merged(0, 1)), range_list(1, rows.size)).abs()
+
+  (rest, columns) = (rows[1..], range_list(0, rows.size))
+  a_row_may_go_last(rows, 0, columns)
+  prove rows.without(0) == rest and columns.without(0) == range_list(1, rows.size)
+  rows_add(rest, rows[0], link(rows[0].over, 0), link(rows[0].over, 1), columns, columns.size)
+  terms_vanish(rest, link(rows[0].over, rows[0].over), columns, 0, columns.size)
+  a_link_comes_out(rest, 0, 1, columns, 0)
+}
+
 pub spec fn Crossing.is_among(self, arcs: [Int]) -> Bool {
   arcs.has(@over) and arcs.has(@before) and arcs.has(@after)
 }
