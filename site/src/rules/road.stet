@@ -1,10 +1,10 @@
 // Following the tiles, to find the roads that have closed into loops.
 import ./board { Board, Cell, cells }
-import ./determinant { determinant, knot_determinant }
+import ./determinant { determinant, knot_determinant, untwisting_changes_nothing }
 import ./tile { Level, Side, opposite }
-import ./twists { Pass, is_paired, untwist, untwisted }
+import ./twists { Pass, is_evenly_spaced, is_paired, untwist }
 
-part proofs/lap
+part proofs/lap, proofs/shading
 
 // One trip through one tile.
 pub data Step { cell: Cell, entry: Side, exit: Side, level: Level }
@@ -40,13 +40,15 @@ spec fn touches(step: Step, cell: Cell, side: Side) -> Bool {
   step.cell == cell and (step.entry == side or step.exit == side)
 }
 
-// Two steps in one tile use different sides, and if either is off the ground, one is over the
-// other.
+// Two steps in one tile use different sides, and either they're bends or one is over the other.
 spec fn are_apart(a: Step, b: Step) -> Bool {
-  not touches(a, b.cell, b.entry)
-    and not touches(a, b.cell, b.exit)
-    and (a.cell != b.cell
-      or (a.level, b.level) is (:ground, :ground) | (:over, :under) | (:under, :over))
+  if a.cell != b.cell { return true }
+  if touches(a, b.cell, b.entry) or touches(a, b.cell, b.exit) { return false }
+  match a.level {
+    :ground => b.level == :ground and a.exit != opposite(a.entry)
+    :over => b.level == :under
+    :under => b.level == :over
+  }
 }
 
 spec fn lies_on(board: Board, steps: [Step]) -> Bool {
@@ -135,6 +137,7 @@ spec fn passes(steps: [Step], count: Int) -> [Pass] {
 pub fn Road.drive(self) -> List<Pass> {
   claim result == passes(@steps, @steps.size)
   claim is_paired(result) by { passes_are_paired(@steps) }
+  claim is_evenly_spaced(result) by { passes_are_evenly_spaced(@steps) }
   claim result.size <= 100 by { passes_are_few(@steps) }
 
   prove every step in @steps { @crosses_itself(step) == is_crossed(@steps, step) } by {
@@ -153,7 +156,9 @@ pub fn Road.determinant(self) -> Int {
   // On any road that fits the map, nothing overflows and every crossing has its underpass.
   claim never panics
   claim terminates
-  claim result == knot_determinant(untwisted(passes(@steps, @steps.size)))
+
+  // It's the textbook's number for all of the road's crossings, with the twists left in.
+  claim result == knot_determinant(@drive()) by { untwisting_changes_nothing(@drive()) }
 
   determinant(@drive())
 }
