@@ -1,6 +1,8 @@
 import widgets/toasts
 import ./views/tour_menu { TourMenu }
+import ./rules/souvenirs { Collection }
 import ./state/country
+import ./state/glovebox
 import ./views/badges { Souvenirs }
 import ./views/flight { Flight }
 import ./views/guidebook { Guidebook }
@@ -9,6 +11,9 @@ import ./views/land { Land }
 import ./views/signpost { Signpost }
 import ./views/sky { Sky }
 import ./views/toolbox { Hint, Toolbox }
+
+// Whatever the player does, a souvenir is only announced once the collection has taken it as new.
+claim before glovebox.announce(badge) { Collection.award(badge: badge) returned true }
 
 view Page() {
   <main class="light" on.keydown={keys.press_anywhere(event)}>

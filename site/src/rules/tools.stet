@@ -5,6 +5,10 @@ import ./tile { Piece, Side, Tile, opposite }
 pub type Tool = draw | place(Piece) | twist | erase
 
 pub fn tapped(take land: Board, cell: Cell, tool: Tool) -> Board {
+  claim if tool == :twist {
+    if can_twist(land, cell) { is_twisted_at(result, land, cell) } else { result == land }
+  }
+
   match tool {
     :draw if land.at(cell) == :meadow => land.put(cell, best_fit(land, cell, Tile.all[1..]))
     :draw => land.put(cell, land.at(cell).turned())
@@ -55,13 +59,57 @@ fn twist_loop(land: Board, cell: Cell) -> List<(Cell, Tile)>? {
 }
 
 fn bend_between(from: Side, to: Side) -> Tile {
+  claim result.piece == :bend and result.exit(from) == to
+
   Piece.bend.tiles().first_where(tile => tile.exit(from) == to) else panic("that isn't a bend")
 }
 
 pub fn can_twist(land: Board, cell: Cell) -> Bool { twist_loop(land, cell) is not none }
 
+// A bend has become a crossing, and no other road has changed. A car that comes in as it used to
+// goes round three new bends, back through the crossing, and out as it used to.
+spec fn is_twisted_at(after: Board, before: Board, cell: Cell) -> Bool {
+  strand = before.at(cell).first else return false
+  (first, second_way) = round_new_bend(after, before, cell, opposite(strand.from)) else return false
+  (second, third_way) = round_new_bend(after, before, first, second_way) else return false
+  (third, way_back) = round_new_bend(after, before, second, third_way) else return false
+  before.at(cell).piece == :bend
+    and after.at(cell).is_crossing()
+    and third.neighbor(way_back) == cell
+    and way_back == strand.to
+    and every other: Cell {
+      other == cell or before.at(other) == :meadow or after.at(other) == before.at(other)
+    }
+}
+
+// Leaves a cell by one side, and gives the next cell and its way out, if that's a new bend.
+spec fn round_new_bend(after: Board, before: Board, cell: Cell, way: Side) -> (Cell, Side)? {
+  next = try cell.neighbor(way)
+  if before.at(next) != :meadow or after.at(next).piece != :bend { return none }
+  (next, try after.at(next).exit(opposite(way)))
+}
+
 fn add_twist(edit land: Board, cell: Cell) {
+  claim if can_twist(old land, cell) {
+    is_twisted_at(land, old land, cell)
+  } else {
+    land == old land
+  }
+
   tiles = twist_loop(land, cell) else return
-  for (place, tile) in tiles { land.put(place, tile) }
+  spec before = land
+  prove tiles.size == 3 and tiles.all_distinct(pair => pair.0.index())
+  prove every pair in tiles { before.at(pair.0) == :meadow }
+  for at, (place, tile) in tiles {
+    invariant every i in 0..at { land.at(tiles[i].0) == tiles[i].1 }
+    invariant every other: Cell {
+      before.at(other) == :meadow or land.at(other) == before.at(other)
+    }
+
+    land.put(place, tile)
+  }
+
   land.put(cell, :bridge_across)
+  prove every i in 0..3 { land.at(tiles[i].0) == tiles[i].1 }
+  proof { cases before.at(cell) }
 }

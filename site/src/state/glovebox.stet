@@ -13,7 +13,9 @@ pub fn collect(road: Road, land: Board) {
   badge = Badge { determinant: road.determinant(), sketch: land.sketch() }
 
   // This goes by the newest saved collection, to which another tab may have added.
-  if @saved.change(it => it.award(badge)) {
-    toasts.show("A new souvenir, for the number {badge.determinant.with_commas()}!", kind: :success)
-  }
+  if @saved.change(it => it.award(badge)) { announce(badge) }
+}
+
+fn announce(badge: Badge) {
+  toasts.show("A new souvenir, for the number {badge.determinant.with_commas()}!", kind: :success)
 }
