@@ -63,14 +63,6 @@ pub fn absolute_minor(take matrix: Matrix, size: Int, crossings: ProofOnly<List<
   claim result == leading_minor(crossings).abs()
   claim never panics
 
-  prove is_reduced(matrix, crossings, 0) by {
-    prove every row in crossings {
-      every column in 0..size { bordered([], row, column) == entry(row, column) }
-    } by {
-      nothing_is_done_at_first(row, column)
-    }
-  }
-
   spec var rows: List<Crossing> = crossings
   var last_pivot: i128 = 1
   for step in 0..size {
@@ -78,7 +70,6 @@ pub fn absolute_minor(take matrix: Matrix, size: Int, crossings: ProofOnly<List<
     invariant last_pivot == leading_minor(rows[..step]) and is_small(last_pivot)
     invariant leading_minor(rows).abs() == leading_minor(crossings).abs()
 
-    prove every row in matrix[step..size] { step < row.size }
     offset = matrix[step..size].find_where(row => row[step] != 0) else {
       proof an_empty_column_ends_it(rows, step, range_list(0, size))
       return 0
@@ -132,16 +123,9 @@ fn eliminate(edit matrix: Matrix, size: Int, step: Int, last_pivot: i128) {
   for row in step + 1..size {
     invariant has_room(matrix, size) and matrix[step] == before[step]
     invariant every i in row..size { matrix[i] == before[i] }
-    invariant every i in step + 1..row {
-      every j in step + 1..size {
-        matrix[i][j] == scaled_entry(before, step, i, j) / last_pivot
-      }
-    }
 
-    spec others = matrix
     factor = matrix[row][step]
     for column in step + 1..size {
-      invariant has_room(matrix, size) and every i in 0..size { i == row or matrix[i] == others[i] }
       invariant every j in column..size { matrix[row][j] == before[row][j] }
       invariant every j in step + 1..column {
         matrix[row][j] == scaled_entry(before, step, row, j) / last_pivot

@@ -97,19 +97,13 @@ fn add_twist(edit land: Board, cell: Cell) {
   }
 
   tiles = twist_loop(land, cell) else return
-  spec before = land
   prove tiles.size == 3 and tiles.all_distinct(pair => pair.0.index())
-  prove every pair in tiles { before.at(pair.0) == :meadow }
   for at, (place, tile) in tiles {
     invariant every i in 0..at { land.at(tiles[i].0) == tiles[i].1 }
-    invariant every other: Cell {
-      before.at(other) == :meadow or land.at(other) == before.at(other)
-    }
 
     land.put(place, tile)
   }
 
   land.put(cell, :bridge_across)
   prove every i in 0..3 { land.at(tiles[i].0) == tiles[i].1 }
-  proof { cases before.at(cell) }
 }

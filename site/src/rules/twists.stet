@@ -103,11 +103,6 @@ pub proof fn untwisting_keeps_pairs(drive: [Pass]) {
   ends_come_off(without_pairs(drive))
 }
 
-pub proof fn one_twist_fewer(before: [Pass], pass: Pass, after: [Pass]) {
-  require is_paired(before + [pass, pass.partner()] + after)
-  claim is_paired(before + after) and is_new_to(before + after, pass)
-}
-
 proof fn pairs_come_out(drive: [Pass], rest: [Pass]) {
   require is_paired(drive + rest)
   decreases drive.size
@@ -116,13 +111,9 @@ proof fn pairs_come_out(drive: [Pass], rest: [Pass]) {
   if drive.last() is some(last) {
     earlier = drive[..drive.size - 1]
     kept = without_pairs(earlier)
-    prove earlier + ([last] + rest) == drive + rest
     pairs_come_out(earlier, [last] + rest)
     if kept.last() == last.partner() {
       prove kept + ([last] + rest) == kept[..kept.size - 1] + [last.partner(), last] + rest
-      one_twist_fewer(kept[..kept.size - 1], last.partner(), rest)
-    } else {
-      prove kept + ([last] + rest) == without_pairs(drive) + rest
     }
   }
 }

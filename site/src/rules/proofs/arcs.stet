@@ -42,11 +42,6 @@ proof fn one_more_pass(drive: [Pass], at: Int) {
   claim 0 <= arc < underpass_count(drive)
   claim arc_after(drive, at + 1)
     == if drive[at].is_over { arc } else { (arc + 1) % underpass_count(drive) }
-
-  prove underpass_count(drive[..at + 1])
-    == underpass_count(drive[..at]) + Int(not drive[at].is_over)
-  prove underpass_count(drive[..at + 1]) <= underpass_count(drive)
-  half_are_underpasses(drive)
 }
 
 proof fn a_pass_adds_to_its_row(drive: [Pass], at: Int, under: Pass, arc: Int) {
@@ -62,11 +57,6 @@ proof fn a_pass_adds_to_its_row(drive: [Pass], at: Int, under: Pass, arc: Int) {
     } else {
       0
     }
-
-  prove drive.find(drive[at]) == at
-  prove underpass_count(drive[..at + 1])
-    == underpass_count(drive[..at]) + Int(not drive[at].is_over)
-  prove underpass_count(drive[..at + 1]) <= underpass_count(drive)
 }
 
 proof fn half_are_underpasses(drive: [Pass]) {
@@ -74,7 +64,6 @@ proof fn half_are_underpasses(drive: [Pass]) {
   claim 2 * underpass_count(drive) == drive.size
 
   (unders, overs) = (drive.filter(pass => not pass.is_over), drive.filter(pass => pass.is_over))
-  prove unders.all_distinct(pass => pass) and overs.all_distinct(pass => pass)
   pigeonhole(unders, pass => pass.partner(), overs)
   pigeonhole(overs, pass => pass.partner(), unders)
 }

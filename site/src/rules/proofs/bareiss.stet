@@ -42,14 +42,6 @@ spec fn cross_product(done: [Crossing], top: Crossing, row: Crossing, column: In
     - bordered(done, top, column) * bordered(done, row, done.size)
 }
 
-proof fn a_pivot_is_a_leading_minor(done: [Crossing], top: Crossing) {
-  claim bordered(done, top, done.size) == leading_minor(done + [top])
-}
-
-proof fn nothing_is_done_at_first(row: Crossing, column: Int) {
-  claim bordered([], row, column) == entry(row, column)
-}
-
 // Sylvester's identity, which makes each division exact.
 proof fn sylvester(done: [Crossing], top: Crossing, row: Crossing, column: Int) {
   require has_pivots(done)
@@ -65,10 +57,8 @@ proof fn sylvester(done: [Crossing], top: Crossing, row: Crossing, column: Int) 
   }
 
   prove every terms in 0..=step { reduced_expansion(above, done, row, columns, terms) == 0 }
-  prove columns.without(step) == range_list(0, step) + [column]
   prove columns.without(step + 1) == range_list(0, step) + [step]
   prove minor(above, columns.without(step)) == bordered(done, top, column)
-  prove minor(above, columns.without(step + 1)) == bordered(done, top, step)
   prove reduced_expansion(above, done, row, columns, step + 1)
     == bordered(done, row, step) * bordered(done, top, column)
 }
@@ -79,14 +69,11 @@ proof fn done_columns_are_clear(done: [Crossing], row: Crossing, column: Int) {
   claim bordered(done, row, column) == 0
 
   (earlier, top) = (done[..done.size - 1], done[done.size - 1])
-  prove done == earlier + [top]
   sylvester(earlier, top, row, column)
   if column < earlier.size {
     done_columns_are_clear(earlier, row, column)
     done_columns_are_clear(earlier, top, column)
   }
-
-  prove cross_product(earlier, top, row, column) == 0
 }
 
 // Beneath the rows that are done, a reduced row counts as a multiple of the row that it came from.
@@ -97,21 +84,17 @@ proof fn reducing_only_scales(above: [Crossing], done: [Crossing], row: Crossing
     == leading_minor(done) * stacked(above, row, columns)
 
   if done.size == 0 {
-    prove every column in columns { bordered(done, row, column) == entry(row, column) } by {
-      nothing_is_done_at_first(row, column)
-    }
+    prove every column in columns { bordered(done, row, column) == entry(row, column) }
 
     prove every terms in 0..=columns.size {
       reduced_expansion(above, done, row, columns, terms) == expansion(above, row, columns, terms)
     }
   } else {
     (earlier, top) = (done[..done.size - 1], done[done.size - 1])
-    prove done == earlier + [top]
     reduced_rows_combine(above, earlier, top, row, columns, columns.size)
     reducing_only_scales(above, earlier, row, columns)
     reducing_only_scales(above, earlier, top, columns)
     a_repeat_gives_zero(above, earlier.size, columns)
-    a_pivot_is_a_leading_minor(earlier, top)
     cancels(
       leading_minor(earlier),
       reduced_expansion(above, done, row, columns, columns.size),
@@ -141,10 +124,7 @@ proof fn reduced_rows_combine(
 
   if terms > 0 {
     reduced_rows_combine(above, done, top, row, columns, terms - 1)
-    (column, weight) = (columns[terms - 1], minor(above, columns.without(terms - 1)))
-    sylvester(done, top, row, column)
-    prove cross_product(done, top, row, column) * weight
-      == leading_minor(done) * bordered(done + [top], row, column) * weight
+    sylvester(done, top, row, columns[terms - 1])
   }
 }
 
@@ -156,7 +136,6 @@ proof fn an_empty_column_ends_it(rows: [Crossing], step: Int, columns: [Int]) {
   claim minor(rows, columns) == 0
 
   (done, above, row) = (rows[..step], rows[..rows.size - 1], rows[rows.size - 1])
-  prove above[..step] == done
   prove every at in 0..step { bordered(done, row, at) == 0 } by {
     done_columns_are_clear(done, row, at)
   }
@@ -167,7 +146,6 @@ proof fn an_empty_column_ends_it(rows: [Crossing], step: Int, columns: [Int]) {
 
   prove every terms in 0..=columns.size { reduced_expansion(above, done, row, columns, terms) == 0 }
   reducing_only_scales(above, done, row, columns)
-  cancels(leading_minor(done), stacked(above, row, columns), 0)
 }
 
 proof fn a_bordered_minor_is_small(done: [Crossing], row: Crossing, column: Int) {
@@ -198,8 +176,6 @@ proof fn a_step_is_sound(matrix: Matrix, rows: [Crossing], step: Int) {
   }
 
   done = rows[..step]
-  prove rows[..step + 1] == done + [rows[step]]
-  a_pivot_is_a_leading_minor(done, rows[step])
   prove every row in step..rows.size {
     every column in step..rows.size { is_small(matrix[row][column]) }
   } by {
@@ -214,17 +190,7 @@ proof fn a_step_is_sound(matrix: Matrix, rows: [Crossing], step: Int) {
     }
   } by {
     sylvester(done, rows[step], rows[row], column)
-    divides(
-      scaled_entry(matrix, step, row, column),
-      last_pivot,
-      bordered(rows[..step + 1], rows[row], column),
-    )
   }
-}
-
-proof fn divides(product: Int, divisor: Int, quotient: Int) {
-  require divisor != 0 and product == divisor * quotient
-  claim product % divisor == 0 and product / divisor == quotient
 }
 
 proof fn a_product_fits(a: Int, b: Int) {

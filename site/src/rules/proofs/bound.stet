@@ -48,7 +48,6 @@ proof fn merging_changes_nothing(above: [Crossing], from: Int, to: Int, columns:
     (rest, row, joint) = (above[..above.size - 1], above[above.size - 1], link(from, to))
     merged = all_merged(rest, from, to)
     prove all_merged(above, from, to) == merged + [row.merged(from, to)]
-    prove above == rest + [row]
     last_two_swap(merged, row.merged(from, to), joint, columns)
     last_two_swap(rest, row, joint, columns)
     prove every at in 0..columns.size {
@@ -128,7 +127,6 @@ proof fn each_row_doubles(rows: [Crossing], columns: [Int]) {
     )
     a_link_adds_nothing(above, row.over, row.before, columns)
     a_link_adds_nothing(above, row.over, row.after, columns)
-    shift_of_sum(above.size, 1)
   }
 }
 

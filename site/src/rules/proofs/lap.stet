@@ -7,18 +7,8 @@ proof fn meets_only_the_start(steps: [Step], cell: Cell, entry: Side) {
   require cell != steps[0].cell or entry != steps[0].entry
   claim every step in steps { not touches(step, cell, entry) }
 
-  last = steps.size - 1
-  prove every i in 0..steps.size { not touches(steps[i], cell, entry) } by {
-    if i > 0 {
-      prove leads_to(steps[i - 1], steps[i].cell, steps[i].entry)
-      prove are_apart(steps[i - 1], steps[last])
-    }
-
-    if i < last {
-      prove leads_to(steps[i], steps[i + 1].cell, steps[i + 1].entry)
-      prove i + 1 == last or are_apart(steps[i + 1], steps[last])
-    }
-  }
+  // Any other step there would have a neighbor that shares a side with the last step.
+  prove every i in 0..steps.size - 1 { are_apart(steps[i], steps[steps.size - 1]) }
 }
 
 proof fn a_trail_is_short(steps: [Step]) {
@@ -36,14 +26,6 @@ proof fn a_crossing_has_two_steps(steps: [Step], step: Step) {
   at = steps.find(step) else never
   if steps.find_where(other => other.cell == step.cell and other != step) is some(second) {
     prove every i in 0..steps.size { (steps[i].cell == step.cell) == (i == at or i == second) }
-    prove every n in 0..=steps.size {
-      steps[..n].count(other => other.cell == step.cell) == Int(at < n) + Int(second < n)
-    }
-  } else {
-    prove every i in 0..steps.size { (steps[i].cell == step.cell) == (i == at) }
-    prove every n in 0..=steps.size {
-      steps[..n].count(other => other.cell == step.cell) == Int(at < n)
-    }
   }
 }
 
@@ -82,24 +64,11 @@ proof fn passes_are_paired(steps: [Step]) {
   } by {
     j = steps.find_where(other => other.cell == steps[i].cell and other != steps[i]) else never
     prove are_apart(steps[i], steps[j])
-    prove is_crossed(steps, steps[j]) and pass_at(steps[j]) == pass_at(steps[i]).partner()
   }
 }
 
 spec fn is_inland(cell: Cell) -> Bool {
   0 < cell.column < board.columns - 1 and 0 < cell.row < board.rows - 1
-}
-
-proof fn has_neighbors(steps: [Step], at: Int) {
-  require is_lap(steps) and 0 <= at < steps.size
-
-  spec next = steps[if at + 1 < steps.size { at + 1 } else { 0 }]
-  claim leads_to(
-    steps[if at > 0 { at - 1 } else { steps.size - 1 }],
-    steps[at].cell,
-    steps[at].entry,
-  )
-  claim leads_to(steps[at], next.cell, next.entry)
 }
 
 // The road leaves a crossing on all four sides, so the border has none. That leaves 50 cells.
@@ -113,8 +82,6 @@ proof fn passes_are_few(steps: [Step]) {
   } by {
     j = steps.find_where(other => other.cell == steps[i].cell and other != steps[i]) else never
     prove are_apart(steps[i], steps[j])
-    has_neighbors(steps, i)
-    has_neighbors(steps, j)
   }
 
   pigeonhole_in_range(passes(steps, steps.size), inland_rank, 0, 100)

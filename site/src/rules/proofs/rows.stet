@@ -65,11 +65,7 @@ proof fn expands_twice(above: [Crossing], a: Crossing, b: Crossing, columns: [In
   claim expansion(above + [a], b, columns, terms)
     == double_expansion(above, a, b, columns, columns.size - 1, terms)
 
-  if terms > 0 {
-    expands_twice(above, a, b, columns, terms - 1)
-    prove minor(above + [a], columns.without(terms - 1))
-      == stacked(above, a, columns.without(terms - 1))
-  }
+  if terms > 0 { expands_twice(above, a, b, columns, terms - 1) }
 }
 
 proof fn one_more_term(
@@ -88,12 +84,6 @@ proof fn one_more_term(
   if terms > 0 {
     one_more_term(above, a, b, columns, at, terms - 1)
     prove columns.without(terms - 1).without(at) == columns.without(at + 1).without(terms - 1)
-    rest = minor(above, columns.without(at + 1).without(terms - 1))
-    prove expansion(above, a, columns.without(terms - 1), at + 1)
-      == entry(a, columns[at + 1]) * rest - expansion(above, a, columns.without(terms - 1), at)
-    prove expansion(above, b, columns.without(at + 1), terms)
-      == entry(b, columns[terms - 1]) * rest
-        - expansion(above, b, columns.without(at + 1), terms - 1)
   }
 }
 
@@ -114,6 +104,8 @@ proof fn last_two_swap(above: [Crossing], a: Crossing, b: Crossing, columns: [In
   claim stacked(above + [a], b, columns) == -stacked(above + [b], a, columns)
 
   expands_twice(above, a, b, columns, columns.size)
+
+  // The other order expands into the same terms, with the opposite signs.
   expands_twice(above, b, a, columns, columns.size)
   terms_pair_off(above, a, b, columns, columns.size - 1)
 }
@@ -139,11 +131,8 @@ proof fn a_swap_negates(rows: [Crossing], i: Int, j: Int, columns: [Int]) {
     }
 
     minors_scale(swapped(above, i, j), above, -1, rows[last], columns, columns.size)
-    prove swapped(rows, i, j)[..last] == swapped(above, i, j)
   } else if i == j - 1 {
     last_two_swap(rows[..i], rows[i], rows[j], columns)
-    prove above == rows[..i] + [rows[i]]
-    prove swapped(rows, i, j)[..last] == rows[..i] + [rows[j]]
   } else {
     // A long swap is three shorter ones.
     once = swapped(rows, i, j - 1)
@@ -161,5 +150,4 @@ proof fn a_repeat_gives_zero(above: [Crossing], at: Int, columns: [Int]) {
 
   rows = above + [above[at]]
   a_swap_negates(rows, at, above.size, columns)
-  prove swapped(rows, at, above.size) == rows
 }

@@ -27,10 +27,6 @@ proof fn a_side_is_shared(steps: [Step], x: Int, y: Int, side: Side) {
   claim if is_driven(steps, x, y, side) {
     is_driven(steps, x + side.dx, y + side.dy, opposite(side))
   }
-
-  if steps.find_where(step => is_driven([step], x, y, side)) is some(at) {
-    has_neighbors(steps, at)
-  }
 }
 
 proof fn the_other_sides(steps: [Step], at: Int) {
@@ -57,7 +53,6 @@ proof fn shade_changes_to_the_south(steps: [Step], x: Int, y: Int) {
   a_side_is_shared(steps, x, y, :west)
   if x > 0 {
     shade_changes_to_the_south(steps, x - 1, y)
-    sides_are_shared(steps, x - 1, y)
     prove (is_driven(steps, x - 1, y, :north) != is_driven(steps, x - 1, y, :south))
         == (is_driven(steps, x - 1, y, :west) != is_driven(steps, x - 1, y, :east)) by {
       if steps.find_where(step => step.cell.column == x - 1 and step.cell.row == y) is some(at) {
@@ -65,17 +60,6 @@ proof fn shade_changes_to_the_south(steps: [Step], x: Int, y: Int) {
       }
     }
   }
-}
-
-proof fn sides_are_shared(steps: [Step], x: Int, y: Int) {
-  require is_lap(steps)
-  claim is_driven(steps, x, y, :east) == is_driven(steps, x + 1, y, :west)
-  claim is_driven(steps, x, y, :south) == is_driven(steps, x, y + 1, :north)
-
-  a_side_is_shared(steps, x, y, :east)
-  a_side_is_shared(steps, x + 1, y, :west)
-  a_side_is_shared(steps, x, y, :south)
-  a_side_is_shared(steps, x, y + 1, :north)
 }
 
 proof fn shade_changes_at_the_road(steps: [Step], x: Int, y: Int) {
@@ -87,9 +71,7 @@ proof fn shade_changes_at_the_road(steps: [Step], x: Int, y: Int) {
   claim (is_shaded(steps, x, y + 1) != is_shaded(steps, x + 1, y + 1))
     == is_driven(steps, x, y, :south)
 
-  shade_changes_to_the_south(steps, x, y)
   shade_changes_to_the_south(steps, x + 1, y)
-  sides_are_shared(steps, x, y)
 }
 
 proof fn a_crossing_changes_the_shade(steps: [Step], at: Int) {
@@ -97,10 +79,8 @@ proof fn a_crossing_changes_the_shade(steps: [Step], at: Int) {
   claim (has_shade_on_left(steps, steps[at]) != has_shade_on_left(steps, steps[at + 1]))
     == is_crossed(steps, steps[at])
 
-  has_neighbors(steps, at)
   the_other_sides(steps, at)
   shade_changes_at_the_road(steps, steps[at].cell.column, steps[at].cell.row)
-  cases steps[at].entry, steps[at].exit
 }
 
 proof fn approaches_differ(steps: [Step], i: Int, j: Int) {
@@ -108,11 +88,7 @@ proof fn approaches_differ(steps: [Step], i: Int, j: Int) {
   require is_crossed(steps, steps[i]) and pass_at(steps[j]) == pass_at(steps[i]).partner()
   claim has_shade_on_left(steps, steps[i]) != has_shade_on_left(steps, steps[j])
 
-  prove steps[i].cell == steps[j].cell and are_apart(steps[i], steps[j])
-
-  the_other_sides(steps, i)
   shade_changes_at_the_road(steps, steps[i].cell.column, steps[i].cell.row)
-  cases steps[i].entry, steps[j].entry
 }
 
 proof fn shade_counts_the_passes(steps: [Step], count: Int) {

@@ -20,7 +20,6 @@ proof fn passes_cancel(drive: [Pass], driven: Int, arc: Int) {
     == sign_at(driven) * Int(arc == arc_after(drive, driven)) - Int(arc == 0)
 
   if driven == 0 {
-    prove every under in unders { entry_so_far(drive, 0, under, arc) == 0 }
     sum_bounds(
       unders,
       under => sign_of(drive, under) * entry_so_far(drive, driven, under, arc),
@@ -33,11 +32,6 @@ proof fn passes_cancel(drive: [Pass], driven: Int, arc: Int) {
     underpasses_are_distinct(drive)
     own = Pass { ..drive[at], is_over: false }
     row = unders.find(own) else never
-    prove every i, under in unders {
-      i == row or entry_so_far(drive, driven, under, arc) == entry_so_far(drive, at, under, arc)
-    } by {
-      a_pass_adds_to_its_row(drive, at, under, arc)
-    }
 
     sum_differs_at(
       unders,
@@ -47,7 +41,6 @@ proof fn passes_cancel(drive: [Pass], driven: Int, arc: Int) {
     )
     prove sign_of(drive, own) == if drive[at].is_over { -sign_at(at) } else { sign_at(at) }
     a_pass_adds_to_its_row(drive, at, own, arc)
-    one_more_pass(drive, at)
   }
 }
 
@@ -130,9 +123,7 @@ proof fn the_first_pass_may_go_last(first: Pass, rest: [Pass]) {
 
     prove now == was
   } else {
-    prove every arc in 0..=size { range_list(0, size + 1).has(arc) } by {
-      prove range_list(0, size + 1)[arc] == arc
-    }
+    prove every arc in 0..=size { range_list(0, size + 1).has(arc) }
 
     prove every i in 0..size {
       was[i + 1] == crossing_at(drive, unders[i])
@@ -163,9 +154,6 @@ proof fn moving_keeps_the_spacing(first: Pass, rest: [Pass]) {
   claim is_paired(rest + [first]) and is_evenly_spaced(rest + [first])
 
   half_are_underpasses([first] + rest)
-  prove every i in 0..=rest.size {
-    (rest + [first])[i] == ([first] + rest)[if i == rest.size { 0 } else { i + 1 }]
-  }
 }
 
 proof fn the_start_moves(drive: [Pass], start: Int) {
@@ -178,7 +166,6 @@ proof fn the_start_moves(drive: [Pass], start: Int) {
   if start > 0 {
     (first, rest) = (drive[start - 1], drive[start..] + drive[..start - 1])
     the_start_moves(drive, start - 1)
-    prove [first] + rest == drive[start - 1..] + drive[..start - 1] and rest + [first] == moved
     the_first_pass_may_go_last(first, rest)
     moving_keeps_the_spacing(first, rest)
   }

@@ -33,9 +33,6 @@ proof fn a_row_may_go_last(rows: [Crossing], at: Int, columns: [Int]) {
   if at + 1 < rows.size {
     a_swap_negates(rows, at, at + 1, columns)
     a_row_may_go_last(swapped(rows, at, at + 1), at + 1, columns)
-    prove swapped(rows, at, at + 1).without(at + 1) == rows.without(at)
-  } else {
-    prove rows.without(at) == rows[..at]
   }
 }
 
@@ -47,7 +44,6 @@ pub proof fn a_twists_row_comes_out(rows: [Crossing]) {
 
   (rest, columns) = (rows[1..], range_list(0, rows.size))
   a_row_may_go_last(rows, 0, columns)
-  prove rows.without(0) == rest and columns.without(0) == range_list(1, rows.size)
   rows_add(rest, rows[0], link(rows[0].over, 0), link(rows[0].over, 1), columns, columns.size)
   terms_vanish(rest, link(rows[0].over, rows[0].over), columns, 0, columns.size)
   a_link_comes_out(rest, 0, 1, columns, 0)
@@ -80,7 +76,6 @@ proof fn a_link_gives_zero(above: [Crossing], from: Int, to: Int, columns: [Int]
   } else {
     place = columns.find(from) else never
     a_link_comes_out(above, from, to, columns, place)
-    prove every arc in columns { arc == from or columns.without(place).has(arc) }
     the_whole_matrix_gives_zero(all_merged(above, from, to), columns.without(place))
   }
 }
@@ -132,11 +127,7 @@ proof fn expansions_cancel(
   require every arc in columns { signed_total(rows, signs, arc, rows.size) == 0 }
   claim signed_expansions(above, rows, signs, columns, terms, rows.size) == 0
 
-  if terms == 0 {
-    prove every count in 0..=rows.size {
-      signed_expansions(above, rows, signs, columns, 0, count) == 0
-    }
-  } else {
+  if terms > 0 {
     expansions_cancel(above, rows, signs, columns, terms - 1)
     weight = minor(above, columns.without(terms - 1))
     prove every count in 0..=rows.size {
@@ -168,6 +159,5 @@ pub proof fn either_row_may_go(rows: [Crossing], signs: [Int], columns: [Int]) {
     }
 
     a_row_may_go_last(rows[..last], 0, columns)
-    prove rows[..last].without(0) == middle and rows[1..][..last - 1] == middle
   }
 }

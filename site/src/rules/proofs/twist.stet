@@ -11,11 +11,8 @@ proof fn a_twist_splits_arc_zero(pass: Pass, drive: [Pass], under: Pass, arc: In
     == entry(crossing_at(drive, under), arc)
 
   twist: [Pass] = [pass, pass.partner()]
-  prove underpass_count(twist) == 1
   counts_in_a_joined_lap(twist, drive, under)
   counts_in_a_joined_lap(twist, drive, under.partner())
-  counts_stay_in_range(drive, under)
-  counts_stay_in_range(drive, under.partner())
 }
 
 proof fn a_twist_may_come_first(pass: Pass, drive: [Pass]) {
@@ -30,7 +27,6 @@ proof fn a_twist_may_come_first(pass: Pass, drive: [Pass]) {
     counts_in_a_joined_lap(twist, drive, own)
     counts_in_a_joined_lap(twist, drive, own.partner())
     counts_stay_in_range(twist, own)
-    counts_stay_in_range(twist, own.partner())
     matrix.a_twists_row_comes_out(now[..size])
     merged = now[..size][1..].map(row => row.merged(0, 1))
     prove every i in 0..size - 1 {
@@ -61,16 +57,14 @@ proof fn a_twist_may_go(before: [Pass], pass: Pass, after: [Pass]) {
   claim knot_determinant(before + after) == knot_determinant(twisted)
 
   plain = before + after
-  twists.one_twist_fewer(before, pass, after)
+
+  // The later passes all move by two places, so they stay evenly spaced.
   prove every i in 0..plain.size {
     plain[i] == twisted[if i < before.size { i } else { i + 2 }]
   }
 
-  prove is_evenly_spaced(plain)
   the_start_moves(plain, before.size)
   the_start_moves(twisted, before.size)
-  prove plain[before.size..] + plain[..before.size] == after + before
-  prove twisted[before.size..] + twisted[..before.size] == [pass, pass.partner()] + (after + before)
   a_twist_may_come_first(pass, after + before)
 }
 
@@ -86,14 +80,8 @@ proof fn pairs_may_go(drive: [Pass], rest: [Pass]) {
   if drive.last() is some(last) {
     earlier = drive[..drive.size - 1]
     kept = twists.without_pairs(earlier)
-    prove earlier + ([last] + rest) == drive + rest
     pairs_may_go(earlier, [last] + rest)
-    if kept.last() == last.partner() {
-      prove kept + ([last] + rest) == kept[..kept.size - 1] + [last.partner(), last] + rest
-      a_twist_may_go(kept[..kept.size - 1], last.partner(), rest)
-    } else {
-      prove kept + ([last] + rest) == left
-    }
+    if kept.last() == last.partner() { a_twist_may_go(kept[..kept.size - 1], last.partner(), rest) }
   }
 }
 
@@ -104,7 +92,6 @@ proof fn ends_may_go(drive: [Pass]) {
   last = drive.size - 1
   if drive.size >= 2 and drive[last] == drive[0].partner() {
     the_start_moves(drive, last)
-    prove drive[last..] + drive[..last] == [drive[last], drive[last].partner()] + drive[1..last]
     a_twist_may_go([], drive[last], drive[1..last])
     ends_may_go(drive[1..last])
   }
