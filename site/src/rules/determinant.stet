@@ -1,7 +1,5 @@
 // The determinant of a knot, worked out exactly in whole numbers.
-import ./matrix {
-  Crossing, Matrix, absolute_minor, entry, has_room, holds, leading_minor, most_rows,
-}
+import ./matrix { Crossing, Matrix, absolute_minor, entry, holds, leading_minor, most_rows }
 import ./twists { Pass, is_evenly_spaced, is_new_to, is_paired, untwist, untwisted, with_twist }
 
 part proofs/arcs, proofs/start, proofs/twist
@@ -34,6 +32,7 @@ spec fn underpasses_before(drive: [Pass], pass: Pass) -> Int {
   underpass_count(drive[..drive.find(pass) else 0])
 }
 
+// Every road on the map is proved to meet this.
 pub spec fn is_measurable(drive: [Pass]) -> Bool {
   is_paired(drive) and drive.size <= 2 * most_rows
 }
@@ -42,6 +41,7 @@ pub fn determinant(drive: [Pass]) -> Int {
   proved require is_measurable(drive)
   claim result == knot_determinant(untwisted(drive))
   claim never panics
+  claim terminates
 
   proof twists.untwisting_keeps_pairs(drive)
   diagram_determinant(untwist(drive))
@@ -110,44 +110,39 @@ fn crossing_matrix(drive: [Pass]) -> Matrix {
   underpasses = drive.filter(pass => not pass.is_over)
   size = underpasses.size
   var matrix = List.filled(size, List.filled(size, i128(0))), arc = 0
-  proof underpasses_are_distinct(drive)
   for at, pass in drive {
     invariant arc == arc_after(drive, at)
-    invariant matrix.size == size and has_room(matrix, size)
-    invariant every i in 0..size {
-      every j in 0..size { matrix[i][j] == entry_so_far(drive, at, underpasses[i], j) }
-    }
+    invariant is_filled_up_to(matrix, drive, at)
 
     proof one_more_pass(drive, at)
     row = underpasses.find(Pass { ..pass, is_over: false })
       else panic("a crossing has no underpass")
-    prove every i in 0..size { (underpasses[i].crossing == pass.crossing) == (i == row) }
-    prove every j in 0..size { -2 <= matrix[row][j] <= 2 }
-    prove 0 <= arc < size <= matrix[row].size
-    spec (before, arc_before) = (matrix, arc)
-    if pass.is_over {
-      matrix[row][arc] += 2
-    } else {
-      matrix[row][arc] -= 1
-      arc = (arc + 1) % size
-      matrix[row][arc] -= 1
-    }
-
-    prove arc == arc_after(drive, at + 1)
-    prove every i in 0..size { i == row or matrix[i] == before[i] }
-    prove every j in 0..size {
-      matrix[row][j] - before[row][j]
-        == if pass.is_over { 2 * Int(j == arc) } else { -Int(j == arc_before) - Int(j == arc) }
-    }
-
-    prove every i in 0..size {
-      every j in 0..size {
-        matrix[i][j] == entry_so_far(drive, at + 1, underpasses[i], j)
-      }
-    } by {
-      a_pass_adds_to_its_row(drive, at, underpasses[i], j)
-    }
+    spec before = matrix
+    arc = write_pass(edit matrix[row], pass, arc)
+    proof one_more_is_filled(before, drive, at, row, matrix[row])
   }
 
   matrix
+}
+
+// Returns the arc that the car is on afterward.
+fn write_pass(edit row: List<i128>, pass: Pass, arc: Int) -> Int {
+  proved require 0 <= arc < row.size and every number in row { -2 <= number <= 2 }
+  claim row.size == old row.size and result == if pass.is_over { arc } else { (arc + 1) % row.size }
+  claim every j in 0..row.size {
+    row[j] - old row[j]
+      == if pass.is_over { 2 * Int(j == arc) } else { -Int(j == arc) - Int(j == result) }
+  }
+
+  claim never panics
+
+  if pass.is_over {
+    row[arc] += 2
+    return arc
+  }
+
+  next = (arc + 1) % row.size
+  row[arc] -= 1
+  row[next] -= 1
+  next
 }

@@ -5,6 +5,8 @@ part of determinant
 spec fn entry_so_far(drive: [Pass], driven: Int, under: Pass, arc: Int) -> Int {
   opaque
 
+  claim -2 <= result <= 2
+
   row = crossing_at(drive, under)
   from_above = if (drive.find(under.partner()) else 0) < driven {
     2 * Int(arc == row.over)
@@ -57,6 +59,42 @@ proof fn a_pass_adds_to_its_row(drive: [Pass], at: Int, under: Pass, arc: Int) {
     } else {
       0
     }
+}
+
+spec fn is_filled_up_to(matrix: Matrix, drive: [Pass], driven: Int) -> Bool {
+  unders = drive.filter(pass => not pass.is_over)
+  matrix.size == unders.size and every i in 0..unders.size {
+    matrix[i].size == unders.size
+      and every j in 0..unders.size { matrix[i][j] == entry_so_far(drive, driven, unders[i], j) }
+  }
+}
+
+proof fn one_more_is_filled(matrix: Matrix, drive: [Pass], at: Int, row: Int, written: List<i128>) {
+  spec unders = drive.filter(pass => not pass.is_over)
+
+  require is_paired(drive) and 0 <= at < drive.size and is_filled_up_to(matrix, drive, at)
+  require 0 <= row < unders.size and unders[row].crossing == drive[at].crossing
+  require written.size == unders.size and every j in 0..written.size {
+    (was_on, is_on) = (Int(j == arc_after(drive, at)), Int(j == arc_after(drive, at + 1)))
+    written[j] - matrix[row][j] == if drive[at].is_over { 2 * was_on } else { -was_on - is_on }
+  }
+
+  claim is_filled_up_to(matrix.with_item_at(row, written), drive, at + 1)
+
+  underpasses_are_distinct(drive)
+  prove every under in unders { drive.has(under) and not under.is_over }
+  prove every i in 0..unders.size { (unders[i].crossing == drive[at].crossing) == (i == row) }
+  prove every j in 0..unders.size { written[j] == entry_so_far(drive, at + 1, unders[row], j) } by {
+    a_pass_adds_to_its_row(drive, at, unders[row], j)
+  }
+
+  prove every i in 0..unders.size {
+    every j in 0..unders.size {
+      i == row or matrix[i][j] == entry_so_far(drive, at + 1, unders[i], j)
+    }
+  } by {
+    a_pass_adds_to_its_row(drive, at, unders[i], j)
+  }
 }
 
 proof fn half_are_underpasses(drive: [Pass]) {
