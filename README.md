@@ -18,15 +18,30 @@ It's a page of HTML and SVG with no server, written in Stet. Stet's pages are ex
 
 ## The rules that it keeps
 
-**Adding a simple twist never changes a road's determinant.** This is proved for a road's list of crossings, wherever the twist goes in it and whichever way it turns (determinant.stet). It holds because twists are taken out before the arithmetic. These are only tested: reading that list off the tiles, that it doesn't matter where a lap starts or which way it runs, and that the Twist tool adds just a twist.
+**Adding a simple twist never changes a road's determinant.**
+- Proved: a twist changes nothing, wherever it goes in a road's list of crossings and whichever way it turns. That holds for the code, which takes twists out first, and for the textbook's matrix with the twist left in. Nor does it matter where a lap starts (determinant.stet).
+- Proved: the Twist tool either does nothing, or turns a bend into a crossing with a loop of three new bends, and changes no other road's tile (tools.stet).
+- Only tested: that the lap over those new tiles then has one more crossing and the same number, which bends can be twisted, and that it doesn't matter which way a lap runs.
 
-**The determinant is calculated in whole numbers.** It uses only integers, and an overflow would stop the calculation rather than give a wrong number. That it's the right number is only tested: against known knots, against Kauffman's bracket on generated maps, and on a road of 48 crossings.
+**The determinant is calculated in whole numbers.**
+- Proved: each closed road that's found follows the tiles, meets each of its crossings once from above and once from below, and has at most 50 of them (road.stet).
+- Proved: for every such road, the calculation ends, nothing overflows or panics, every division is exact, and the result is the determinant that the Guidebook defines (road.stet, matrix.stet).
+- Only tested: that every closed road is found, and only once, and that a tile is drawn with the right strand on top. The definition itself is tested against known knots, against Kauffman's bracket on maps of up to nine crossings, and against Goeritz's matrix on generated roads that fill the map. That it's unchanged by sliding one strand over another is taken from knot theory.
 
-**A badge is awarded only for a number that's new to the collection.** It's proved that a collection never has a number twice, that an award adds a badge exactly when its number is new, and that it never loses or replaces one (souvenirs.stet). Offering each closed road's number, and saving the collection, are only tested.
+**A badge is awarded only for a number that's new to the collection.**
+- Proved: a collection never has a number twice, an award adds a badge exactly when its number is new, and it never loses or replaces one (souvenirs.stet). The page's one announcement of a new souvenir only follows such an award (app.stet). That last proof rests on Stet's experimental model of a page.
+- Checked at run time: a saved collection is checked for repeats as it's read. If it's damaged, it's proved that no number that was picked out of the text is lost. Picking them out is only tested.
+- Only tested: offering each closed road's number, saving the collection, and sharing it between tabs. A browser has no lock on its storage, so if two tabs save within a few milliseconds, one badge may be lost.
 
-**A result of one is never claimed as proof that the road is unknotted.** It's proved that the verdict is "undecided" exactly when the determinant is 1, and that its words then say that the number can't tell a plain ring from some true knots (verdict.stet). That the page shows those words is only tested.
+**A result of one is never claimed as proof that the road is unknotted.**
+- Proved: the verdict is "undecided" exactly when the determinant is 1, and its words then say that the number can't tell a plain ring from some true knots (verdict.stet).
+- Only tested: what the page shows. For six roads that give 1, every word on the page is checked against a list, from the closing of the road until the cord is taut (undecided.tests). So a new phrase on the page has to be added there.
 
-It's also proved that no tile's road forks, and that when the verdict says which knots a road must be among, it leaves out none of those in the table that fit. The table itself was entered by hand.
+**A knot is only named when that's certain.**
+- Proved: a headline names a knot only if no other in the table fits, and a list of possible knots leaves out none that does. Past seven crossings, the words give a name only as an example (verdict.stet).
+- Only tested: that the signpost counts the crossings rightly and shows those words, and the table itself. Each row is checked against a list of crossings that ties its knot, and the table's numbers against those of every reduced, alternating drawing of up to seven crossings. Which name goes with which list was entered by hand, with no published table to compare.
+
+It's also proved that no tile's road forks.
 
 The rest is only tested. That includes the cord, which is a simulation in floating point: tests read the crossings off the tightened cord, and check that they give the road's determinant. A cord could snag, so one that stays tangled is no proof of a knot.
 
@@ -37,9 +52,10 @@ The rest is only tested. That includes the cord, which is a simulation in floati
 - A knot is named only if nothing else fits its determinant and its crossings, and only if it has at most seven of those, apart from twists. Mirror images count as one knot.
 - A new strand goes over an old one. If the stroke closes the road, the crossings that it made are woven over and under by turns, since otherwise no doodle would ever be knotted.
 - The map and the badges are saved in the browser, and shared by its tabs. Undo doesn't take a badge back.
+- A damaged collection keeps each badge whose entry and number can still be read, and the first of any two for one number. A badge that has lost its map still counts as won. The next save sets the damaged text aside, under `badges.replaced` or `badges.unread`.
 
 ## The code
 
-In site/src, rules/ has plain functions and all of the claims, state/ has what the page remembers, and views/ draws it.
+In site/src, rules/ has plain functions and their claims, rules/proofs/ has the longer lemmas, state/ has what the page remembers, and views/ draws it.
 
 The page uses Stet's look, icons, dialog, menus, toasts, shortcuts and undo. It leaves out extra/zoomable, since a drag on the map has to lay road and not pan, and tooltips, since a finger can't hover. Each tool's hint is under the map instead. The buttons that choose a road aren't widgets/tabs, since they change the sky and the car as well as one panel.
