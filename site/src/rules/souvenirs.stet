@@ -39,7 +39,11 @@ pub fn Collection.award(edit self, badge: Badge) -> Bool {
 // Reads a saved collection. If it's damaged, this keeps each badge that can still be made out,
 // since one that was dropped would be awarded again. It gives none if there's no such badge.
 pub fn Collection.recover(text: Str) -> Collection? {
-  claim if json.try_decode<Collection>(text) is some(whole) { result == whole }
+  claim if json.try_decode<Collection>(text) is some(whole) {
+    result == whole
+  } else {
+    every badge in legible_badges(text) { result is some(kept) and kept.has(badge.determinant) }
+  }
 
   if json.try_decode<Collection>(text) is some(whole) { return whole }
   found = legible_badges(text)
