@@ -44,6 +44,14 @@ test "twists lengthen the road, and leave its number and its name alone" {
   expect determinant(tab) == "3" and headline(tab) == "You tied the trefoil!"
 }
 
+test "a drag with Twist in hand doesn't cut the road" {
+  tab = open_page()
+  close_gap(tab)
+  tab.click("Twist")
+  drag(tab, [(8, 2), (7, 2), (7, 1)])
+  expect determinant(tab) == "3" and figures(tab) == "30 km, 4 crossings, 1 simple twist"
+}
+
 test "a road can be built a piece at a time" {
   tab = open_page()
   tab.click("Straight")
