@@ -68,7 +68,7 @@ pub fn can_twist(land: Board, cell: Cell) -> Bool { twist_loop(land, cell) is no
 
 // A bend has become a crossing, and no other road has changed. A car that comes in as it used to
 // goes round three new bends, back through the crossing, and out as it used to.
-spec fn is_twisted_at(after: Board, before: Board, cell: Cell) -> Bool {
+pub spec fn is_twisted_at(after: Board, before: Board, cell: Cell) -> Bool {
   strand = before.at(cell).first else return false
   (first, second_way) = round_new_bend(after, before, cell, opposite(strand.from)) else return false
   (second, third_way) = round_new_bend(after, before, first, second_way) else return false

@@ -2,13 +2,10 @@
 // changes when a gesture ends, so one that's interrupted leaves nothing behind.
 import ../rules/board { Board, Cell }
 import ../rules/geometry { Point, cell_size, middle }
-import ../rules/stroke { Stroke }
+import ../rules/gesture { Gesture }
 import ../rules/tile { Side }
 import ../rules/tools { Tool, tapped }
 import ./country
-
-// `touched` keeps the cells that the stroke has backed out of, too.
-type Gesture { pointer: Int, stroke: Stroke, touched: Set<Cell> }
 
 // This stands in for a pointer's id when the keys make a gesture.
 const keyboard = -1
@@ -19,15 +16,8 @@ var gesture: Gesture? = none
 
 // The map as it would be if the gesture ended now, unless it's still only a tap.
 pub live preview: Board = match @gesture {
-  some(drag) if drag.touched.size > 1 => drag.outcome(country.land, @tool)
+  some(drag) if not drag.is_tap() => drag.outcome(country.land, @tool)
   else => country.land
-}
-
-fn Gesture.outcome(self, take land: Board, used: Tool) -> Board {
-  if @touched.size == 1 { return tapped(land, @stroke.head(), used) }
-  if used != :erase { return @stroke.laid_on(land) }
-  for cell in @touched { land.put(cell, :meadow) }
-  land
 }
 
 pub fn pick(next: Tool) {
@@ -41,14 +31,11 @@ pub fn cancel() { @gesture = none }
 pub fn press(pointer: Int, at: Point) {
   if @gesture is some(other) and other.pointer != pointer { return }
   cell = Cell(at.x.to_int_clamped(0, board.columns - 1), at.y.to_int_clamped(0, board.rows - 1))
-  @gesture = Gesture { pointer, stroke: Stroke(cell), touched: Set.of([cell]) }
+  @gesture = Gesture(pointer, cell)
 }
 
 pub fn move(pointer: Int, to: Point) {
-  if edit @gesture is some(drag) and drag.pointer == pointer {
-    drag.stroke.chase(to.x, to.y)
-    for cell in drag.stroke.cells { drag.touched.add(cell) }
-  }
+  if edit @gesture is some(drag) and drag.pointer == pointer { drag.chase(to.x, to.y) }
 }
 
 pub fn release(pointer: Int) {
