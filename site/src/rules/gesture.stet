@@ -25,7 +25,7 @@ pub fn Gesture.outcome(self, take land: Board, tool: Tool) -> Board {
     if can_twist(land, start) { is_twisted_at(result, land, start) } else { result == land }
   }
 
-  if @is_tap() { return tapped(land, @stroke.cells[0], tool) }
+  if @is_tap() or tool == :twist { return tapped(land, @stroke.cells[0], tool) }
   if tool != :erase { return @stroke.laid_on(land) }
   for cell in @touched { land.put(cell, :meadow) }
   land

@@ -57,8 +57,8 @@ view Mathematics() {
 view Keys() {
   <h3>"Keys"</h3>
   <p>
-    "On the map, the arrows move a cursor, Enter taps, and Shift with an arrow lays road. Escape "
-    "abandons a drag."
+    "On the map, the arrows move a cursor, Enter taps, and Shift with an arrow drags to the next "
+    "field. Escape abandons a drag."
   </p>
   <shortcuts.Sheet class="keys" commands={keys.commands}/>
 }
