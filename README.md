@@ -20,7 +20,7 @@ It's a page of HTML and SVG with no server, written in Stet. Stet's pages are ex
 
 **Adding a simple twist never changes a road's determinant.**
 - Proved: a twist changes nothing, wherever it goes in a road's list of crossings and whichever way it turns. That holds for the code, which takes twists out first, and for the textbook's matrix with the twist left in. Nor does it matter where a lap starts (determinant.stet).
-- Proved: a tap or a drag with the Twist tool either does nothing, or turns the bend that was pressed into a crossing with a loop of three new bends, and changes no other road's tile (tools.stet, gesture.stet).
+- Proved: a tap or a drag with the Twist tool either does nothing, or turns the bend that was pressed into a crossing with a loop of three new bends, and changes no other field (tools.stet, gesture.stet).
 - Only tested: that the lap over those new tiles then has one more crossing and the same number, which bends can be twisted, and that it doesn't matter which way a lap runs.
 
 **The determinant is calculated in whole numbers.**

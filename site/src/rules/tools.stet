@@ -66,8 +66,8 @@ fn bend_between(from: Side, to: Side) -> Tile {
 
 pub fn can_twist(land: Board, cell: Cell) -> Bool { twist_loop(land, cell) is not none }
 
-// A bend has become a crossing, and no other road has changed. A car that comes in as it used to
-// goes round three new bends, back through the crossing, and out as it used to.
+// A bend has become a crossing. A car that comes in as it used to goes round three new bends, back
+// through the crossing, and out as it used to. No other field has changed.
 pub spec fn is_twisted_at(after: Board, before: Board, cell: Cell) -> Bool {
   strand = before.at(cell).first else return false
   (first, second_way) = round_new_bend(after, before, cell, opposite(strand.from)) else return false
@@ -78,7 +78,7 @@ pub spec fn is_twisted_at(after: Board, before: Board, cell: Cell) -> Bool {
     and third.neighbor(way_back) == cell
     and way_back == strand.to
     and every other: Cell {
-      other == cell or before.at(other) == :meadow or after.at(other) == before.at(other)
+      [cell, first, second, third].has(other) or after.at(other) == before.at(other)
     }
 }
 
