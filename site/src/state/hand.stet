@@ -46,6 +46,10 @@ pub fn release(pointer: Int) {
   cancel()
 }
 
+pub fn interrupt(pointer: Int) {
+  if @gesture?.pointer == pointer { cancel() }
+}
+
 pub fn move_cursor(side: Side) { @cursor = @cursor.neighbor(side) else @cursor }
 
 pub fn tap_cursor() { country.build(tapped(country.land, @cursor, @tool)) }

@@ -16,7 +16,11 @@ pub view Flight(road: Road) {
   var replays = 0
   var roll = Vector.zero()
   var is_still = false
-  var is_held = false
+  var holding_pointer: Int? = none
+
+  fn let_go(pointer: Int) {
+    if @holding_pointer == pointer { @holding_pointer = none }
+  }
 
   task fly {
     restart on road, @replays
@@ -46,10 +50,16 @@ pub view Flight(road: Road) {
   </svg>
   <div
     class="grip"
-    on.pointerdown={@is_held = event.button == 0}
-    on.pointermove={if @is_held { @roll += Vector { x: event.dx, y: event.dy, z: 0.0 } / 80.0 }}
-    on.pointerup={@is_held = false}
-    on.pointercancel={@is_held = false}
+    on.pointerdown={
+      if event.button == 0 and @holding_pointer is none { @holding_pointer = event.id }
+    }
+    on.pointermove={
+      if @holding_pointer == event.id {
+        @roll += Vector { x: event.dx, y: event.dy, z: 0.0 } / 80.0
+      }
+    }
+    on.pointerup={let_go(event.id)}
+    on.pointercancel={let_go(event.id)}
   ></div>
   <p class="caption">
     if @cord.is_taut() { "Taut. Drag to turn it." } else { "Pulling tight…" }

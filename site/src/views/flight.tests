@@ -72,11 +72,16 @@ test "changing the road in mid-flight starts a new cord, and opening it takes th
   expect tab.count(css(".rope")) == 0
 }
 
-test "with reduced motion the cord appears taut, and a drag still turns it" {
+fn open_still_trefoil() -> BrowserTab {
   tab = open_page()
   tab.set_reduced_motion(true)
   close_gap(tab)
   wait(1s)
+  tab
+}
+
+test "with reduced motion the cord appears taut, and a drag still turns it" {
+  tab = open_still_trefoil()
   before = drawn_rope(tab)
   expect before.all(point => point.y < 400.0) and seen_determinant(before) == 3
   tab.point_at(css(".grip"), 200.0, 100.0)
@@ -86,4 +91,17 @@ test "with reduced motion the cord appears taut, and a drag still turns it" {
   tab.pointer_up()
   after = drawn_rope(tab)
   expect after != before and seen_determinant(after) == 3
+}
+
+test "a second pointer neither turns the cord nor takes it out of the first one's hand" {
+  tab = open_still_trefoil()
+  before = drawn_rope(tab)
+  tab.point_at(css(".grip"), 200.0, 100.0)
+  tab.pointer_down()
+  tab.finger_down(css(".grip"), 400.0, 100.0)
+  tab.finger_move(css(".grip"), 460.0, 100.0)
+  if each(false, true) { tab.cancel_touch() } else { tab.finger_up() }
+  expect drawn_rope(tab) == before
+  tab.point_at(css(".grip"), 240.0, 110.0)
+  expect drawn_rope(tab) != before
 }

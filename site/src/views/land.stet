@@ -23,7 +23,7 @@ pub view Land() {
     on.pointerdown={if event.button == 0 { hand.press(event.id, in_cells(event)) }}
     on.pointermove={hand.move(event.id, in_cells(event))}
     on.pointerup={hand.release(event.id)}
-    on.pointercancel={hand.cancel()}
+    on.pointercancel={hand.interrupt(event.id)}
   >
     <Fields/>
     <Scenery land={hand.preview}/>
