@@ -105,3 +105,18 @@ test "a second pointer neither turns the cord nor takes it out of the first one'
   tab.point_at(css(".grip"), 240.0, 110.0)
   expect drawn_rope(tab) != before
 }
+
+test "the cord comes after the map, and each arrow turns it as a drag that way would" {
+  (key, dx, dy) =
+    each(("right", 20.0, 0.0), ("left", -20.0, 0.0), ("up", 0.0, -20.0), ("down", 0.0, 20.0))
+  tab = open_still_trefoil()
+  before = drawn_rope(tab)
+  tab.press_in(css(".land"), "tab")
+  tab.press(key)
+  expect drawn_rope(tab) != before
+  tab.point_at(css(".grip"), 200.0 + dx, 100.0 + dy)
+  tab.pointer_down()
+  tab.point_at(css(".grip"), 200.0, 100.0)
+  tab.pointer_up()
+  expect drawn_rope(tab) == before
+}
