@@ -1,5 +1,5 @@
-import test_tabs { css }
-import ../player { begin_drag, determinant, lanes, open_page }
+import test_tabs { BrowserTab, css, wait }
+import ../player { begin_drag, close_gap, determinant, lanes, open_page }
 
 with test_tabs
 
@@ -35,4 +35,31 @@ test "Escape or a shortcut abandons a drag" {
   tab.press(each("escape", "8", "ctrl+z"))
   tab.pointer_up()
   expect lanes(tab) == 24
+}
+
+test "whatever answers to a drag, anywhere in the picture, is a stop for Tab too" {
+  set_time_limit(120s)
+  tab = open_page()
+  tab.set_reduced_motion(true)
+  close_gap(tab)
+  wait(1s)
+  stage = tab.bounding_box(css(".stage"))
+  for row in 0..8 {
+    for column in 0..3 {
+      (x, y) = (stage.width * (F64(column) + 0.5) / 3.0, stage.height * (F64(row) + 0.5) / 8.0)
+      before = picture(tab)
+      tab.point_at(css(".stage"), x, y)
+      tab.pointer_down()
+      tab.point_at(css(".stage"), x + 70.0, y)
+      tab.pointer_up()
+      if picture(tab) != before {
+        expect tab.count(css(`[tabindex="0"]:hover, button:hover`)) == 1
+      }
+    }
+  }
+}
+
+fn picture(tab: BrowserTab) -> (Text, Int, Text?) {
+  piece = css(".rope g:first-child :first-child")
+  (tab.screen(), lanes(tab), if tab.count(piece) == 0 { none } else { tab.attribute(piece, "d") })
 }
