@@ -12,7 +12,7 @@ It's a page of HTML and SVG with no server, written in Stet. Stet's pages are ex
 
 - **Drag** across the fields to lay a road, or pick a piece and tap to place it. A second tap turns it.
 - **Tap a crossing** with Draw to swap which strand is on top. **Twist** adds a curl to a bend.
-- **Drag the knot** in the sky to turn it, and **tap a badge** to bring back the map that won it.
+- **Drag the knot** in the sky to turn it, or Tab to it and use the arrows. **Tap a badge** to bring back the map that won it.
 - **Roads to finish** has five to start from. Impostor's Gorge is a true knot whose determinant is 1.
 - The **Guidebook** explains the number, and lists the keys.
 

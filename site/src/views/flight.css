@@ -4,6 +4,7 @@
 .flight { pointer-events: none; will-change: transform }
 .grip { aspect-ratio: 3; cursor: grab; touch-action: pan-y }
 .grip:active { cursor: grabbing }
+.grip:focus-visible { outline: 3px solid var(--ink); outline-offset: -3px; border-radius: 14px }
 
 .caption, button { position: absolute; top: 0.6rem; margin: 0 }
 .caption { left: 0.9rem; color: #1d3f52; font-weight: 600; line-height: 1.8rem; pointer-events: none }

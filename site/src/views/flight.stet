@@ -4,11 +4,15 @@ import ../rules/ascent { end_of_twirl, posed, pulls_due }
 import ../rules/cord { Cord, Vector }
 import ../rules/geometry { land_height, land_width, sky_height }
 import ../rules/road { Road }
+import ./keys
 import ./motion { Frames, prefers_stillness }
 import ./rope { Rope }
 
 // With reduced motion, the cord is tightened out of sight, by this many pulls in each frame.
 const hurried_pulls = 40
+
+// An arrow key turns the cord as far as a drag of this many pixels.
+const arrow_pixels = 20.0
 
 pub view Flight(road: Road) {
   var cord = Cord(road)
@@ -17,6 +21,15 @@ pub view Flight(road: Road) {
   var roll = Vector.zero()
   var is_still = false
   var holding_pointer: Int? = none
+
+  fn turn(dx: F64, dy: F64) { @roll += Vector { x: dx, y: dy, z: 0.0 } / 80.0 }
+
+  fn turn_by_key(event: KeyEvent) {
+    side = keys.arrow(event.key) else return
+    if keys.is_shortcut(event) { return }
+    turn(F64(side.dx) * arrow_pixels, F64(side.dy) * arrow_pixels)
+    event.prevent_default()
+  }
 
   fn let_go(pointer: Int) {
     if @holding_pointer == pointer { @holding_pointer = none }
@@ -50,14 +63,14 @@ pub view Flight(road: Road) {
   </svg>
   <div
     class="grip"
+    role="application"
+    tabindex="0"
+    aria-label="Turn the cord"
+    on.keydown={turn_by_key(event)}
     on.pointerdown={
       if event.button == 0 and @holding_pointer is none { @holding_pointer = event.id }
     }
-    on.pointermove={
-      if @holding_pointer == event.id {
-        @roll += Vector { x: event.dx, y: event.dy, z: 0.0 } / 80.0
-      }
-    }
+    on.pointermove={if @holding_pointer == event.id { turn(event.dx, event.dy) }}
     on.pointerup={let_go(event.id)}
     on.pointercancel={let_go(event.id)}
   ></div>

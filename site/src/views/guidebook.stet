@@ -58,7 +58,7 @@ view Keys() {
   <h3>"Keys"</h3>
   <p>
     "On the map, the arrows move a cursor, Enter taps, and Shift with an arrow drags to the next "
-    "field. Escape abandons a drag."
+    "field. Escape abandons a drag. Tab goes on to the cord in the sky, which the arrows turn."
   </p>
   <shortcuts.Sheet class="keys" commands={keys.commands}/>
 }

@@ -35,7 +35,7 @@ pub fn press_anywhere(event: KeyEvent) {
   }
 }
 
-table arrow(name: Str) -> Side? {
+pub table arrow(name: Str) -> Side? {
   "ArrowUp"    => :north
   "ArrowRight" => :east
   "ArrowDown"  => :south
@@ -43,8 +43,10 @@ table arrow(name: Str) -> Side? {
   else         => none
 }
 
+pub fn is_shortcut(event: KeyEvent) -> Bool { event.ctrl or event.meta or event.alt }
+
 pub fn press_on_map(event: KeyEvent) {
-  if event.ctrl or event.meta or event.alt { return }
+  if is_shortcut(event) { return }
   match arrow(event.key) {
     some(side) if event.shift => hand.drag_cursor(side)
     some(side) => hand.move_cursor(side)
