@@ -69,6 +69,7 @@ test "a damaged collection keeps its badges, and none of them is awarded again" 
   damaged = each(
     "\{\"badges\":[{three},{three},{five}]}",
     "\{\"badges\":[{three},null,{five}]}",
+    "\{\"badgez\":[{three},{five}]}",
     "\{\"badges\":[{three},{five},\{\"determinant\":1",
   )
 
