@@ -36,13 +36,20 @@ pub fn Collection.award(edit self, badge: Badge) -> Bool {
   true
 }
 
+// The earlier badges stand as they were, no number is lost, and no badge is made up.
+spec fn Collection.is_union(self, earlier: Collection, others: [Badge]) -> Bool {
+  earlier.badges.size <= @badges.size
+    and (every i, badge in earlier.badges { @badges[i] == badge })
+    and (every badge in others { @has(badge.determinant) })
+    and (every i in earlier.badges.size..@badges.size { others.has(@badges[i]) })
+}
+
 // Reads a saved collection. If it's damaged, this keeps each badge that can still be made out,
 // since one that was dropped would be awarded again. It gives none if there's no such badge.
 pub fn Collection.recover(text: Str) -> Collection? {
+  claim every badge in legible_badges(text) { result is some(kept) and kept.has(badge.determinant) }
   claim if json.try_decode<Collection>(text) is some(whole) {
-    result == whole
-  } else {
-    every badge in legible_badges(text) { result is some(kept) and kept.has(badge.determinant) }
+    result is some(kept) and kept.is_union(whole, legible_badges(text))
   }
 
   if json.try_decode<Collection>(text) is some(whole) { return whole }

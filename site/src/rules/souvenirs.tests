@@ -50,3 +50,17 @@ test "a saved collection that's cut short keeps just the badges that are whole" 
     expect Collection.recover(left) == if whole == 0 { none } else { collected(numbers[..whole]) }
   }
 }
+
+test "wherever a saved collection is damaged, the badges that weren't touched are kept" {
+  collection = collected([3, 153, 5])
+  text = json.encode(collection)
+  smudge = each("", "x", "7", " ", ",", ":", `"`, `\`, `{`, `}`, "[", "]")
+  for at in 0..text.size {
+    damaged = text[..at] + smudge + text[at + 1..]
+    for badge in collection.badges {
+      if damaged.contains(json.encode(badge)) {
+        expect Collection.recover(damaged) is some(kept) and kept.badges.has(badge)
+      }
+    }
+  }
+}
