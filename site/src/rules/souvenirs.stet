@@ -36,6 +36,14 @@ pub fn Collection.award(edit self, badge: Badge) -> Bool {
   true
 }
 
+pub fn Collection.joined(self, others: [Badge]) -> Collection {
+  claim result.is_union(self, others)
+
+  var collection = self
+  for badge in others { _ = collection.award(badge) }
+  collection
+}
+
 // The earlier badges stand as they were, no number is lost, and no badge is made up.
 spec fn Collection.is_union(self, earlier: Collection, others: [Badge]) -> Bool {
   earlier.badges.size <= @badges.size
@@ -52,9 +60,10 @@ pub fn Collection.recover(text: Str) -> Collection? {
     result is some(kept) and kept.is_union(whole, legible_badges(text))
   }
 
-  if json.try_decode<Collection>(text) is some(whole) { return whole }
-  found = legible_badges(text)
-  if found.is_empty() { none } else { gathered(found) }
+  // Damaged text may still decode, since an unknown field is skipped.
+  (decoded, found) = (json.try_decode<Collection>(text), legible_badges(text))
+  if decoded is none and found.is_empty() { return none }
+  (decoded else Collection()).joined(found)
 }
 
 // A badge needs only its number to count as won.
@@ -68,16 +77,6 @@ fn legible_badges(text: Str) -> List<Badge> {
     json.try_decode<Badge>(entry)
       else Badge { determinant: (try json.try_decode<Remnant>(entry)).determinant, sketch: "" }
   })
-}
-
-fn gathered(found: [Badge]) -> Collection {
-  // No number is lost, and no badge is made up.
-  claim every badge in found { result.has(badge.determinant) }
-  claim every badge in result.badges { found.has(badge) }
-
-  var collection = Collection()
-  for badge in found { _ = collection.award(badge) }
-  collection
 }
 
 // The smallest numbers that are still to be found. A knot's determinant is always odd.
