@@ -1,9 +1,7 @@
 import test_tabs { BrowserTab, css }
-import ../player { close_gap, determinant, draw_ring, open_page, tap }
+import ../player { badges, close_gap, determinant, draw_ring, open_page, tap }
 
 with test_tabs
-
-fn badges(tab: BrowserTab) -> List<Text> { tab.texts(css(".enamel text")) }
 
 test "each new number earns a badge, and they're shown in order" {
   tab = open_page()
