@@ -31,7 +31,7 @@ It's a page of HTML and SVG with no server, written in Stet. Stet's pages are ex
 **A badge is awarded only for a number that's new to the collection.**
 - Proved: a collection never has a number twice, an award adds a badge exactly when its number is new, and it never loses or replaces one (souvenirs.stet). The page's one announcement of a new souvenir only follows such an award (app.stet). That last proof rests on Stet's experimental model of a page.
 - Checked at run time: a saved collection is checked for repeats as it's read. If it's damaged, it's proved that no number that was picked out of the text is lost. Picking them out is only tested.
-- Only tested: offering each closed road's number, saving the collection, and sharing it between tabs. A browser has no lock on its storage, so if two tabs save within a few milliseconds, one badge may be lost.
+- Only tested: offering each closed road's number, saving the collection, and sharing it between tabs, in games where saves are refused or taken back (glovebox.tests).
 
 **A result of one is never claimed as proof that the road is unknotted.**
 - Proved: the verdict is "undecided" exactly when the determinant is 1, and its words then say that the number can't tell a plain ring from some true knots (verdict.stet).
@@ -52,6 +52,7 @@ The rest is only tested. That includes the cord, which is a simulation in floati
 - A knot is named only if nothing else fits its determinant and its crossings, and only if it has at most seven of those, apart from twists. Mirror images count as one knot.
 - A new strand goes over an old one. If the stroke closes the road, the crossings that it made are woven over and under by turns, since otherwise no doodle would ever be knotted.
 - The map and the badges are saved in the browser, and shared by its tabs. Undo doesn't take a badge back.
+- Each badge is saved in the collection and in a record of its own, so it outlasts a killed browser, or two tabs that save at once. If there's no room, each move tries again.
 - A damaged collection keeps each badge whose entry and number can still be read, and the first of any two for one number. A badge that has lost its map still counts as won. The next save sets the damaged text aside, under `badges.replaced` or `badges.unread`.
 
 ## The code

@@ -42,6 +42,7 @@ pub fn go_forward() {
 fn show(next: Board) {
   fresh = closed_roads(next).filter(road => not @roads.has(road))
   @saved.set(next.sketch())
+  glovebox.retry_failed_saves()
   for road in fresh { glovebox.collect(road, next) }
   if fresh.max_by(road => road.steps.size) is some(road) { feature(road) }
 }
