@@ -1,3 +1,4 @@
+import random
 import test_tabs { css }
 import ../player { badges, close_gap, determinant, open_page, tap }
 
@@ -30,40 +31,41 @@ test "a badge that there was no room for is saved with the next move" {
 }
 
 // Swapping these crossings of the Grand Tour gives several numbers, and some of them twice.
-const crossings = [(6, 2), (7, 2), (5, 3)]
+const crossings = [(6, 2), (7, 2), (5, 3), (6, 3), (7, 3), (6, 4)]
 
-type Crossing = Int where 0 <= it < 3
-type Mishap = nothing | no_room | overwritten(is_heard: Bool)
-data Turn { crossing: Crossing, mishap: Mishap, reloads: Bool }
+type Mishap = nothing | no_room | overwritten | overwritten_unheard
 
-test "whatever befalls the saves, each number has its badge, and is announced once" (
-  turns: [Turn; 5],
-) {
+// A game takes seconds in Chromium, so this draws a few long ones.
+test "whatever befalls the saves, each number has its badge, and is announced once" {
   set_time_limit(120s)
+  var rng = random.new(each(1, 2, 3, 4))
   tab = open_page()
   tab.click("Roads to finish")
   tab.click("The Grand Tour")
   tap(tab, 9, 5)
   tab.click(css(".toast button"))
   var found = Set.of([determinant(tab)])
-  for turn in turns {
+  for _ in 0..10 {
+    (column, row) = crossings[rng.below(crossings.size)]
+    mishap = Mishap.all[rng.below(Mishap.all.size)]
     earlier_save = tab.stored(:local, "badges")
-    tab.set_storage_full(turn.mishap == :no_room)
-    tap(tab, crossings[turn.crossing].0, crossings[turn.crossing].1)
+    tab.set_storage_full(mishap == :no_room)
+    tap(tab, column, row)
     is_new = not found.has(determinant(tab))
     found.add(determinant(tab))
     expect tab.count(css(".toast")) == Int(is_new)
     if is_new { tab.click(css(".toast button")) }
-    match turn.mishap {
+    match mishap {
       :nothing => {}
       :no_room => {
         tab.set_storage_full(false)
         tap(tab, 0, 0)
       }
-      :overwritten(is_heard) => tab.store(:local, "badges", earlier_save, is_heard: is_heard)
+      :overwritten => tab.store(:local, "badges", earlier_save)
+      :overwritten_unheard => tab.store(:local, "badges", earlier_save, is_heard: false)
     }
 
-    if turn.reloads { tab.reload() }
+    if rng.below(3) == 0 { tab.reload() }
     expect Set.of(badges(tab)) == found
   }
 }
