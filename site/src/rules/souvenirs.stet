@@ -36,7 +36,7 @@ pub fn Collection.award(edit self, badge: Badge) -> Bool {
   true
 }
 
-pub fn Collection.joined(self, others: [Badge]) -> Collection {
+pub fn Collection.joined(take self, others: [Badge]) -> Collection {
   claim result.is_union(self, others)
 
   var collection = self
