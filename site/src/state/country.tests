@@ -33,6 +33,14 @@ test "the map outlasts a reload, and one that can't be read gives way to the fir
   expect lanes(tab) == 24
 }
 
+test "a map that can't be read is set aside by the next save" {
+  tab = open_page()
+  tab.store(:local, "map", `"╭╮x\n╰╯"`)
+  tab.reload()
+  close_gap(tab)
+  expect tab.stored(:local, "map.unread") == `"╭╮x\n╰╯"`
+}
+
 test "another tab's road shows here, and can't be undone from here" {
   (here, there) = (open_page(), open_page())
   close_gap(here)
