@@ -12,9 +12,9 @@ var history = undo.History<Board>.new()
 var chosen: Road? = none
 
 // Undo mustn't wipe out what another tab has built.
-live saved = storage.slot("map", first_map.sketch(), on.outside_change: @history.clear())
+live saved = storage.slot("map", first_map, on.outside_change: @history.clear())
 
-pub live land = Board.from_sketch(@saved.value) else first_map
+pub live land = @saved.value
 pub live roads = closed_roads(@land)
 pub live featured: Road? = @roads.first_where(road => road == @chosen) else @roads.first()
 pub live can_undo = @history.can_undo()
@@ -41,7 +41,7 @@ pub fn go_forward() {
 // A road that has just closed or changed may earn a badge, and becomes the featured one.
 fn show(next: Board) {
   fresh = closed_roads(next).filter(road => not @roads.has(road))
-  @saved.set(next.sketch())
+  @saved.set(next)
   glovebox.retry_failed_saves()
   for road in fresh { glovebox.collect(road, next) }
   if fresh.max_by(road => road.steps.size) is some(road) { feature(road) }
