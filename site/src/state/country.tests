@@ -1,5 +1,5 @@
 import test_tabs
-import ../player { close_gap, determinant, draw_ring, lanes, open_page, tap }
+import ../player { close_gap, determinant, drag, draw_ring, lanes, open_page, tap }
 
 with test_tabs
 
@@ -53,4 +53,16 @@ test "roads can still be built when the browser won't save them" {
   tab.set_storage_full(true)
   close_gap(tab)
   expect determinant(tab) == "3"
+}
+
+test "a look at a badge doesn't cost the road that was being built" {
+  tab = open_page()
+  close_gap(tab)
+  tab.click("Clear")
+  drag(tab, [(0, 0), (9, 0)])
+  tab.click("Revisit badge 3")
+  tab.reload()
+  expect tab.is_enabled("Undo")
+  tab.click("Undo")
+  expect lanes(tab) == 10
 }
