@@ -1,4 +1,5 @@
-import test_tabs
+import random
+import test_tabs { BrowserTab, css }
 import ../player { close_gap, determinant, drag, draw_ring, lanes, open_page, tap }
 
 with test_tabs
@@ -65,4 +66,40 @@ test "a look at a badge doesn't cost the road that was being built" {
   expect tab.is_enabled("Undo")
   tab.click("Undo")
   expect lanes(tab) == 10
+}
+
+type Move = lay | clear | open_tour | revisit_badge | reload
+
+// This is enough to tell apart the maps that those moves make.
+fn look(tab: BrowserTab) -> (Int, Int) {
+  (lanes(tab), tab.count(css(".land .bridge, .land .paved")))
+}
+
+test "whatever replaces a map, in whichever tab, Undo leads back to it, and Redo returns" {
+  set_time_limit(120s)
+  var rng = random.new(each(1, 2, 3))
+  tabs = [open_page(), open_page()]
+  close_gap(tabs[0])
+  var seen: List<(Int, Int)> = [look(tabs[0])]
+  for turn in 0..12 {
+    tab = tabs[rng.below(2)]
+    match Move.all[rng.below(Move.all.size)] {
+      :lay => tap(tab, turn, 6)
+      :clear => if tab.is_enabled("Clear") { tab.click("Clear") }
+      :open_tour => for label in ["Roads to finish", "The Grand Tour"] { tab.click(label) }
+      :revisit_badge => tab.click("Revisit badge 3")
+      :reload => tab.reload()
+    }
+
+    if look(tab) != seen.last() { seen.push(look(tab)) }
+  }
+
+  for (button, maps) in [("Undo", seen.reversed()), ("Redo", seen)] {
+    for expected in maps[1..] {
+      tab = tabs[rng.below(2)]
+      expect tab.is_enabled(button)
+      tab.click(button)
+      expect look(tab) == expected
+    }
+  }
 }
