@@ -41,7 +41,7 @@ It's a page of HTML and SVG with no server, written in Stet. Stet's pages are ex
 - Proved: a headline names a knot only if no other in the table fits, and a list of possible knots leaves out none that does. Past seven crossings, the words give a name only as an example (verdict.stet).
 - Only tested: that the signpost counts the crossings rightly and shows those words, and the table itself. Each row is checked against a list of crossings that ties its knot, and the table's numbers against those of every reduced, alternating drawing of up to seven crossings. Which name goes with which list was entered by hand, with no published table to compare.
 
-It's also proved that no tile's road forks.
+It's also proved that no tile's road forks, that building keeps the old map as a step, and that Undo and Redo lose no step (journal.stet). Saving those steps is only tested.
 
 The rest is only tested. That includes the cord, which is a simulation in floating point: tests read the crossings off the tightened cord, and check that they give the road's determinant. A cord could snag, so one that stays tangled is no proof of a knot.
 
@@ -51,7 +51,8 @@ The rest is only tested. That includes the cord, which is a simulation in floati
 - A 1 earns a badge like any other number, and is undecided even for a road with no crossings. The ready-made roads earn badges too.
 - A knot is named only if nothing else fits its determinant and its crossings, and only if it has at most seven of those, apart from twists. Mirror images count as one knot.
 - A new strand goes over an old one. If the stroke closes the road, the crossings that it made are woven over and under by turns, since otherwise no doodle would ever be knotted.
-- The map and the badges are saved in the browser, and shared by its tabs. Undo doesn't take a badge back.
+- The map, its last 1,000 steps and the badges are saved in the browser, and shared by its tabs. A badge's map or a ready-made road replaces the player's, and Undo brings that back, even after a reload. Undo takes back the latest step, whichever tab made it, but never a badge.
+- A saved map that can't be read is set aside by the next move, under `journal.unread`.
 - Each badge is saved in the collection and in a record of its own, so it outlasts a killed browser, or two tabs that save at once. If there's no room, each move tries again.
 - A damaged collection keeps each badge whose entry and number can still be read, and the first of any two for one number. A badge that has lost its map still counts as won. The next save sets the damaged text aside, under `badges.replaced` or `badges.unread`.
 
@@ -59,4 +60,4 @@ The rest is only tested. That includes the cord, which is a simulation in floati
 
 In site/src, rules/ has plain functions and their claims, rules/proofs/ has the longer lemmas, state/ has what the page remembers, and views/ draws it.
 
-The page uses Stet's look, icons, dialog, menus, toasts, shortcuts and undo. It leaves out extra/zoomable, since a drag on the map has to lay road and not pan, and tooltips, since a finger can't hover. Each tool's hint is under the map instead. The buttons that choose a road aren't widgets/tabs, since they change the sky and the car as well as one panel.
+The page uses Stet's look, icons, dialog, menus, toasts and shortcuts. It leaves out extra/undo, whose history can't be saved, extra/zoomable, since a drag on the map has to lay road and not pan, and tooltips, since a finger can't hover. Each tool's hint is under the map instead. The buttons that choose a road aren't widgets/tabs, since they change the sky and the car as well as one panel.

@@ -1,8 +1,8 @@
-import json
 import test_tabs { css }
 import ./rules/tangles { largest }
 import ./player {
-  begin_drag, close_gap, determinant, drag, draw_ring, figures, headline, lanes, open_page, tap,
+  begin_drag, close_gap, determinant, drag, draw_ring, figures, headline, lanes, open_page,
+  store_map, tap,
 }
 
 with test_tabs
@@ -122,7 +122,7 @@ test "the guidebook warns about a 1, and keeps the keys from the map" {
 test "the largest number fits a phone, and so does its badge" {
   tab = open_page()
   tab.resize(360, 740)
-  tab.store(:local, "map", json.encode(largest.sketch()))
+  store_map(tab, largest.sketch())
   tap(tab, 1, 1)
   tap(tab, 1, 1)
   expect determinant(tab) == "1,606,806,171" and tab.is_visible("Revisit badge 1606806171")

@@ -28,9 +28,14 @@ pub fn close_gap(tab: BrowserTab) { drag(tab, [(5, 5), (8, 5)]) }
 
 pub fn draw_ring(tab: BrowserTab) { drag(tab, [(0, 0), (1, 0), (1, 1), (0, 1), (0, 0)]) }
 
+// Saves a map as another tab would.
+pub fn store_map(tab: BrowserTab, sketch: Str) {
+  tab.store(:local, "journal", json.fill(`{"land":?}`, sketch))
+}
+
 // Undo brings the map back as if the player had just built it.
 pub fn build(tab: BrowserTab, sketch: Str) {
-  tab.store(:local, "map", json.encode(sketch))
+  store_map(tab, sketch)
   tab.click("Clear")
   tab.click("Undo")
 }

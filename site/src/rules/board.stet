@@ -63,8 +63,13 @@ pub fn Board.from_sketch(sketch: Str) -> Board? {
 }
 
 // A board is saved as its sketch.
-pub Board is Shown { fn text(self) -> Text { @sketch() } }
-pub Board is FromText { fn read(text: Str) -> Board? { Board.from_sketch(text) } }
+pub Board is Shown {
+  fn text(self) -> Text { @sketch() }
+}
+
+pub Board is FromText {
+  fn read(text: Str) -> Board? { Board.from_sketch(text) }
+}
 
 // For a sketch that's written in the program.
 pub fn sketched(sketch: Str) -> Board { Board.from_sketch(sketch) else panic("a sketch is wrong") }

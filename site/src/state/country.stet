@@ -1,48 +1,35 @@
 // The map as it stands, its history, and the road on it that's being looked at.
 import storage
-import extra/undo
 import ../rules/tours { Tour }
 import ./glovebox
 import ../rules/board { Board }
+import ../rules/journal { Journal }
 import ../rules/road { Road, closed_roads }
 
-const first_map = Tour.clover.map()
-
-var history = undo.History<Board>.new()
 var chosen: Road? = none
 
-// Undo mustn't wipe out what another tab has built.
-live saved = storage.slot("map", first_map, on.outside_change: @history.clear())
+// Earlier versions saved the map by itself. It's only read, to start a journal from.
+live first_map = storage.slot("map", Tour.clover.map())
+live saved = storage.slot("journal", Journal(@first_map.value))
 
-pub live land = @saved.value
+pub live land = @saved.value.land
 pub live roads = closed_roads(@land)
 pub live featured: Road? = @roads.first_where(road => road == @chosen) else @roads.first()
-pub live can_undo = @history.can_undo()
-pub live can_redo = @history.can_redo()
+pub live can_undo = @saved.value.can_undo()
+pub live can_redo = @saved.value.can_redo()
 
 pub fn feature(road: Road) { @chosen = road }
 
-pub fn build(next: Board) {
-  if next == @land { return }
-  @history.record(@land)
-  show(next)
-}
-
-pub fn go_back() {
-  var earlier = copy @land
-  if @history.undo(edit earlier) { show(earlier) }
-}
-
-pub fn go_forward() {
-  var later = copy @land
-  if @history.redo(edit later) { show(later) }
-}
+pub fn build(next: Board) { change(journal => journal.build(next)) }
+pub fn go_back() { change(journal => journal.undo()) }
+pub fn go_forward() { change(journal => journal.redo()) }
 
 // A road that has just closed or changed may earn a badge, and becomes the featured one.
-fn show(next: Board) {
-  fresh = closed_roads(next).filter(road => not @roads.has(road))
-  @saved.set(next)
+fn change(step: pure fn(edit Journal)) {
+  known = copy @roads
+  @saved.change(step)
+  fresh = @roads.filter(road => not known.has(road))
   glovebox.retry_failed_saves()
-  for road in fresh { glovebox.collect(road, next) }
+  for road in fresh { glovebox.collect(road, @land) }
   if fresh.max_by(road => road.steps.size) is some(road) { feature(road) }
 }

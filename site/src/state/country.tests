@@ -1,6 +1,6 @@
 import random
 import test_tabs { BrowserTab, css }
-import ../player { close_gap, determinant, drag, draw_ring, lanes, open_page, tap }
+import ../player { close_gap, determinant, drag, draw_ring, lanes, open_page, store_map, tap }
 
 with test_tabs
 
@@ -29,24 +29,37 @@ test "the map outlasts a reload, and one that can't be read gives way to the fir
   close_gap(tab)
   tab.reload()
   expect determinant(tab) == "3"
-  tab.store(:local, "map", `"not a map"`)
+  store_map(tab, "not a map")
   tab.reload()
   expect lanes(tab) == 24
 }
 
 test "a map that can't be read is set aside by the next save" {
   tab = open_page()
-  tab.store(:local, "map", `"╭╮x\n╰╯"`)
+  store_map(tab, "╭╮x\n╰╯")
   tab.reload()
   close_gap(tab)
-  expect tab.stored(:local, "map.unread") == `"╭╮x\n╰╯"`
+  expect tab.stored(:local, "journal.unread") == `{"land":"╭╮x\n╰╯"}`
 }
 
-test "another tab's road shows here, and can't be undone from here" {
+test "a map that an earlier version saved is built on, and left as it was" {
+  tab = open_page()
+  tab.store(:local, "map", `"╭╮\n╰╯"`)
+  tab.reload()
+  tap(tab, 11, 6)
+  tab.reload()
+  expect lanes(tab) == 5 and tab.stored(:local, "map") == `"╭╮\n╰╯"`
+}
+
+test "another tab's road shows here, and is a step of its own to undo and redo" {
   (here, there) = (open_page(), open_page())
   close_gap(here)
   draw_ring(there)
-  expect lanes(here) == 30 and here.is_disabled("Undo")
+  expect lanes(here) == 30
+  here.click("Undo")
+  expect lanes(here) == 26 and lanes(there) == 26
+  there.click("Redo")
+  expect lanes(here) == 30
 }
 
 test "roads can still be built when the browser won't save them" {

@@ -1,5 +1,5 @@
 import test_tabs { BrowserTab, css }
-import ../player { badges, close_gap, determinant, draw_ring, open_page, tap }
+import ../player { badges, close_gap, determinant, draw_ring, open_page, store_map, tap }
 
 with test_tabs
 
@@ -47,7 +47,7 @@ test "a badge outlasts its road, and brings it back" {
 
 test "one piece that closes two roads earns both badges" {
   tab = open_page()
-  tab.store(:local, "map", `".╭╮\n╭═║╮\n╰║╯│\n.╰─.╮\n...╰╯"`)
+  store_map(tab, ".╭╮\n╭═║╮\n╰║╯│\n.╰─.╮\n...╰╯")
   tab.click("Two bends")
   tap(tab, 3, 3)
   expect badges(tab) == ["1", "3"]

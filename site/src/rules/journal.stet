@@ -1,0 +1,55 @@
+// The map together with its history. They're saved as one, so no save replaces a map without
+// keeping the way back to it.
+import json { Json }
+import ./board { Board }
+
+const most_steps = 1000
+
+// Undo and Redo each take the last of their list.
+pub type Journal { pub readonly land: Board, earlier: List<Board> = [], later: List<Board> = [] }
+pub Journal is Json
+
+pub fn Journal.new(land: Board) -> Journal { Journal { land } }
+pub fn Journal.can_undo(self) -> Bool { not @earlier.is_empty() }
+pub fn Journal.can_redo(self) -> Bool { not @later.is_empty() }
+
+pub fn Journal.build(edit self, next: Board) {
+  // The map that's replaced becomes the latest step, and a thousand steps are kept.
+  spec steps = old @earlier + [old @land]
+  claim @land == next
+  claim if next == old @land {
+    identical(self, old self)
+  } else {
+    @earlier == steps[max(steps.size - 1000, 0)..] and @later.is_empty()
+  }
+
+  if next == @land { return }
+  @earlier.push(replace(edit @land, next))
+  @earlier.remove_range(0, max(@earlier.size - most_steps, 0))
+  @later.clear()
+}
+
+pub fn Journal.undo(edit self) {
+  claim if (old @earlier).is_empty() {
+    identical(self, old self)
+  } else {
+    is_a_step_behind(self, old self)
+  }
+
+  if @earlier.pop() is some(previous) { @later.push(replace(edit @land, previous)) }
+}
+
+pub fn Journal.redo(edit self) {
+  claim if (old @later).is_empty() {
+    identical(self, old self)
+  } else {
+    is_a_step_behind(old self, self)
+  }
+
+  if @later.pop() is some(next) { @earlier.push(replace(edit @land, next)) }
+}
+
+// Both have the same maps in the same order, so moving between them loses none.
+spec fn is_a_step_behind(first: Journal, second: Journal) -> Bool {
+  second.earlier == first.earlier + [first.land] and first.later == second.later + [second.land]
+}
