@@ -62,6 +62,13 @@ test "another tab's road shows here, and is a step of its own to undo and redo" 
   expect lanes(here) == 30
 }
 
+test "a tab that has slept through another's road doesn't build over it" {
+  tab = open_page()
+  tab.store(:local, "journal", `{"land":"╭╮\n╰╯"}`, is_heard: false)
+  tap(tab, 11, 6)
+  expect lanes(tab) == 5
+}
+
 test "roads can still be built when the browser won't save them" {
   tab = open_page()
   tab.set_storage_full(true)
