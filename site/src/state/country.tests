@@ -1,5 +1,5 @@
 import random
-import test_tabs { BrowserTab, css }
+import test_tabs { BrowserTab, css, open_tab }
 import ../player { close_gap, determinant, drag, draw_ring, lanes, open_page, store_map, tap }
 
 with test_tabs
@@ -64,9 +64,32 @@ test "another tab's road shows here, and is a step of its own to undo and redo" 
 
 test "a tab that has slept through another's road doesn't build over it" {
   tab = open_page()
-  tab.store(:local, "journal", `{"land":"╭╮\n╰╯"}`, is_heard: false)
+  store_map(tab, "╭╮\n╰╯", is_heard: false)
   tap(tab, 11, 6)
   expect lanes(tab) == 5
+}
+
+type Edit = tap | drag | enter | shift_arrow | undo
+
+test "each kind of edit saves the same, whether or not the tab heard the save before it" {
+  kind = each(Edit.tap, :drag, :enter, :shift_arrow, :undo)
+  saves = [true, false].map(is_heard => {
+    tab = open_tab("/", browser: "heard: {is_heard}")
+    tap(tab, 11, 0)
+    store_map(tab, "╭╮\n╰╯", is_heard: is_heard)
+    match kind {
+      :tap => tap(tab, 1, 1)
+      :drag => drag(tab, [(1, 1), (4, 1)])
+      :enter => tab.press("enter")
+      :shift_arrow => tab.press("shift+down")
+      :undo => tab.press("ctrl+z")
+    }
+
+    tab.reload()
+    (lanes(tab), tab.count(css(".barrier")))
+  })
+
+  expect saves[0] == saves[1]
 }
 
 test "roads can still be built when the browser won't save them" {
