@@ -20,7 +20,9 @@ pub live can_redo = @saved.value.can_redo()
 
 pub fn feature(road: Road) { @chosen = road }
 
-pub fn build(next: Board) { change(journal => journal.build(next)) }
+// The plan is given the newest saved map, which this tab may not have heard of yet.
+pub fn build(plan: pure fn(Board) -> Board) { change(journal => journal.build(plan(journal.land))) }
+
 pub fn go_back() { change(journal => journal.undo()) }
 pub fn go_forward() { change(journal => journal.redo()) }
 

@@ -4,7 +4,7 @@ import ../rules/board { Board, Cell }
 import ../rules/geometry { Point, cell_size, middle }
 import ../rules/gesture { Gesture }
 import ../rules/tile { Side }
-import ../rules/tools { Tool, tapped }
+import ../rules/tools { Tool }
 import ./country
 
 // This stands in for a pointer's id when the keys make a gesture.
@@ -42,8 +42,13 @@ pub fn release(pointer: Int) {
   ended = @gesture else return
   if ended.pointer != pointer { return }
   @cursor = ended.stroke.head()
-  country.build(ended.outcome(country.land, @tool))
+  finish(ended)
   cancel()
+}
+
+fn finish(ended: Gesture) {
+  used = @tool
+  country.build(land => ended.outcome(land, used))
 }
 
 pub fn interrupt(pointer: Int) {
@@ -52,7 +57,7 @@ pub fn interrupt(pointer: Int) {
 
 pub fn move_cursor(side: Side) { @cursor = @cursor.neighbor(side) else @cursor }
 
-pub fn tap_cursor() { country.build(tapped(country.land, @cursor, @tool)) }
+pub fn tap_cursor() { finish(Gesture(keyboard, @cursor)) }
 
 // Does what a drag of one cell would.
 pub fn drag_cursor(side: Side) {

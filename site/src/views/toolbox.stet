@@ -48,7 +48,7 @@ pub view Toolbox() {
       label="Clear"
       icon={icons.trash_2}
       disabled={country.land.is_empty()}
-      on.click={country.build(Board())}
+      on.click={country.build(_ => Board())}
     />
   </div>
 }
