@@ -34,6 +34,14 @@ test "the map outlasts a reload, and one that can't be read gives way to the fir
   expect lanes(tab) == 24
 }
 
+test "the map outlasts a killed browser, which takes back its latest local saves" {
+  tab = open_page()
+  close_gap(tab)
+  for name in tab.stored_keys(:local) { tab.store(:local, name, none, is_heard: false) }
+  tab.reload()
+  expect determinant(tab) == "3"
+}
+
 test "a map that can't be read is set aside by the next save" {
   tab = open_page()
   store_map(tab, "╭╮x\n╰╯")
