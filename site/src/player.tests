@@ -30,7 +30,7 @@ pub fn draw_ring(tab: BrowserTab) { drag(tab, [(0, 0), (1, 0), (1, 1), (0, 1), (
 
 // Saves a map as another tab would.
 pub fn store_map(tab: BrowserTab, sketch: Str, is_heard: Bool = true) {
-  tab.store(:local, "journal", json.fill(`{"land":?}`, sketch), is_heard: is_heard)
+  tab.store(:unsent, "journal", json.fill(`{"land":?}`, sketch), is_heard: is_heard)
 }
 
 // Undo brings the map back as if the player had just built it.

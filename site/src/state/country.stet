@@ -10,7 +10,9 @@ var chosen: Road? = none
 
 // Earlier versions saved the map by itself. It's only read, to start a journal from.
 live first_map = storage.slot("map", Tour.clover.map())
-live saved = storage.slot("journal", Journal(@first_map.value))
+
+// This area outlasts a killed browser.
+live saved = storage.slot("journal", Journal(@first_map.value), area: :unsent)
 
 pub live land = @saved.value.land
 pub live roads = closed_roads(@land)

@@ -47,7 +47,7 @@ test "a map that can't be read is set aside by the next save" {
   store_map(tab, "╭╮x\n╰╯")
   tab.reload()
   close_gap(tab)
-  expect tab.stored(:local, "journal.unread") == `{"land":"╭╮x\n╰╯"}`
+  expect tab.stored(:unsent, "journal.unread") == `{"land":"╭╮x\n╰╯"}`
 }
 
 test "a map that an earlier version saved is built on, and left as it was" {
