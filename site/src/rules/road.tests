@@ -1,4 +1,6 @@
+import random
 import ./board { sketched }
+import ./tile { Tile }
 import ./tangles { Junction, largest, tangle, trefoil }
 
 fn determinants(board: Board) -> List<Int> { closed_roads(board).map(road => road.determinant()) }
@@ -23,6 +25,42 @@ test "crossings with another road don't count" {
   roads = closed_roads(sketched("╭─╮\n│╭═╮\n╰═╯│\n.╰─╯"))
   expect roads.map(road => (road.crossing_count(), road.crosses_another()))
     == [(0, true), (0, true)]
+}
+
+// Takes up each strand that has a loose end, until only the closed roads' sides are left.
+fn sides_of_loops(board: Board) -> Set<(Cell, Side)> {
+  var left = Set.of(cells.flat_map(cell => Side.all.map(side => (cell, side))))
+  loop {
+    var kept = Set<(Cell, Side)>()
+    for (cell, side) in left {
+      exit = board.at(cell).exit(side) else continue
+      is_joined = [side, exit].all(
+        end => cell.neighbor(end) is some(next) and left.has((next, opposite(end)))
+      )
+      if is_joined { kept.add((cell, side)) }
+    }
+
+    if kept.size == left.size { return kept }
+    left = kept
+  }
+}
+
+test "among open roads and closed ones, every closed one is found, and only once" (seed: u32) {
+  set_time_limit(120s)
+  var rng = random.new(seed), board = largest
+  junctions = Tile.all.filter(tile => tile.second is not none)
+  for cell in cells.filter(place => largest.at(place).second is not none) {
+    board.put(cell, junctions[rng.below(junctions.size)])
+  }
+
+  for _ in 0..rng.below(4) {
+    board.put(cells[rng.below(cells.size)], Tile.all[rng.below(Tile.all.size)])
+  }
+
+  steps = closed_roads(board).flat_map(road => road.steps)
+  driven = steps.flat_map(step => [(step.cell, step.entry), (step.cell, step.exit)])
+  expected = sides_of_loops(board)
+  expect Set.of(driven) == expected and driven.size == expected.size
 }
 
 // The answer was worked out separately, with exact fractions.
