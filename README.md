@@ -29,9 +29,9 @@ It's a page of HTML and SVG with no server, written in Stet. Stet's pages are ex
 - Only tested: that every closed road is found, and only once, and that a tile is drawn with the right strand on top. The definition itself is tested against known knots, against Kauffman's bracket on maps of up to nine crossings, and against Goeritz's matrix on generated roads that fill the map. That it's unchanged by sliding one strand over another is taken from knot theory.
 
 **A badge is awarded only for a number that's new to the collection.**
-- Proved: a collection never has a number twice, an award adds a badge exactly when its number is new, and it never loses or replaces one (souvenirs.stet). The page's one announcement of a new souvenir only follows such an award (app.stet). That last proof rests on Stet's experimental model of a page.
-- Checked at run time: a saved collection is checked for repeats as it's read. If it's damaged, it's proved that no number that was picked out of the text is lost. Picking them out is only tested.
-- Only tested: offering each closed road's number, saving the collection, and sharing it between tabs, in games where saves are refused or taken back (glovebox.tests).
+- Proved: a collection never has a number twice, an award adds a badge exactly when its number is new, and it never loses or replaces one (souvenirs.stet). The page's one announcement of a new souvenir only follows such an award (app.stet). That last proof rests on Stet's experimental model of a page, and doesn't say which collection took the badge.
+- Checked at run time: a saved collection is checked for repeats as it's read. However it's damaged, it's proved that no number that was picked out of the text is lost. Picking them out is only tested.
+- Only tested: offering each closed road's number to the player's whole collection, saving that, and sharing it between tabs, in games where saves are refused or taken back (glovebox.tests).
 
 **A result of one is never claimed as proof that the road is unknotted.**
 - Proved: the verdict is "undecided" exactly when the determinant is 1, and its words then say that the number can't tell a plain ring from some true knots (verdict.stet).
@@ -39,7 +39,7 @@ It's a page of HTML and SVG with no server, written in Stet. Stet's pages are ex
 
 **A knot is only named when that's certain.**
 - Proved: a headline names a knot only if no other in the table fits, and a list of possible knots leaves out none that does. Past seven crossings, the words give a name only as an example (verdict.stet).
-- Only tested: that the signpost counts the crossings rightly and shows those words, and the table itself. Each row is checked against a list of crossings that ties its knot, and the table's numbers against those of every reduced, alternating drawing of up to seven crossings. Which name goes with which list was entered by hand, with no published table to compare.
+- Only tested: that the signpost counts the crossings rightly and shows those words, how a list is put into words, and the table itself. Each row is checked against a list of crossings that ties its knot, and the table's numbers against those of every reduced, alternating drawing of up to seven crossings. Which name goes with which list was entered by hand, with no published table to compare.
 
 It's also proved that no tile's road forks, that building keeps the old map as a step, and that Undo and Redo lose no step (journal.stet). Saving those steps is only tested.
 
