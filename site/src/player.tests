@@ -1,6 +1,8 @@
 // What a player does and sees, for the page's tests.
 import json
 import test_tabs { BrowserTab, css, open_tab }
+import ./rules/board { Board }
+import ./rules/journal { Journal }
 
 pub fn open_page() -> BrowserTab { open_tab("/") }
 
@@ -31,6 +33,10 @@ pub fn draw_ring(tab: BrowserTab) { drag(tab, [(0, 0), (1, 0), (1, 1), (0, 1), (
 // Saves a map as another tab would.
 pub fn store_map(tab: BrowserTab, sketch: Str, is_heard: Bool = true) {
   tab.store(:unsent, "journal", json.fill(`{"land":?}`, sketch), is_heard: is_heard)
+}
+
+pub fn saved_map(tab: BrowserTab) -> Board {
+  json.decode<Journal>(tab.stored(:unsent, "journal") else panic("no map is saved")).land
 }
 
 // Undo brings the map back as if the player had just built it.
