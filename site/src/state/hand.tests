@@ -1,6 +1,9 @@
 import test_tabs { BrowserTab, css }
-import ../player { begin_drag, close_gap, determinant, lanes, open_page, point, saved_map }
+import ../player {
+  begin_drag, close_gap, determinant, lanes, open_page, point, saved_map, store_map,
+}
 import ../rules/board { cells, sketched }
+import ../views/toolbox { Slot }
 
 with test_tabs
 
@@ -77,4 +80,70 @@ test "a finger that slides to the middle of the next field lays two straights" {
   tab.finger_move(css(".land"), 150.0, 50.0)
   tab.finger_up()
   expect saved_map(tab) == sketched("──")
+}
+
+type Pointer = finger | mouse
+
+const lone_bend = ".\n.╭"
+
+// Presses 1 px inside a corner of the lone bend's field, and goes through points that are so many
+// pixels outward from there. It gives the map that results, and where the cursor is.
+fn wander(
+  tab: BrowserTab,
+  pointer: Pointer,
+  corner: (F64, F64),
+  path: [(F64, F64)],
+) -> (Board, Text) {
+  store_map(tab, lone_bend)
+  scale = pixel(tab)
+  for i, (dx, dy) in [(0.0, 0.0)] + path {
+    x = 150.0 + corner.0 * (50.0 + (dx - 1.0) * scale)
+    y = 150.0 + corner.1 * (50.0 + (dy - 1.0) * scale)
+    match pointer {
+      :finger if i == 0 => tab.finger_down(css(".land"), x, y)
+      :finger => tab.finger_move(css(".land"), x, y)
+      :mouse => {
+        tab.point_at(css(".land"), x, y)
+        if i == 0 { tab.pointer_down() }
+      }
+    }
+  }
+
+  if pointer == :finger { tab.finger_up() } else { tab.pointer_up() }
+  (saved_map(tab), tab.texts(css(".whereabouts")).join(""))
+}
+
+const corners = [(1.0, 1.0), (-1.0, 1.0), (-1.0, -1.0), (1.0, -1.0)]
+
+// The last travels much more than 10 px in all, but never gets that far away.
+const slips: List<List<(F64, F64)>> = [
+  [(9.8, 0.0)],
+  [(0.0, 9.8)],
+  [(6.9, 6.9)],
+  [(9.0, 0.0), (-9.0, 0.0), (0.0, 9.0)],
+]
+
+test "with any tool, a press that stays within 10 px does just what a still tap does" {
+  set_time_limit(120s)
+  pointer = each(Pointer.finger, :mouse)
+  tab = open_phone()
+  for slot in Slot.all {
+    tab.click(slot.label)
+    still = wander(tab, pointer, corners[0], [])
+    for i, path in slips {
+      expect wander(tab, pointer, corners[(i + Int(slot)) % corners.size], path) == still
+    }
+  }
+}
+
+test "a press that has gone 10 px is a drag, even if it comes back" {
+  pointer = each(Pointer.finger, :mouse)
+  tab = open_phone()
+  expect wander(tab, pointer, corners[0], [(10.2, 0.0)]).0 == sketched(".\n.╭─")
+  expect wander(tab, pointer, corners[0], [(10.2, 0.0), (6.0, 0.0)]).0 == sketched(".\n.╭─")
+  expect wander(tab, pointer, corners[0], [(-7.3, -7.3), (0.0, 6.0)]).0 == sketched(".\n.╭\n.│")
+
+  // What it touched on the way counts too.
+  tab.click("Bend")
+  expect wander(tab, pointer, corners[0], [(6.0, 0.0), (-12.0, 0.0)]).0 == sketched(lone_bend)
 }
