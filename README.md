@@ -41,6 +41,10 @@ It's a page of HTML and SVG with no server, written in Stet. Stet's pages are ex
 - Proved: a headline names a knot only if no other in the table fits, and a list of possible knots leaves out none that does. Past seven crossings, the words give a name only as an example (verdict.stet).
 - Only tested: that the signpost counts the crossings rightly and shows those words, how a list is put into words, and the table itself. Each row is checked against a list of crossings that ties its knot, and the table's numbers against those of every reduced, alternating drawing of up to seven crossings. Which name goes with which list was entered by hand, with no published table to compare.
 
+**A press that stays less than 10 px from where it went down does exactly what a still tap there does.**
+- Proved: until a press has been 10 px away, it leaves the map and the cursor as a tap on its first field does, with any tool (gesture.stet).
+- Only tested: that the page passes on the right field and pixels, for a finger and a mouse, and that a press that has gone farther is a drag, even if it comes back (hand.tests). A pen runs the same code, but hasn't been tried.
+
 It's also proved that no tile's road forks, that building keeps the old map as a step, and that Undo and Redo lose no step (journal.stet). Saving those steps is only tested.
 
 The rest is only tested. That includes the cord, which is a simulation in floating point: tests read the crossings off the tightened cord, and check that they give the road's determinant. A cord could snag, so one that stays tangled is no proof of a knot.

@@ -1,21 +1,55 @@
 // What a tap or a drag does to the map, with each tool.
 import ./board { Board, Cell }
+import ./geometry { Point }
 import ./stroke { Stroke }
+import ./tile { Side }
 import ./tools { Tool, can_twist, is_twisted_at, tapped }
 
-// `touched` keeps the cells that the stroke has backed out of, too.
-pub type Gesture { pub readonly pointer: Int, pub readonly stroke: Stroke, touched: Set<Cell> }
+// A press is a tap until it gets this many pixels from where it went down.
+const drag_pixels = 10.0
 
-pub fn Gesture.new(pointer: Int, start: Cell) -> Gesture {
-  Gesture { pointer, stroke: Stroke(start), touched: Set.of([start]) }
+// Where a pointer is, on the map and on the screen.
+pub data Position { in_cells: Point, in_pixels: Point }
+
+pub type Gesture {
+  pub readonly pointer: Int,
+  stroke: Stroke,
+  // This keeps the cells that the stroke has backed out of, too.
+  touched: Set<Cell>,
+  // Where on the screen it went down, and whether it has ever been `drag_pixels` from there.
+  origin: Point,
+  has_strayed: Bool = false,
 }
 
-pub fn Gesture.is_tap(self) -> Bool { @touched.size == 1 }
+pub fn Gesture.new(pointer: Int, start: Cell, origin: Point = Point.zero()) -> Gesture {
+  claim result.stroke.cells[0] == start and identical(result.origin, origin)
+  claim not result.has_strayed
 
-// The point is measured in cells.
-pub fn Gesture.chase(edit self, x: F64, y: F64) {
-  @stroke.chase(x, y)
+  Gesture { pointer, stroke: Stroke(start), touched: Set.of([start]), origin }
+}
+
+pub fn Gesture.is_tap(self) -> Bool { not @has_strayed or @touched.size == 1 }
+
+// Where it leaves the cursor.
+pub fn Gesture.end(self) -> Cell {
+  claim if not @has_strayed { result == @stroke.cells[0] }
+
+  if @is_tap() { @stroke.cells[0] } else { @stroke.head() }
+}
+
+pub fn Gesture.chase(edit self, to: Position) {
+  claim @stroke.cells[0] == old @stroke.cells[0] and identical(@origin, old @origin)
+  claim @has_strayed == (old @has_strayed or (to.in_pixels - @origin).length() >= 10.0)
+
+  if (to.in_pixels - @origin).length() >= drag_pixels { @has_strayed = true }
+  @stroke.chase(to.in_cells.x, to.in_cells.y)
   for cell in @stroke.cells { @touched.add(cell) }
+}
+
+// A key drags by a whole cell.
+pub fn Gesture.step(edit self, side: Side) {
+  @has_strayed = true
+  if @stroke.step(side) { @touched.add(@stroke.head()) }
 }
 
 pub fn Gesture.outcome(self, take land: Board, tool: Tool) -> Board {
@@ -24,6 +58,9 @@ pub fn Gesture.outcome(self, take land: Board, tool: Tool) -> Board {
   claim if tool == :twist {
     if can_twist(land, start) { is_twisted_at(result, land, start) } else { result == land }
   }
+
+  // A press that has stayed close is a tap where it went down, whichever cells it has slipped into.
+  claim if not @has_strayed { result == tapped(land, start, tool) }
 
   if @is_tap() or tool == :twist { return tapped(land, @stroke.cells[0], tool) }
   if tool != :erase { return @stroke.laid_on(land) }

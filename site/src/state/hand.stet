@@ -1,8 +1,7 @@
 // The tool in the player's hand, and what they're in the middle of doing with it. The map only
 // changes when a gesture ends, so one that's interrupted leaves nothing behind.
 import ../rules/board { Board, Cell }
-import ../rules/geometry { Point, cell_size, middle }
-import ../rules/gesture { Gesture }
+import ../rules/gesture { Gesture, Position }
 import ../rules/tile { Side }
 import ../rules/tools { Tool }
 import ./country
@@ -27,21 +26,22 @@ pub fn pick(next: Tool) {
 
 pub fn cancel() { @gesture = none }
 
-// The points here are measured in cells. A second finger is ignored.
-pub fn press(pointer: Int, at: Point) {
+// A second finger is ignored.
+pub fn press(pointer: Int, at: Position) {
   if @gesture is some(other) and other.pointer != pointer { return }
-  cell = Cell(at.x.to_int_clamped(0, board.columns - 1), at.y.to_int_clamped(0, board.rows - 1))
-  @gesture = Gesture(pointer, cell)
+  (x, y) = (at.in_cells.x, at.in_cells.y)
+  cell = Cell(x.to_int_clamped(0, board.columns - 1), y.to_int_clamped(0, board.rows - 1))
+  @gesture = Gesture(pointer, cell, origin: at.in_pixels)
 }
 
-pub fn move(pointer: Int, to: Point) {
-  if edit @gesture is some(drag) and drag.pointer == pointer { drag.chase(to.x, to.y) }
+pub fn move(pointer: Int, to: Position) {
+  if edit @gesture is some(drag) and drag.pointer == pointer { drag.chase(to) }
 }
 
 pub fn release(pointer: Int) {
   ended = @gesture else return
   if ended.pointer != pointer { return }
-  @cursor = ended.stroke.head()
+  @cursor = ended.end()
   finish(ended)
   cancel()
 }
@@ -59,10 +59,11 @@ pub fn move_cursor(side: Side) { @cursor = @cursor.neighbor(side) else @cursor }
 
 pub fn tap_cursor() { finish(Gesture(keyboard, @cursor)) }
 
-// Does what a drag of one cell would.
+// Does what a drag of one cell would, unless a pointer is down.
 pub fn drag_cursor(side: Side) {
-  next = @cursor.neighbor(side) else return
-  press(keyboard, middle(@cursor) / cell_size)
-  move(keyboard, middle(next) / cell_size)
-  release(keyboard)
+  if @gesture is not none or @cursor.neighbor(side) is none { return }
+  var drag = Gesture(keyboard, @cursor)
+  drag.step(side)
+  @cursor = drag.end()
+  finish(drag)
 }

@@ -3,6 +3,7 @@ import ../player {
   begin_drag, close_gap, determinant, lanes, open_page, point, saved_map, store_map,
 }
 import ../rules/board { cells, sketched }
+import ../rules/geometry { middle }
 import ../views/toolbox { Slot }
 
 with test_tabs

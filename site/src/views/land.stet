@@ -1,6 +1,7 @@
 // The map, on which the roads are laid.
 import ../rules/board { Board, Cell, cells }
 import ../rules/geometry { Point, land_height, land_width, move_to }
+import ../rules/gesture { Position }
 import ../rules/road { closed_roads }
 import ../rules/tile { Side }
 import ../rules/tools { can_twist }
@@ -20,8 +21,8 @@ pub view Land() {
     tabindex="0"
     aria-label="The map"
     on.keydown={keys.press_on_map(event)}
-    on.pointerdown={if event.button == 0 { hand.press(event.id, in_cells(event)) }}
-    on.pointermove={hand.move(event.id, in_cells(event))}
+    on.pointerdown={if event.button == 0 { hand.press(event.id, position(event)) }}
+    on.pointermove={hand.move(event.id, position(event))}
     on.pointerup={hand.release(event.id)}
     on.pointercancel={hand.interrupt(event.id)}
   >
@@ -54,8 +55,11 @@ fn describe(land: Board, cell: Cell) -> Text {
   "{place}, {routes.join(if tile.is_crossing() { " over " } else { " and " })}"
 }
 
-fn in_cells(event: PointerEvent) -> Point {
-  Point { x: event.x, y: event.y } * (F64(board.columns) / event.width)
+fn position(event: PointerEvent) -> Position {
+  Position {
+    in_cells: Point { x: event.x, y: event.y } * (F64(board.columns) / event.width),
+    in_pixels: Point { x: event.client_x, y: event.client_y },
+  }
 }
 
 type Sides = Set<(Cell, Side)>
