@@ -1,6 +1,7 @@
 // The layout on a phone that's held sideways.
 import test_tabs { BoundingBox, BrowserTab, css, open_blank_tab, wait }
-import ./player { close_gap, determinant, headline, saved_map }
+import ./player { build, close_gap, determinant, headline, open_page, saved_map }
+import ./rules/tangles { largest, trefoil }
 import ./rules/tours { Tour }
 
 with test_tabs
@@ -65,4 +66,53 @@ test "a swipe beside the map reaches the tours, the Guidebook and the badges" {
   }
 
   expect tab.count(css("dialog")) == 0 and determinant(tab) == "3"
+}
+
+// These are always in view, and none covers another.
+const essentials = ".sky, .land, .hint, .toolbox button, h1, .determinant, .signpost h2, .toast"
+
+fn expect_a_fit_at_every_size(tab: BrowserTab) {
+  for (width, height) in [(667, 375), (667, 390), (740, 380), (812, 375), (844, 375), (844, 390)] {
+    tab.resize(width, height)
+    boxes = tab.bounding_boxes(css(essentials))
+    for i, box in boxes {
+      expect is_inside(box, sized(F64(width), F64(height)))
+      expect boxes[..i].filter(other => other.overlaps(box)) == []
+    }
+
+    expect tab.bounding_box(css(".land")).width >= 12.0 * 28.0
+    expect not tab.overflows_horizontally(css("html, .toolbox button, .signpost, .determinant"))
+  }
+}
+
+test "whatever the page has to say, it fits at every size from 667 × 375 to 844 × 390" {
+  set_time_limit(120s)
+  tab = open_sideways(sized(667.0, 375.0))
+  tab.set_reduced_motion(true)
+  expect_a_fit_at_every_size(tab)
+
+  // These have the most roads, a knot's name and the largest number, and each adds a toast.
+  rings = "{"╭╮".repeat(6)}\n{"╰╯".repeat(6)}\n".repeat(3)
+  for i, sketch in [rings, trefoil.sketch(), largest.sketch()] {
+    build(tab, sketch)
+    expect tab.count(css(".toast")) == i + 1
+    expect_a_fit_at_every_size(tab)
+  }
+}
+
+test "an upright phone has the tools under the map, and a desktop has them on its left" {
+  tab = open_page()
+  for (width, height, map_width) in [
+    (390, 800, 374.0), (900, 700, 704.0), (1280, 480, 512.0), (1280, 800, 788.0),
+  ] {
+    tab.resize(width, height)
+    [tools, map, sign] =
+      tab.bounding_boxes(css(".toolbox, .land, .signpost")) else panic("a part is missing")
+    expect map.width == map_width
+    if width < 1000 {
+      expect map.y + map.height < tools.y and tools.y + tools.height < sign.y
+    } else {
+      expect tools.x + tools.width < map.x and map.x + map.width < sign.x
+    }
+  }
 }
