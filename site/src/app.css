@@ -58,3 +58,30 @@ header p { margin-top: 0.4rem }
   header { grid-area: title }
   h1 { font-size: 1.4rem }
 }
+
+/* On a sideways phone, the stage fills the height and stays put, while the rest scrolls beside it. */
+@media (560px <= width <= 960px) and (height <= 480px) {
+  main {
+    --stage-width: min((100svh - 2.25rem) * 12 / 11, 100vw - 17rem);
+
+    grid-template: "stage tools" auto "stage panel" 1fr / var(--stage-width) minmax(0, 1fr);
+    gap: 0.375rem 0.5rem;
+    padding: 0.375rem;
+  }
+
+  .stage { position: sticky; top: 0.375rem }
+  .panel { display: flex; gap: 0.375rem; contain: none; overflow: visible; padding: 0 }
+  .row > :global(button) { flex: auto; padding-inline: 0.5rem; font-size: 0.8rem }
+  h1 { margin: 0; font-size: 1.05rem }
+  header p { display: none }
+
+  /* Three toasts fit under the signpost's number, clear of the map. */
+  main :global(.toasts) {
+    --toasts-inset: auto 0.375rem 0.375rem auto;
+
+    width: calc(100% - var(--stage-width) - 1.25rem);
+  }
+
+  main :global(.toast) { min-height: 0; gap: 0; padding: 0 0 0 0.5rem; font-size: 0.7rem }
+  main :global(.toast button) { min-height: 0; height: 1.6rem; margin: 0 }
+}

@@ -3,6 +3,7 @@ import test_tabs { BoundingBox, BrowserTab, css, open_blank_tab, wait }
 import ./player { build, close_gap, determinant, headline, open_page, saved_map }
 import ./rules/tangles { largest, trefoil }
 import ./rules/tours { Tour }
+import ./views/toolbox { Slot }
 
 with test_tabs
 
@@ -44,6 +45,12 @@ fn swipe_up(tab: BrowserTab, target: Str, y: F64) {
   tab.finger_up()
 }
 
+// A plain tap would scroll to its target first.
+fn tap_within(tab: BrowserTab, label: Str, frame: BoundingBox) {
+  expect is_inside(tab.bounding_box(label), frame)
+  tab.tap(label)
+}
+
 test "a swipe beside the map reaches the tours, the Guidebook and the badges" {
   set_time_limit(120s)
   window = each(sized(844.0, 390.0), sized(667.0, 375.0))
@@ -52,19 +59,16 @@ test "a swipe beside the map reaches the tours, the Guidebook and the badges" {
   close_gap(tab)
   wait(6s)
   swipe_up(tab, css(".signpost"), 100.0)
-  for label in ["Roads to finish", "The Grand Tour", "Guidebook"] {
-    expect is_inside(tab.bounding_box(label), window)
-    tab.tap(label)
-  }
-
+  tap_within(tab, "Roads to finish", window)
+  menu = tab.bounding_box(css(".floating-panel"))
+  expect is_inside(menu, window)
+  tap_within(tab, "The Grand Tour", menu)
   expect saved_map(tab) == Tour.grand.map()
+  tap_within(tab, "Guidebook", window)
   for _ in 0..3 { swipe_up(tab, css("dialog"), 280.0) }
   expect is_inside(tab.bounding_box(css("dialog .keys")), window)
-  for label in ["Close", "Revisit badge 3"] {
-    expect is_inside(tab.bounding_box(label), window)
-    tab.tap(label)
-  }
-
+  tap_within(tab, "Close", window)
+  tap_within(tab, "Revisit badge 3", window)
   expect tab.count(css("dialog")) == 0 and determinant(tab) == "3"
 }
 
@@ -89,7 +93,10 @@ test "whatever the page has to say, it fits at every size from 667 × 375 to 844
   set_time_limit(120s)
   tab = open_sideways(sized(667.0, 375.0))
   tab.set_reduced_motion(true)
-  expect_a_fit_at_every_size(tab)
+  for slot in Slot.all {
+    tab.click(slot.label)
+    expect_a_fit_at_every_size(tab)
+  }
 
   // These have the most roads, a knot's name and the largest number, and each adds a toast.
   rings = "{"╭╮".repeat(6)}\n{"╰╯".repeat(6)}\n".repeat(3)

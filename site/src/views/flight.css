@@ -14,3 +14,9 @@ button { right: 0.6rem }
   .caption { max-width: 4.5rem; font-size: 0.7rem; line-height: 1.2 }
   button { font-size: 0.7rem }
 }
+
+/* On a sideways phone, these keep to the corners, where the cord never reaches. */
+@media (560px <= width <= 960px) and (height <= 480px) {
+  .caption { top: 0.4rem; left: 0.5rem; max-width: 4.5rem; font-size: 0.7rem; line-height: 1.2 }
+  button { top: 0.25rem; right: 0.25rem; gap: 0.15rem; padding: 0 0.25rem; font-size: 0.65rem }
+}

@@ -42,3 +42,14 @@ h2 { font-size: 1.25rem; line-height: 1.15 }
 }
 
 @keyframes flip-up { from { transform: rotateY(90deg) } }
+
+/* A sideways phone. */
+@media (560px <= width <= 960px) and (height <= 480px) {
+  .signpost { padding: 0.5rem; font-size: 0.78rem }
+  .reading { flex-wrap: nowrap; gap: 0.6rem; align-items: start }
+  h2 { font-size: 1rem }
+  .roundel span { font-size: 0.6rem; letter-spacing: 0 }
+  .determinant { min-width: 3.5rem; height: 3.5rem; border-width: 0.4rem; font-size: 1.4rem }
+  .determinant.long { padding: 0 0.25rem; font-size: 0.85rem }
+  .figures { margin-top: 0.4rem; padding-top: 0.3rem }
+}

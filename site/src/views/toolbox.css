@@ -30,3 +30,10 @@ button[aria-pressed="true"]:enabled { background: var(--pine); color: white }
   button { font-size: 0.68rem }
   .hint { font-size: 0.78rem }
 }
+
+/* A sideways phone. */
+@media (560px <= width <= 960px) and (height <= 480px) {
+  .toolbox { grid-template-columns: repeat(4, 1fr) }
+  hr { display: none }
+  .hint { padding: 0.25rem; font-size: 0.72rem; line-height: 1rem }
+}
