@@ -45,6 +45,10 @@ It's a page of HTML and SVG with no server, written in Stet. Stet's pages are ex
 - Proved: until a press has been 10 px away, it leaves the map and the cursor as a tap on its first field does, with any tool (gesture.stet).
 - Only tested: that the page passes on the right field and pixels, for a finger and a mouse, and that a press that has gone farther is a drag, even if it comes back (hand.tests). A pen runs the same code, but hasn't been tried.
 
+**Weaving never swaps a crossing that was there before the drag or the run of keys began.**
+- Proved: weaving changes no field that has a crossing on the older map that it's given (stroke.stet). For a run, that's the map that it began on, and once anything else has been built, undone or redone, the next press begins a new run (run.stet, journal.stet). That assumes that laying the road doesn't panic.
+- Only tested: that a drag is given the map from before it, that the new crossings are woven, and by a run just as by a drag, that only the woven road earns a badge, and what else breaks a run (weaving.tests, run.tests).
+
 It's also proved that no tile's road forks, that building keeps the old map as a step, and that Undo and Redo lose no step (journal.stet). Saving those steps is only tested.
 
 The rest is only tested. That includes the cord, which is a simulation in floating point: tests read the crossings off the tightened cord, and check that they give the road's determinant. A cord could snag, so one that stays tangled is no proof of a knot.
@@ -55,6 +59,8 @@ The rest is only tested. That includes the cord, which is a simulation in floati
 - A 1 earns a badge like any other number, and is undecided even for a road with no crossings. The ready-made roads earn badges too.
 - A knot is named only if nothing else fits its determinant and its crossings, and only if it has at most seven of those, apart from twists. Mirror images count as one knot.
 - A new strand goes over an old one. If the stroke closes the road, the crossings that it made are woven over and under by turns, since otherwise no doodle would ever be knotted.
+- For weaving, an unbroken run of Shift+arrow presses is one stroke, though each press is a step of Undo. An arrow on the map without Shift breaks the run, and so does picking a tool, reloading, or any other change to the map, in any tab. Nothing else does, even a tap or a Redo that changes nothing.
+- Each of those presses lays what a drag of one field would. So it joins a loose end beside the field that it comes to, and may close a road a press early.
 - A window that's 560 to 960 px wide and at most 480 px high counts as a sideways phone. The sky and the map fill its height and stay put, while the tools, the signpost and the rest scroll beside them. The line under the title is left out. The fit is tested from 667 × 375 to 844 × 390.
 - The map, its last 1,000 steps and the badges are saved in the browser, shared by its tabs, and kept if it's killed. A badge's map or a ready-made road replaces the player's, and Undo brings that back, even after a reload. Undo takes back the latest step, whichever tab made it, but never a badge.
 - A saved map that can't be read is set aside by the next move, under `journal.unread`.

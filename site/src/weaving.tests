@@ -78,7 +78,8 @@ test "wherever a run begins on a large road, it leaves the map that a drag from 
   tab.click("Draw")
   var stroke = Stroke(lap[older].cell)
   for step in lap[older..] { _ = stroke.step(step.exit) }
-  dragged = stroke.laid_on(saved_map(tab))
+  before = saved_map(tab)
+  dragged = stroke.laid_on(before, before)
   arrows(tab, letters[older..])
   expect saved_map(tab) == dragged
   expect badges(tab) == [closed_roads(dragged)[0].determinant().with_commas()]
@@ -149,4 +150,10 @@ test "a run goes on past a press against the border, with any tool that lays roa
   tab.click(each("Draw", "Bend"))
   arrows(tab, "d" + "RRUUULLLLLDDRRRUUU" + "UU" + "LLDDDDRR")
   expect determinant(tab) == "3"
+}
+
+test "the Guidebook says that a run is woven" {
+  tab = open_page()
+  tab.click("Guidebook")
+  expect tab.has_text(css("dialog"), "A run of Shift+arrow presses is woven like one stroke")
 }

@@ -52,7 +52,8 @@ pub fn Gesture.step(edit self, side: Side) {
   if @stroke.step(side) { @touched.add(@stroke.head()) }
 }
 
-pub fn Gesture.outcome(self, take land: Board, tool: Tool) -> Board {
+// `older` is the map as it was before this drag, or before the run of keys that it's part of.
+pub fn Gesture.outcome(self, take land: Board, tool: Tool, older: Board) -> Board {
   // Wherever the pointer goes, Twist does nothing but twist the bend that was pressed.
   spec start = @stroke.cells[0]
   claim if tool == :twist {
@@ -63,7 +64,7 @@ pub fn Gesture.outcome(self, take land: Board, tool: Tool) -> Board {
   claim if not @has_strayed { result == tapped(land, start, tool) }
 
   if @is_tap() or tool == :twist { return tapped(land, @stroke.cells[0], tool) }
-  if tool != :erase { return @stroke.laid_on(land) }
+  if tool != :erase { return @stroke.laid_on(land, older) }
   for cell in @touched { land.put(cell, :meadow) }
   land
 }

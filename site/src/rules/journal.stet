@@ -6,7 +6,14 @@ import ./board { Board }
 const most_steps = 1000
 
 // Undo and Redo each take the last of their list.
-pub type Journal { pub readonly land: Board, earlier: List<Board> = [], later: List<Board> = [] }
+pub type Journal {
+  pub readonly land: Board,
+  earlier: List<Board> = [],
+  later: List<Board> = [],
+  // This counts every step that's built, undone or redone, in any tab.
+  pub readonly changes: Int = 0,
+}
+
 pub Journal is Json
 
 pub fn Journal.new(land: Board) -> Journal { Journal { land } }
@@ -20,33 +27,40 @@ pub fn Journal.build(edit self, next: Board) {
   claim if next == old @land {
     identical(self, old self)
   } else {
-    @earlier == steps[max(steps.size - 1000, 0)..] and @later.is_empty()
+    @earlier == steps[max(steps.size - 1000, 0)..]
+      and @later.is_empty()
+      and @changes == old @changes + 1
   }
 
   if next == @land { return }
   @earlier.push(replace(edit @land, next))
   @earlier.remove_range(0, max(@earlier.size - most_steps, 0))
   @later.clear()
+  @changes += 1
 }
 
 pub fn Journal.undo(edit self) {
   claim if (old @earlier).is_empty() {
     identical(self, old self)
   } else {
-    is_a_step_behind(self, old self)
+    is_a_step_behind(self, old self) and @changes == old @changes + 1
   }
 
-  if @earlier.pop() is some(previous) { @later.push(replace(edit @land, previous)) }
+  previous = @earlier.pop() else return
+  @later.push(replace(edit @land, previous))
+  @changes += 1
 }
 
 pub fn Journal.redo(edit self) {
   claim if (old @later).is_empty() {
     identical(self, old self)
   } else {
-    is_a_step_behind(old self, self)
+    is_a_step_behind(old self, self) and @changes == old @changes + 1
   }
 
-  if @later.pop() is some(next) { @earlier.push(replace(edit @land, next)) }
+  next = @later.pop() else return
+  @earlier.push(replace(edit @land, next))
+  @changes += 1
 }
 
 // Both have the same maps in the same order, so moving between them loses none.

@@ -44,7 +44,8 @@ fn heading(dx: F64, dy: F64) -> Side {
   if dy > 0.0 { :south } else { :north }
 }
 
-pub fn Stroke.laid_on(self, before: Board) -> Board {
+// The crossings on the `older` map aren't woven.
+pub fn Stroke.laid_on(self, before: Board, older: Board) -> Board {
   if not @has_moved() { return before }
 
   var after = before
@@ -55,8 +56,7 @@ pub fn Stroke.laid_on(self, before: Board) -> Board {
   }
 
   lay_end(edit after, @cells[last], @side_toward(last, last - 1))
-  for road in closed_roads(after) { weave(edit after, road, before) }
-  after
+  woven(after, older)
 }
 
 fn Stroke.side_toward(self, from: Int, to: Int) -> Side {
@@ -113,15 +113,30 @@ fn appeal(land: Board, cell: Cell, side: Side) -> Int {
   }
 }
 
+fn woven(take land: Board, older: Board) -> Board {
+  claim keeps_older_crossings(result, land, older)
+
+  for road in closed_roads(land) { weave(edit land, road, older) }
+  land
+}
+
+spec fn keeps_older_crossings(after: Board, before: Board, older: Board) -> Bool {
+  every cell: Cell {
+    if older.at(cell).is_crossing() { after.at(cell) == before.at(cell) }
+  }
+}
+
 // A road that always goes over its own earlier stretches is never knotted. So once it closes, the
 // crossings that this stroke made take turns at over and under, in time with the first older one.
-fn weave(edit land: Board, road: Road, before: Board) {
+fn weave(edit land: Board, road: Road, older: Board) {
+  claim keeps_older_crossings(land, old land, older)
+
   passes = road.steps.filter(step => road.crosses_itself(step))
   first_over =
-    passes.find_where(step => before.at(step.cell).is_crossing() and step.level == :over) else 0
+    passes.find_where(step => older.at(step.cell).is_crossing() and step.level == :over) else 0
   for i, step in passes {
     should_be_over = (i + first_over) % 2 == 0
-    if should_be_over and step.level == :under and not before.at(step.cell).is_crossing() {
+    if should_be_over and step.level == :under and not older.at(step.cell).is_crossing() {
       land.put(step.cell, land.at(step.cell).turned())
     }
   }

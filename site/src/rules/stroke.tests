@@ -7,7 +7,7 @@ fn drawn(land: Board, start: Cell, letters: Str) -> Board {
     _ = stroke.step(Side.all.first_where(side => side.name[0] == letter) else panic("not a side"))
   }
 
-  stroke.laid_on(land)
+  stroke.laid_on(land, land)
 }
 
 test "a stroke lays straights and bends" {
@@ -52,7 +52,7 @@ test "a stroke catches up with a quick pointer, and slides along the border" {
   stroke.chase(1.05, 0.5)
   expect not stroke.has_moved()
   stroke.chase(3.5, -40.0)
-  expect stroke.laid_on(Board()) == sketched("────")
+  expect stroke.laid_on(Board(), Board()) == sketched("────")
 }
 
 test "a stroke changes only the cells that it goes through" (
@@ -63,6 +63,6 @@ test "a stroke changes only the cells that it goes through" (
   var before = Board(), stroke = Stroke(start)
   for (cell, tile) in placed { before.put(cell, tile) }
   for side in sides { _ = stroke.step(side) }
-  after = stroke.laid_on(before)
+  after = stroke.laid_on(before, before)
   expect cells.all(cell => stroke.cells.has(cell) or after.at(cell) == before.at(cell))
 }

@@ -29,11 +29,12 @@ pub fn go_back() { change(journal => journal.undo()) }
 pub fn go_forward() { change(journal => journal.redo()) }
 
 // A road that has just closed or changed may earn a badge, and becomes the featured one.
-fn change(step: pure fn(edit Journal)) {
+pub fn change<R: Owned>(step: pure fn(edit Journal) -> R) -> R {
   known = copy @roads
-  @saved.change(step)
+  answer = @saved.change(step)
   fresh = @roads.filter(road => not known.has(road))
   glovebox.retry_failed_saves()
   for road in fresh { glovebox.collect(road, @land) }
   if fresh.max_by(road => road.steps.size) is some(road) { feature(road) }
+  answer
 }

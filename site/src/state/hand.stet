@@ -2,6 +2,7 @@
 // changes when a gesture ends, so one that's interrupted leaves nothing behind.
 import ../rules/board { Board, Cell }
 import ../rules/gesture { Gesture, Position }
+import ../rules/run { Run, carry_on }
 import ../rules/tile { Side }
 import ../rules/tools { Tool }
 import ./country
@@ -12,15 +13,17 @@ const keyboard = -1
 pub var tool = Tool.draw
 pub var cursor = Cell(board.columns / 2, board.rows / 2)
 var gesture: Gesture? = none
+var key_run: Run? = none
 
 // The map as it would be if the gesture ended now, unless it's still only a tap.
 pub live preview: Board = match @gesture {
-  some(drag) if not drag.is_tap() => drag.outcome(country.land, @tool)
+  some(drag) if not drag.is_tap() => drag.outcome(country.land, @tool, country.land)
   else => country.land
 }
 
 pub fn pick(next: Tool) {
   cancel()
+  @key_run = none
   @tool = next
 }
 
@@ -48,22 +51,26 @@ pub fn release(pointer: Int) {
 
 fn finish(ended: Gesture) {
   used = @tool
-  country.build(land => ended.outcome(land, used))
+  country.build(land => ended.outcome(land, used, land))
 }
 
 pub fn interrupt(pointer: Int) {
   if @gesture?.pointer == pointer { cancel() }
 }
 
-pub fn move_cursor(side: Side) { @cursor = @cursor.neighbor(side) else @cursor }
+pub fn move_cursor(side: Side) {
+  @key_run = none
+  @cursor = @cursor.neighbor(side) else @cursor
+}
 
 pub fn tap_cursor() { finish(Gesture(keyboard, @cursor)) }
 
-// Does what a drag of one cell would, unless a pointer is down.
+// Does what a drag of one cell would, but weaves the whole run. It's ignored during a press.
 pub fn drag_cursor(side: Side) {
   if @gesture is not none or @cursor.neighbor(side) is none { return }
   var drag = Gesture(keyboard, @cursor)
   drag.step(side)
   @cursor = drag.end()
-  finish(drag)
+  (so_far, used) = (@key_run, @tool)
+  @key_run = country.change(journal => carry_on(edit journal, so_far, drag, used))
 }
