@@ -62,10 +62,15 @@ The rest is only tested. That includes the cord, which is a simulation in floati
 - For weaving, an unbroken run of Shift+arrow presses is one stroke, though each press is a step of Undo. An arrow on the map without Shift breaks the run, and so does picking a tool, reloading, or any other change to the map, in any tab. Nothing else does, even a tap or a Redo that changes nothing.
 - Each of those presses lays what a drag of one field would. So it joins a loose end beside the field that it comes to, and may close a road a press early.
 - A window that's 560 to 960 px wide and at most 480 px high counts as a sideways phone. The sky and the map fill its height and stay put, while the tools, the signpost and the rest scroll beside them. The line under the title is left out. The fit is tested from 667 × 375 to 844 × 390.
-- The map, its last 1,000 steps and the badges are saved in the browser, shared by its tabs, and kept if it's killed. A badge's map or a ready-made road replaces the player's, and Undo brings that back, even after a reload. Undo takes back the latest step, whichever tab made it, but never a badge.
+- The map, its last 1,000 steps and the badges are saved in the browser, shared by its tabs, and kept if it's killed. A badge's map or a ready-made road replaces the player's without asking, and Undo brings that back, even after a reload. Undo takes back the latest step, whichever tab made it, but never a badge.
 - A saved map that can't be read is set aside by the next move, under `journal.unread`.
 - Each badge is saved in the collection and in a record of its own, so it outlasts a killed browser, or two tabs that save at once. If there's no room, each move tries again.
 - A damaged collection keeps each badge whose entry and number can still be read, and the first of any two for one number. A badge that has lost its map still counts as won. The next save sets the damaged text aside, under `badges.replaced` or `badges.unread`.
+
+## Known limits
+
+- Two tabs that edit the map within milliseconds can lose one move.
+- The cord of a very large road may be called taut while it could still shrink.
 
 ## The code
 
