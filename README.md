@@ -46,8 +46,8 @@ It's a page of HTML and SVG with no server, written in Stet. Stet's pages are ex
 - Only tested: that the page passes on the right field and pixels, for a finger and a mouse, and that a press that has gone farther is a drag, even if it comes back (hand.tests). A pen runs the same code, but hasn't been tried.
 
 **Weaving never swaps a crossing that was there before the drag or the run of keys began.**
-- Proved: weaving changes no field that has a crossing on the older map that it's given (stroke.stet). For a run, that's the map that it began on, and once anything else has been built, undone or redone, the next press begins a new run (run.stet, journal.stet). That assumes that laying the road doesn't panic.
-- Only tested: that a drag is given the map from before it, that the new crossings are woven, and by a run just as by a drag, that only the woven road earns a badge, and what else breaks a run (weaving.tests, run.tests).
+- Proved: weaving changes no field that has a crossing on the older map that it's given (stroke.stet). Each press of a run is given the map that the run began on, and once anything else has been built, undone or redone, the next press begins a new run (run.stet, journal.stet). That assumes that laying the road doesn't panic.
+- Only tested: that a drag is given the map from before it, that the older map is handed on to the weaving, that the new crossings are woven, and by a run just as by a drag, that only the woven road earns a badge, and what else breaks a run (weaving.tests, run.tests).
 
 It's also proved that no tile's road forks, that building keeps the old map as a step, and that Undo and Redo lose no step (journal.stet). Saving those steps is only tested.
 
