@@ -16,6 +16,24 @@ It's a page of HTML and SVG with no server, written in Stet. Stet's pages are ex
 - **Roads to finish** has five to start from. Impostor's Gorge is a true knot whose determinant is 1.
 - The **Guidebook** explains the number, and lists the keys.
 
+## Slack, names and the atlas
+
+Two things are *slack*: a simple twist, and an overlap, which is two crossings that the road passes over one straight after the other, and elsewhere under in the same way. Slack is taken out until there's none, and the signpost says how many crossings are left.
+
+| Crossings left | The headline |
+|-|-|
+| None | "A plain ring" |
+| Any others, if the number is 1 | "Knotted? It could go either way" |
+| Up to seven | "You tied the …!", with one of seventeen knots. Mirror images count as one |
+| More than seven | "Properly knotted!" |
+
+The atlas has a card for each of the seventeen. A knot is found, and announced once, when a move leaves a new or changed road that has its name. A found card brings back the map that first tied it. A missing card's **Try it** lays its shape with a gap and a wrong crossing, and keeps the card under the signpost as the goal. In a save from before the atlas, the knots on the map and on the badges' maps count as found.
+
+Three more rules must hold:
+- A name, including "A plain ring", is only given when it's certain, and never from a 1 alone.
+- Adding a simple twist never changes a road's name.
+- A knot is marked as found only once the player has had a road that ties it, and then it's never lost or announced again.
+
 ## The rules that it keeps
 
 **Adding a simple twist never changes a road's determinant.**
@@ -56,8 +74,7 @@ The rest is only tested. That includes the cord, which is a simulation in floati
 ## What was decided here
 
 - Each closed loop is a road of its own, and its crossings with other roads don't count. So there are no links, and every determinant is odd.
-- A 1 earns a badge like any other number, and is undecided even for a road with no crossings. The ready-made roads earn badges too.
-- A knot is named only if nothing else fits its determinant and its crossings, and only if it has at most seven of those, apart from twists. Mirror images count as one knot.
+- A 1 earns a badge like any other number. The ready-made roads earn badges and cards too.
 - A new strand goes over an old one. If the stroke closes the road, the crossings that it made are woven over and under by turns, since otherwise no doodle would ever be knotted.
 - For weaving, an unbroken run of Shift+arrow presses is one stroke, though each press is a step of Undo. An arrow on the map without Shift breaks the run, and so does picking a tool, reloading, or any other change to the map, in any tab. Nothing else does, even a tap or a Redo that changes nothing.
 - Each of those presses lays what a drag of one field would. So it joins a loose end beside the field that it comes to, and may close a road a press early.
