@@ -18,7 +18,7 @@ test "closing the gap paves the road, and makes a trefoil" {
   tab = open_page()
   close_gap(tab)
   expect determinant(tab) == "3" and headline(tab) == "You tied the trefoil!"
-  expect figures(tab) == "26 km, 3 crossings, 0 simple twists"
+  expect figures(tab) == "26 km, 3 crossings, 0 simple twists, 3 left"
   expect tab.count(css(".barrier")) == 0 and tab.count(css(".land .lane.paved")) == 26
 }
 
@@ -40,7 +40,7 @@ test "twists lengthen the road, and leave its number and its name alone" {
   tab.click("Twist")
   expect tab.count(css(".twist-spot")) == 7
   for (column, row) in [(8, 2), (8, 5), (3, 2), (3, 4), (2, 1)] { tap(tab, column, row) }
-  expect figures(tab) == "46 km, 8 crossings, 5 simple twists"
+  expect figures(tab) == "46 km, 8 crossings, 5 simple twists, 3 left"
   expect determinant(tab) == "3" and headline(tab) == "You tied the trefoil!"
 }
 
@@ -49,7 +49,7 @@ test "a drag with Twist in hand doesn't cut the road" {
   close_gap(tab)
   tab.click("Twist")
   drag(tab, [(8, 2), (7, 2), (7, 1)])
-  expect determinant(tab) == "3" and figures(tab) == "30 km, 4 crossings, 1 simple twist"
+  expect determinant(tab) == "3" and figures(tab) == "30 km, 4 crossings, 1 simple twist, 3 left"
 }
 
 test "a road can be built a piece at a time" {
@@ -79,7 +79,7 @@ test "each closed road has its own number" {
   close_gap(tab)
   expect determinant(tab) == "3"
   tab.click("Road 1")
-  expect determinant(tab) == "1" and figures(tab) == "4 km, 0 crossings, 0 simple twists"
+  expect determinant(tab) == "1" and figures(tab) == "4 km, 0 crossings, 0 simple twists, 0 left"
 }
 
 test "a drag that backs up to its start isn't a tap" {

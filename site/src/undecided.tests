@@ -12,7 +12,7 @@ const warning =
 const allowed = """
   {warning}
   Knotted? It could go either way | Crossings with other roads don't count.
-  Determinant | simple twists | simple twist | crossings | crossing | km
+  Determinant | simple twists | simple twist | crossings | crossing | km | left
   The road as a cord | Pulling tight… | Taut. Drag to turn it. | Pull again
   A new souvenir, for the number 1! | Dismiss
   Each new number earns a badge. Tap one to revisit it.

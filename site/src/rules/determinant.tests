@@ -1,7 +1,4 @@
-// Reads a Gauss code, in which a negative number is an underpass.
-fn drive_of(code: [Int]) -> List<Pass> {
-  code.map(number => Pass { crossing: number.abs(), is_over: number > 0 })
-}
+import ./tangles { drive_of }
 
 const trefoil = drive_of([1, -2, 3, -1, 2, -3])
 const figure_eight = drive_of([1, -2, 3, -1, 4, -3, 2, -4])

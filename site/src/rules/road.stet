@@ -1,6 +1,7 @@
 // Following the tiles, to find the roads that have closed into loops.
 import ./board { Board, Cell, cells }
 import ./determinant { determinant, knot_determinant, untwisting_changes_nothing }
+import ./slack { tightened }
 import ./tile { Level, Side, opposite }
 import ./twists { Pass, is_evenly_spaced, is_paired, untwist }
 
@@ -167,3 +168,6 @@ pub fn Road.crossing_count(self) -> Int { @drive().size / 2 }
 
 // How many of the crossings are simple twists.
 pub fn Road.twist_count(self) -> Int { @crossing_count() - untwist(@drive()).size / 2 }
+
+// How many are left once all the slack is out.
+pub fn Road.left_count(self) -> Int { tightened(@drive()).size / 2 }

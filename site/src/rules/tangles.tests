@@ -1,4 +1,4 @@
-// Boards, and a way to measure a cord, for other tests to use.
+// Boards, drives, and a way to measure a cord, for other tests to use.
 import random
 import ./board { Board, Cell, cells, sketched }
 import ./cord { Vector }
@@ -46,6 +46,33 @@ pub fn large_tangle(seed: u32) -> Board {
   }
 
   board
+}
+
+// A large road that mostly passes over its own earlier stretches, and so has a lot of slack.
+pub fn slack_tangle(seed: u32) -> Board {
+  var rng = random.new(seed), board = large_tangle(seed), passed = Set<Cell>()
+  for step in closed_roads(board)[0].steps {
+    if step.level == :ground or passed.has(step.cell) { continue }
+    passed.add(step.cell)
+    should_be_over = rng.below(6) == 0
+    if (step.level == :over) != should_be_over { board.put(step.cell, board.at(step.cell).turned()) }
+  }
+
+  board
+}
+
+// The ticket's sketches. A is a cinquefoil, B a reef knot and C a trefoil. D gives 1, and E gives 3
+// but isn't a trefoil.
+pub const sketch_a = "..╭╮\n╭─║═╮\n│╭═║╯\n╰║═╯\n.╰╯"
+pub const sketch_b = ".╭╮╭╮\n╭║══║╮\n╰═╯╰═╯\n.╰──╯"
+pub const sketch_c = "...╭────╮\n...│..╭─═╮\n...│.╭═─═╯\n╭──═─═║─╯\n╰──═─║╯\n...│.│\n...╰─╯"
+pub const sketch_d = "..╭╮\n╭─║═╮\n│╭║║╯\n╰═║╯\n.╰╯"
+pub const sketch_e =
+  "╭────╮╭╮\n│╭───║╯│╭╮\n│╰╮╭─═╮│││\n╰─║═─║║═║╯\n..╰║─║═║╯\n..╭═─╯│╰╮\n..╰╯..╰─╯"
+
+// Reads a Gauss code, in which a negative number is an underpass.
+pub fn drive_of(code: [Int]) -> List<Pass> {
+  code.map(number => Pass { crossing: number.abs(), is_over: number > 0 })
 }
 
 // Reads the crossings off a cord as it's seen from above, without looking at its road.

@@ -24,7 +24,9 @@ h2 { font-size: 1.25rem; line-height: 1.15 }
 
 .figures {
   display: flex;
+  flex-wrap: wrap;
   justify-content: space-between;
+  column-gap: 0.4rem;
   margin: 0.8rem 0 0;
   padding: 0.6rem 0 0;
   border-top: 2px dashed var(--rule);

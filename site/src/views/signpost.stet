@@ -42,6 +42,7 @@ view Findings(road: Road) {
     <li>"{road.steps.size} km"</li>
     <li>{crossings.with_noun("crossing", "crossings")}</li>
     <li>{twists.with_noun("simple twist", "simple twists")}</li>
+    <li>"{road.left_count()} left"</li>
   </ul>
   if road.crosses_another() {
     <p class="aside">"Crossings with other roads don't count."</p>
