@@ -21,3 +21,29 @@ pub table Knot      | crossings: Int | determinant: Int | title: Str {
   seven_six         | 7              | 19               | "knot 7₆"
   seven_seven       | 7              | 21               | "knot 7₇"
 }
+
+// The coefficients of each knot's Jones polynomial.
+table polynomial(knot: Knot) -> List<Int> {
+  :trefoil           => [-1, 1, 0, 1]
+  :figure_eight      => [1, -1, 1, -1, 1]
+  :cinquefoil        => [-1, 1, -1, 1, 0, 1]
+  :three_twist       => [-1, 1, -1, 2, -1, 1]
+  :stevedore         => [1, -1, 1, -2, 2, -1, 1]
+  :granny            => [1, -2, 1, -2, 2, 0, 1]
+  :reef              => [-1, 1, -1, 3, -1, 1, -1]
+  :miller_institute  => [1, -2, 2, -2, 2, -1, 1]
+  :six_three         => [-1, 2, -2, 3, -2, 2, -1]
+  :septafoil         => [-1, 1, -1, 1, -1, 1, 0, 1]
+  :seven_two         => [-1, 1, -1, 2, -2, 2, -1, 1]
+  :seven_three       => [-1, 1, -2, 3, -2, 2, -1, 1]
+  :endless           => [-1, 1, -2, 3, -2, 3, -2, 1]
+  :trefoil_and_eight => [-1, 2, -2, 3, -3, 2, -1, 1]
+  :seven_five        => [-1, 2, -3, 3, -3, 3, -1, 1]
+  :seven_six         => [-1, 2, -3, 4, -3, 3, -2, 1]
+  :seven_seven       => [-1, 3, -3, 4, -4, 3, -2, 1]
+}
+
+// A mirror image has the same coefficients in reverse.
+pub fn Knot.has_polynomial(self, coefficients: [Int]) -> Bool {
+  polynomial(self) == coefficients or polynomial(self).reversed() == coefficients
+}

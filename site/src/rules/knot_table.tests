@@ -1,4 +1,5 @@
 import ./determinant { determinant }
+import ./jones { jones, signed }
 import ./twists { Pass }
 
 // Reads a Dowker code. The passes are numbered from 1, and the code lists the even pass that shares
@@ -59,6 +60,25 @@ test "the table has just the numbers that turn up when every small knot is drawn
     == Set.of(listed.map(knot => knot.determinant))
 }
 
+// The knots that a drive ties, in all the ways that it can be drawn. Mirror images are left out.
+fn tied_by(drive: [Pass]) -> List<Knot> {
+  drawings(drive).map(right_handed => {
+    coefficients = jones(signed(drive, right_handed))
+    [knot] = Knot.all.filter(listed => listed.has_polynomial(coefficients))
+      else panic("{coefficients} isn't the polynomial of just one knot")
+    knot
+  })
+}
+
+test "each row has the polynomial of the knot that it names, and no other row has" {
+  knot = each(Knot.all)
+  tied = Set.of(tied_by(drive_of(dowker_code(knot.title))))
+
+  // Mirroring one half of either of these keeps its drive, and makes it the other.
+  expect tied
+    == Set.of(if knot is :granny | :reef { [Knot.granny, :reef] } else { List.filled(1, knot) })
+}
+
 fn orders(numbers: [Int]) -> List<List<Int>> {
   if numbers.is_empty() { return [[]] }
   numbers.flat_map(last => orders(numbers.filter(n => n != last)).map(rest => rest + [last]))
@@ -78,12 +98,18 @@ fn is_reduced(drive: [Pass]) -> Bool {
   true
 }
 
+fn can_be_drawn(drive: [Pass]) -> Bool { not drawings(drive).is_empty() }
+
 // By Euler's formula, a drawing on flat ground has two more regions than crossings. Each bit of
-// `hands` says whether the lower strand of a crossing comes from the left or the right.
-fn can_be_drawn(drive: [Pass]) -> Bool {
+// `hands` says whether the lower strand of a crossing comes from the left or the right. This gives
+// the right-handed crossings of each drawing.
+fn drawings(drive: [Pass]) -> List<List<Int>> {
   partners = List.filled_by(drive.size, at => partner_of(drive, at))
-  crossings = drive.size / 2
-  any hands in 0..(1 << (crossings - 1)) { regions(drive, partners, hands) == crossings + 2 }
+  crossings = List.filled_by(drive.size / 2, i => i)
+  List
+    .filled_by(1 << (crossings.size - 1), hands => hands)
+    .filter(hands => regions(drive, partners, hands) == crossings.size + 2)
+    .map(hands => crossings.filter(crossing => ((hands >> crossing) & 1) == 1))
 }
 
 // Walks round each region, by turning left at every crossing.

@@ -164,6 +164,17 @@ pub fn Road.determinant(self) -> Int {
   determinant(@drive())
 }
 
+// The crossings of its own at which the lower strand comes from the right, as seen from the upper.
+pub fn Road.right_handed(self) -> List<Int> {
+  bridges = @steps.filter(step => step.level == :over)
+  bridges.filter(top => @steps.any(below => below.cell == top.cell and goes_left(top, below)))
+    .map(top => top.cell.index())
+}
+
+fn goes_left(top: Step, below: Step) -> Bool {
+  below.exit.dx == top.exit.dy and below.exit.dy == -top.exit.dx
+}
+
 pub fn Road.crossing_count(self) -> Int { @drive().size / 2 }
 
 // How many of the crossings are simple twists.
