@@ -22,16 +22,14 @@ test "closing the gap paves the road, and makes a trefoil" {
   expect tab.count(css(".barrier")) == 0 and tab.count(css(".land .lane.paved")) == 26
 }
 
-test "a tap swaps a crossing, and the one that results isn't called unknotted" {
+test "a tap swaps a crossing, and the trefoil slides out into a plain ring" {
   tab = open_page()
   close_gap(tab)
   expect tab.attribute(css(".land .tunnel"), "transform") == "rotate(90)"
   tap(tab, 4, 2)
   expect tab.attribute(css(".land .tunnel"), "transform") is none
-  expect determinant(tab) == "1" and headline(tab) == "Knotted? It could go either way"
-  expect tab.is_visible(
-    "A plain ring gives 1, but so do some true knots. This number can't tell them apart."
-  )
+  expect determinant(tab) == "1" and headline(tab) == "A plain ring"
+  expect tab.is_visible("Every crossing slid out. A 1 alone wouldn't show that it's a ring.")
 }
 
 test "twists lengthen the road, and leave its number and its name alone" {

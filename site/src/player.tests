@@ -48,6 +48,7 @@ pub fn build(tab: BrowserTab, sketch: Str) {
 
 pub fn determinant(tab: BrowserTab) -> Text { tab.texts(css(".determinant")).join(" ") }
 pub fn headline(tab: BrowserTab) -> Text { tab.texts(css(".signpost h2")).join(" ") }
+pub fn explanation(tab: BrowserTab) -> Text { tab.texts(css(".explanation")).join(" ") }
 pub fn figures(tab: BrowserTab) -> Text { tab.texts(css(".figures li")).join(", ") }
 pub fn lanes(tab: BrowserTab) -> Int { tab.count(css(".land .lane")) }
 pub fn badges(tab: BrowserTab) -> List<Text> { tab.texts(css(".enamel text")) }

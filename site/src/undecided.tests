@@ -1,7 +1,8 @@
 // A result of one is never claimed as proof that the road is unknotted, anywhere on the page. That
 // could be said in any words, so these tests list the words that the page may show instead.
 import test_tabs { BrowserTab, css, wait }
-import ./player { build, determinant, open_page }
+import ./player { build, determinant, headline, open_page }
+import ./rules/tangles { sketch_d }
 
 with test_tabs
 
@@ -25,8 +26,19 @@ const allowed = """
   at / | , on] | , disabled]
   """
 
-fn other_words(tab: BrowserTab) -> List<Text> {
+const ring_warning = "A 1 alone wouldn't show that it's a ring."
+
+// A road with no crossing left may have these as well.
+const ring_words: List<Text> = [
+  ring_warning,
+  "A plain ring",
+  "It never crosses itself.",
+  "Every crossing slid out.",
+]
+
+fn other_words(tab: BrowserTab, also_allowed: [Text] = []) -> List<Text> {
   var rest = "{tab.title()} {tab.screen()}"
+  for phrase in also_allowed { rest = rest.replace(phrase, " ") }
   phrases = allowed.lines().flat_map(line => line.split('|').list())
   for phrase in phrases.sorted_by(text => -text.size) { rest = rest.replace(phrase.trim(), " ") }
   rest.words()
@@ -46,7 +58,7 @@ test "from the closing of the road until its cord is taut, a 1 is only ever call
   set_time_limit(120s)
   tab = open_page()
   tab.set_frame_rate(10)
-  build(tab, each(ring, twisted_ring, linked_rings, undone_trefoil, seven_crossings, impostor))
+  build(tab, each(sketch_d, impostor))
   expect determinant(tab) == "1" and tab.is_visible("A new souvenir, for the number 1!")
   for _ in 0..40 {
     expect other_words(tab) == [] and tab.is_visible(warning)
@@ -56,10 +68,25 @@ test "from the closing of the road until its cord is taut, a 1 is only ever call
   expect tab.is_visible("Taut. Drag to turn it.")
 }
 
+test "a road that slides out is a plain ring, and the page never puts that down to its 1" {
+  set_time_limit(120s)
+  tab = open_page()
+  tab.set_frame_rate(10)
+  build(tab, each(ring, twisted_ring, linked_rings, undone_trefoil, seven_crossings))
+  expect determinant(tab) == "1" and headline(tab) == "A plain ring"
+  expect tab.is_visible("A new souvenir, for the number 1!")
+  for _ in 0..40 {
+    expect other_words(tab, ring_words) == [] and tab.has_text(css(".explanation"), ring_warning)
+    wait(500ms)
+  }
+
+  expect tab.is_visible("Taut. Drag to turn it.")
+}
+
 test "a 1 is undecided with reduced motion too" {
   tab = open_page()
   tab.set_reduced_motion(true)
-  build(tab, each(ring, impostor))
+  build(tab, each(sketch_d, impostor))
   wait(3s)
   expect tab.is_visible("Taut. Drag to turn it.") and tab.is_visible(warning)
   expect other_words(tab) == []
@@ -73,5 +100,6 @@ test "all that the guidebook says of a 1 is that it leaves the question open" {
   expect sentences.filter(text => [" 1", "unknot", " ring"].any(word => text.contains(word))) == [
     "A plain ring gives 1, so any other number means a true knot",
     "Different knots can share a number, and a 1 doesn't prove that a road is unknotted",
+    "The signpost counts the crossings that are left, and with none left, the road is a plain ring",
   ]
 }

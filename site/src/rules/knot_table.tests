@@ -1,6 +1,8 @@
 import ./determinant { determinant }
 import ./jones { jones, signed }
-import ./twists { Pass }
+import ./slack { tightened }
+import ./twists { Pass, untwist }
+import ./verdict { judge }
 
 // Reads a Dowker code. The passes are numbered from 1, and the code lists the even pass that shares
 // a crossing with each odd one. The odd pass is on top, unless the number is negative.
@@ -77,6 +79,28 @@ test "each row has the polynomial of the knot that it names, and no other row ha
   // Mirroring one half of either of these keeps its drive, and makes it the other.
   expect tied
     == Set.of(if knot is :granny | :reef { [Knot.granny, :reef] } else { List.filled(1, knot) })
+}
+
+// This tries each way that a road with no slack can lie, with each choice of over and under.
+test "every drawing of up to seven crossings is named, unless it gives 1" {
+  set_time_limit(120s)
+  size = each(3..=most_crossings_listed)
+  var named = Set<Knot>()
+  for code in orders(List.filled_by(size, i => 2 * i + 2)) {
+    woven = drive_of(code)
+    if untwist(woven).size < woven.size { continue }
+    for right_handed in drawings(woven) {
+      for swaps in 0..(1 << (size - 1)) {
+        swapped = List.filled_by(size, i => i).filter(i => ((swaps >> i) & 1) == 1)
+        drive = woven.map(pass => if swapped.has(pass.crossing) { pass.partner() } else { pass })
+        if tightened(drive).size < drive.size or determinant(drive) == 1 { continue }
+        hands = List.filled_by(size, i => i).filter(i => right_handed.has(i) != swapped.has(i))
+        named.add(judge(determinant(drive), signed(drive, hands)).knot() else panic("no name"))
+      }
+    }
+  }
+
+  expect Knot.all.filter(knot => knot.crossings == size and not named.has(knot)) == []
 }
 
 fn orders(numbers: [Int]) -> List<List<Int>> {

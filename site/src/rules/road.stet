@@ -1,9 +1,11 @@
 // Following the tiles, to find the roads that have closed into loops.
 import ./board { Board, Cell, cells }
 import ./determinant { determinant, knot_determinant, untwisting_changes_nothing }
+import ./jones { SignedPass, signed }
 import ./slack { tightened }
 import ./tile { Level, Side, opposite }
 import ./twists { Pass, is_evenly_spaced, is_paired, untwist }
+import ./verdict { Verdict, judge }
 
 part proofs/lap, proofs/shading
 
@@ -182,3 +184,6 @@ pub fn Road.twist_count(self) -> Int { @crossing_count() - untwist(@drive()).siz
 
 // How many are left once all the slack is out.
 pub fn Road.left_count(self) -> Int { tightened(@drive()).size / 2 }
+
+pub fn Road.without_slack(self) -> List<SignedPass> { signed(tightened(@drive()), @right_handed()) }
+pub fn Road.verdict(self) -> Verdict { judge(@determinant(), @without_slack()) }

@@ -1,85 +1,114 @@
-// What a determinant does and doesn't tell us about a road.
+// What can be said for certain about a road's knot.
+import ./jones { SignedPass, jones }
 import ./knot_table { Knot, most_crossings_listed }
 
-// There's no case for "unknotted", since no determinant can show that.
-pub type Verdict = undecided | one_of(List<Knot>) | knotted(simplest: Knot?)
+// A knot's rivals are the others that fit its determinant and the crossings that are left.
+pub type Verdict =
+  | plain_ring
+  | undecided
+  | named(knot: Knot, rivals: List<Knot>)
+  | knotted(simplest: Knot?)
 
-// `crossings` leaves out the simple twists.
-pub fn judge(determinant: Int, crossings: Int) -> Verdict {
-  claim (result == :undecided) == (determinant == 1)
+// `left` is a lap of the road with its slack taken out.
+pub fn judge(determinant: Int, left: [SignedPass]) -> Verdict {
+  // No number makes a plain ring, and any other road that gives 1 is undecided.
+  claim (result == :plain_ring) == left.is_empty()
+  claim (result == :undecided) == (determinant == 1 and not left.is_empty())
 
-  // Knots are only named when the table is long enough, and then none that fits is left out.
-  claim if result is :one_of(named) {
-    crossings <= 7 and every knot in Knot.all {
-      named.has(knot) == (knot.determinant == determinant and knot.crossings <= crossings)
-    }
+  // A knot is named exactly when the table is long enough, and the knot fits in every way.
+  spec crossings = left.size / 2
+  claim every knot in Knot.all {
+    (result.knot() == knot)
+      == (knot.determinant == determinant
+        and knot.crossings <= crossings <= 7
+        and knot.has_polynomial(jones(left)))
   }
 
-  // A road that's small enough does get its names.
-  claim if determinant != 1 and crossings <= 7 {
-    (result is :one_of(_)) == any knot in Knot.all {
-      knot.determinant == determinant and knot.crossings <= crossings
+  claim if result is :named(knot, rivals) {
+    every other in Knot.all {
+      rivals.has(other)
+        == (other != knot and other.determinant == determinant and other.crossings <= crossings)
     }
   }
 
   claim if result is :knotted(some(example)) { example.determinant == determinant }
 
+  if left.is_empty() { return :plain_ring }
   if determinant == 1 { return :undecided }
-  fitting = Knot.all.filter(knot => knot.determinant == determinant and knot.crossings <= crossings)
-  if crossings > most_crossings_listed or fitting.is_empty() { return :knotted(fitting.first()) }
-  :one_of(fitting)
+  count = left.size / 2
+  fitting = Knot.all.filter(knot => knot.determinant == determinant and knot.crossings <= count)
+  if count > most_crossings_listed { return :knotted(fitting.first()) }
+  coefficients = jones(left)
+  knot = fitting.first_where(listed => listed.has_polynomial(coefficients))
+    else return :knotted(fitting.first())
+  :named(knot, fitting.filter(other => other != knot))
+}
+
+pub fn Verdict.knot(self) -> Knot? {
+  if self is :named(knot, _) { knot } else { none }
 }
 
 pub fn Verdict.headline(self) -> Text {
   match self {
+    :plain_ring => "A plain ring"
     :undecided => "Knotted? It could go either way"
-    :one_of([knot]) => "You tied the {knot.title}!"
-    :one_of(_) | :knotted(_) => "Properly knotted!"
+    :named(knot, _) => "You tied the {knot.title}!"
+    :knotted(_) => "Properly knotted!"
   }
 }
 
-pub fn Verdict.explanation(self) -> Text {
+// `crossings` counts the slack too.
+pub fn Verdict.explanation(self, crossings: Int) -> Text {
   match self {
+    :plain_ring if crossings == 0 =>
+      "It never crosses itself. A 1 alone wouldn't show that it's a ring."
+    :plain_ring => "Every crossing slid out. A 1 alone wouldn't show that it's a ring."
     :undecided =>
       "A plain ring gives 1, but so do some true knots. This number can't tell them apart."
-    :one_of([_]) => "No other knot gives this number with so few crossings."
-    :one_of(knots) => {
-      titles = knots.map(knot => "the {knot.title}")
-      "It's {titles.join(" or ")}. They share this number."
-    }
+    :named(_, []) => "No other knot gives this number with so few crossings."
+    :named(_, _) => "This number alone didn't settle the name, but the Jones polynomial did."
     :knotted(some(knot)) => "The {knot.title} gives this number, but so may a larger knot."
     :knotted(none) => "No pulling can undo it, and it's too large for our table of names."
   }
 }
 
-// This pins the very words that a result of one gets, however many crossings the road has.
-pub proof fn one_proves_nothing(crossings: Int) {
-  claim judge(1, crossings).headline() == "Knotted? It could go either way"
-  claim judge(1, crossings).explanation()
+// This pins the very words that a result of one gets, however few crossings are left.
+pub proof fn one_proves_nothing(left: [SignedPass], crossings: Int) {
+  require not left.is_empty()
+
+  claim judge(1, left).headline() == "Knotted? It could go either way"
+  claim judge(1, left).explanation(crossings)
     == "A plain ring gives 1, but so do some true knots. This number can't tell them apart."
 }
 
-// Past seven crossings, a knot's name is only ever given as an example.
-pub proof fn a_large_road_goes_unnamed(determinant: Int, crossings: Int) {
-  require determinant != 1 and crossings > 7
+pub proof fn a_plain_ring_has_no_crossing_left(determinant: Int, left: [SignedPass]) {
+  claim (judge(determinant, left).headline() == "A plain ring") == left.is_empty()
+}
 
-  spec verdict = judge(determinant, crossings)
+// Past seven crossings, a knot's name is only ever given as an example.
+pub proof fn a_large_road_goes_unnamed(determinant: Int, left: [SignedPass], crossings: Int) {
+  require determinant != 1 and left.size / 2 > 7
+
+  spec verdict = judge(determinant, left)
+  spec words = verdict.explanation(crossings)
   claim verdict.headline() == "Properly knotted!"
-  claim verdict.explanation()
-      == "No pulling can undo it, and it's too large for our table of names."
+  claim words == "No pulling can undo it, and it's too large for our table of names."
     or any knot in Knot.all {
       knot.determinant == determinant
-        and verdict.explanation() == "The {knot.title} gives this number, but so may a larger knot."
+        and words == "The {knot.title} gives this number, but so may a larger knot."
     }
 }
 
 // A headline only names a knot if that's the one knot in the table that fits.
-pub proof fn a_named_knot_has_no_rival(determinant: Int, crossings: Int) {
-  spec headline = judge(determinant, crossings).headline()
-  claim if determinant != 1 and headline != "Properly knotted!" {
+pub proof fn a_named_knot_has_no_rival(determinant: Int, left: [SignedPass]) {
+  spec headline = judge(determinant, left).headline()
+  claim if determinant != 1 and not left.is_empty() and headline != "Properly knotted!" {
     any knot in Knot.all {
       headline == "You tied the {knot.title}!" and every other in Knot.all {
-        (other.determinant == determinant and other.crossings <= crossings) == (other == knot)
+        (other.determinant == determinant
+            and other.crossings <= left.size / 2
+            and other.has_polynomial(jones(left)))
+          == (other == knot)
       }
     }
   }

@@ -1,22 +1,51 @@
-test "a knot is named when nothing else fits" {
-  expect judge(3, each(3..=7)).headline() == "You tied the trefoil!"
-  expect judge(5, 4) == :one_of([:figure_eight])
+import ./board { cells, sketched }
+import ./road { closed_roads }
+import ./tangles { Junction, sketch_a, sketch_b, sketch_d, sketch_e, slack_tangle, tangle, trefoil }
+import ./tools { can_twist, tapped }
+
+fn verdict_on(sketch: Str) -> Verdict { closed_roads(sketched(sketch))[0].verdict() }
+
+test "a knot has no rivals when nothing else fits its number and its crossings" {
+  expect verdict_on(trefoil.sketch()) == :named(:trefoil, [])
+  expect verdict_on(".╭─╮\n╭═╮│\n│╰═║╮\n╰─║╯│\n..╰─╯") == :named(:figure_eight, [])
 }
 
-test "knots that share a number are all offered" {
-  expect judge(5, 5).explanation()
-    == "It's the figure-eight or the cinquefoil. They share this number."
-  expect judge(9, 6) == :one_of([:stevedore, :granny, :reef])
+test "knots that share a number are told apart" {
+  expect verdict_on(sketch_a) == :named(:cinquefoil, [:figure_eight])
+  expect verdict_on(sketch_b) == :named(:reef, [:stevedore, :granny])
 }
 
-// The knot 8₁₉ has eight crossings, and the trefoil's determinant.
 test "past the end of the table, no knot is named for sure" {
-  expect judge(3, 8) == :knotted(:trefoil)
-  expect judge(3, 8).explanation() == "The trefoil gives this number, but so may a larger knot."
-  expect judge(45, 8) == :knotted(none)
+  left = closed_roads(sketched(sketch_e))[0].without_slack()
+  expect judge(3, left) == :knotted(:trefoil)
+  expect judge(3, left).explanation(13)
+    == "The trefoil gives this number, but so may a larger knot."
+  expect judge(45, left) == :knotted(none)
 }
 
-test "a one is undecided, even with no crossings" { expect judge(1, each(0, 3, 10)) == :undecided }
+test "a one is undecided, unless no crossing is left" {
+  expect verdict_on(sketch_d) == :undecided
+  expect verdict_on(each("╭╮\n╰╯", ".╭╮\n╭══╮\n╰═╯│\n.╰─╯")) == :plain_ring
+}
+
+test "a large road is named just when it gives more than 1 with at most seven left" (seed: u32) {
+  set_time_limit(120s)
+  road = closed_roads(slack_tangle(seed))[0]
+  expect (road.verdict().knot() is not none) == (road.determinant() > 1 and road.left_count() <= 7)
+}
+
+test "twisting any bend leaves every road's verdict as it was" (junctions: [Junction; 9]) {
+  set_time_limit(120s)
+  land = tangle(junctions)
+  verdicts = closed_roads(land).map(road => road.verdict())
+  for cell in cells.filter(place => can_twist(land, place)) {
+    twisted = closed_roads(tapped(land, cell, :twist)).map(road => road.verdict())
+    expect twisted.size == verdicts.size
+    for verdict in verdicts {
+      expect twisted.count(other => other == verdict) == verdicts.count(other => other == verdict)
+    }
+  }
+}
 
 test "the table has the known number of knots of each size" {
   expect List.filled_by(8, size => Knot.all.count(knot => knot.crossings == size))

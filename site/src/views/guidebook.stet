@@ -22,6 +22,7 @@ pub view Guidebook() {
       </header>
       <Building/>
       <Mathematics/>
+      <Naming/>
       <Keys/>
     </dialog.Dialog>
   }
@@ -51,6 +52,23 @@ view Mathematics() {
     "It doesn't work the other way round. Different knots can share a number, and "
     <strong>"a 1 doesn't prove that a road is unknotted."</strong>
     " Finish Impostor's Gorge to see for yourself."
+  </p>
+}
+
+view Naming() {
+  <h3>"Slack and names"</h3>
+  <p>
+    "Two things are slack. In a simple twist, the road comes straight back to a crossing. In an "
+    "overlap, it passes over two crossings in a row, and elsewhere under the same two in a row. "
+    "Sliding these out never changes the knot, and can uncover more. The signpost counts the "
+    "crossings that are left, and with none left, the road is a plain ring."
+  </p>
+  <p>
+    "Only seventeen knots can be drawn with seven crossings or fewer, if mirror images count as "
+    "one. Some share a number, as the granny and the reef do. They're told apart by the Jones "
+    "polynomial, which comes from opening each crossing into two bends, in both ways, and counting "
+    "the loops. It's different for each of the seventeen. With more than seven crossings left, a "
+    "road goes unnamed."
   </p>
 }
 

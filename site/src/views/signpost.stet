@@ -32,11 +32,13 @@ view Findings(road: Road) {
   live determinant = road.determinant()
 
   (crossings, twists) = (road.crossing_count(), road.twist_count())
-  verdict = judge(@determinant, crossings - twists)
+  verdict = judge(@determinant, road.without_slack())
 
   <div class="reading">
     <Roundel number={@determinant.with_commas()}/>
-    <div><h2>{verdict.headline()}</h2><p class="explanation">{verdict.explanation()}</p></div>
+    <div>
+      <h2>{verdict.headline()}</h2><p class="explanation">{verdict.explanation(crossings)}</p>
+    </div>
   </div>
   <ul class="figures">
     <li>"{road.steps.size} km"</li>

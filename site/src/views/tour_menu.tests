@@ -7,7 +7,7 @@ test "each ready-made road closes with a tap on its gap" {
   tab = open_page()
   for (title, column, row, number, verdict) in [
     ("Climber's Circuit", 3, 5, "5", "You tied the figure-eight!"),
-    ("Pilgrim's Way", 6, 5, "15", "Properly knotted!"),
+    ("Pilgrim's Way", 6, 5, "15", "You tied the endless knot!"),
     ("Impostor's Gorge", 4, 4, "1", "Knotted? It could go either way"),
     ("The Grand Tour", 9, 5, "459", "Properly knotted!"),
   ] {
