@@ -1,8 +1,10 @@
 import widgets/toasts
 import ./views/tour_menu { TourMenu }
+import ./rules/finds { Finds }
 import ./rules/souvenirs { Collection }
 import ./state/country
 import ./state/glovebox
+import ./state/logbook
 import ./views/badges { Souvenirs }
 import ./views/flight { Flight }
 import ./views/guidebook { Guidebook }
@@ -14,6 +16,9 @@ import ./views/toolbox { Hint, Toolbox }
 
 // Whatever the player does, a souvenir is only announced once the collection has taken it as new.
 claim before glovebox.announce(badge) { Collection.award(badge: badge) returned true }
+
+// The same goes for the knots in the atlas.
+claim before logbook.announce(added) { Finds.add returned added }
 
 view Page() {
   <main class="light" on.keydown={keys.press_anywhere(event)}>

@@ -52,3 +52,19 @@ pub fn explanation(tab: BrowserTab) -> Text { tab.texts(css(".explanation")).joi
 pub fn figures(tab: BrowserTab) -> Text { tab.texts(css(".figures li")).join(", ") }
 pub fn lanes(tab: BrowserTab) -> Int { tab.count(css(".land .lane")) }
 pub fn badges(tab: BrowserTab) -> List<Text> { tab.texts(css(".enamel text")) }
+
+pub fn badge_toasts(tab: BrowserTab) -> Int { tab.count(css(".toast"), showing: "A new souvenir") }
+
+// The newest comes first.
+pub fn knot_toasts(tab: BrowserTab) -> List<Text> {
+  tab.texts(css(".toast", showing: "Found: ")).map(text => text.replace(" ×", ""))
+}
+
+pub fn dismiss_toasts(tab: BrowserTab) {
+  for _ in 0..tab.count(css(".toast")) { tab.click(css(".toast:last-child button")) }
+}
+
+pub fn close_tour(tab: BrowserTab, title: Str, column: Int, row: Int) {
+  for label in ["Roads to finish", title] { tab.click(label) }
+  tap(tab, column, row)
+}

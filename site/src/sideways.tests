@@ -98,11 +98,11 @@ test "whatever the page has to say, it fits at every size from 667 × 375 to 844
     expect_a_fit_at_every_size(tab)
   }
 
-  // These have the most roads, a knot's name and the largest number, and each adds a toast.
+  // These have the most roads, a knot's name and the largest number. The knot adds two toasts.
   rings = "{"╭╮".repeat(6)}\n{"╰╯".repeat(6)}\n".repeat(3)
   for i, sketch in [rings, trefoil.sketch(), largest.sketch()] {
     build(tab, sketch)
-    expect tab.count(css(".toast")) == i + 1
+    expect tab.count(css(".toast")) == [1, 3, 3][i]
     expect_a_fit_at_every_size(tab)
   }
 }

@@ -1,5 +1,7 @@
 // Every knot that can be drawn with seven crossings or fewer, simplest first. A knot and its mirror
 // image count as one. Those without a common name go by their numbers in Rolfsen's table.
+import json { Json }
+
 pub const most_crossings_listed = 7
 
 pub table Knot      | crossings: Int | determinant: Int | title: Str {
@@ -21,6 +23,8 @@ pub table Knot      | crossings: Int | determinant: Int | title: Str {
   seven_six         | 7              | 19               | "knot 7₆"
   seven_seven       | 7              | 21               | "knot 7₇"
 }
+
+pub Knot is Json
 
 // The coefficients of each knot's Jones polynomial.
 table polynomial(knot: Knot) -> List<Int> {

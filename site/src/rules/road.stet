@@ -2,6 +2,7 @@
 import ./board { Board, Cell, cells }
 import ./determinant { determinant, knot_determinant, untwisting_changes_nothing }
 import ./jones { SignedPass, signed }
+import ./knot_table { Knot, most_crossings_listed }
 import ./slack { tightened }
 import ./tile { Level, Side, opposite }
 import ./twists { Pass, is_evenly_spaced, is_paired, untwist }
@@ -187,3 +188,10 @@ pub fn Road.left_count(self) -> Int { tightened(@drive()).size / 2 }
 
 pub fn Road.without_slack(self) -> List<SignedPass> { signed(tightened(@drive()), @right_handed()) }
 pub fn Road.verdict(self) -> Verdict { judge(@determinant(), @without_slack()) }
+
+// This spares a large road its determinant, which is slow.
+pub fn Road.knot(self) -> Knot? {
+  claim result == @verdict().knot()
+
+  if @left_count() > most_crossings_listed { none } else { @verdict().knot() }
+}

@@ -69,11 +69,16 @@ pub fn Collection.recover(text: Str) -> Collection? {
 // A badge needs only its number to count as won.
 data Remnant is Json { determinant: Int }
 
-// The text as a whole may not be JSON, so this tries what's between each pair of braces.
-fn legible_badges(text: Str) -> List<Badge> {
+// Saved text as a whole may not be JSON, so this gives what's between each pair of braces.
+pub fn saved_entries(text: Str) -> List<Text> {
   text.split('{').list().filter_map(piece => {
     (members, some(_)) = piece.cut('}') else return none
-    entry = "\{{members}}"
+    "\{{members}}"
+  })
+}
+
+fn legible_badges(text: Str) -> List<Badge> {
+  saved_entries(text).filter_map(entry => {
     json.try_decode<Badge>(entry)
       else Badge { determinant: (try json.try_decode<Remnant>(entry)).determinant, sketch: "" }
   })

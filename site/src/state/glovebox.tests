@@ -1,6 +1,6 @@
 import random
 import test_tabs { css }
-import ../player { badges, close_gap, determinant, open_page, tap }
+import ../player { badge_toasts, badges, close_gap, determinant, dismiss_toasts, open_page, tap }
 
 with test_tabs
 
@@ -53,8 +53,8 @@ test "whatever befalls the saves, each number has its badge, and is announced on
     tap(tab, column, row)
     is_new = not found.has(determinant(tab))
     found.add(determinant(tab))
-    expect tab.count(css(".toast")) == Int(is_new)
-    if is_new { tab.click(css(".toast button")) }
+    expect badge_toasts(tab) == Int(is_new)
+    dismiss_toasts(tab)
     match mishap {
       :nothing => {}
       :no_room => {

@@ -1,5 +1,7 @@
 import test_tabs { BrowserTab, css }
-import ../player { badges, close_gap, determinant, draw_ring, open_page, store_map, tap }
+import ../player {
+  badge_toasts, badges, close_gap, determinant, draw_ring, open_page, store_map, tap,
+}
 
 with test_tabs
 
@@ -16,12 +18,12 @@ test "each new number earns a badge, and they're shown in order" {
 test "a number earns nothing the second time, even after a reload" {
   tab = open_page()
   close_gap(tab)
-  expect tab.count(css(".toast")) == 1
+  expect badge_toasts(tab) == 1
   tab.reload()
   tab.click("Twist")
   tap(tab, 8, 2)
   tab.click("Undo")
-  expect badges(tab) == ["3"] and tab.count(css(".toast")) == 0
+  expect badges(tab) == ["3"] and badge_toasts(tab) == 0
 }
 
 test "two tabs add to one collection" {
@@ -30,7 +32,7 @@ test "two tabs add to one collection" {
   draw_ring(there)
   tap(here, 4, 2)
   expect badges(here) == ["1", "3"] and badges(there) == ["1", "3"]
-  expect here.count(css(".toast")) == 1
+  expect badge_toasts(here) == 1
 }
 
 test "a badge outlasts its road, and brings it back" {
@@ -74,9 +76,9 @@ test "a damaged collection keeps its badges, and none of them is awarded again" 
   tab = open_with_saved(damaged)
   expect badges(tab) == ["3", "5"]
   close_gap(tab)
-  expect determinant(tab) == "3" and tab.count(css(".toast")) == 0
+  expect determinant(tab) == "3" and badge_toasts(tab) == 0
   tap(tab, 4, 2)
-  expect tab.count(css(".toast")) == 1
+  expect badge_toasts(tab) == 1
   tab.reload()
   expect badges(tab) == ["1", "3", "5"] and tab.stored(:local, "badges.replaced") == damaged
 }
@@ -99,7 +101,7 @@ test "a badge that another tab has just saved is neither awarded again nor lost"
   tab = open_page()
   tab.store(:local, "badges", "\{\"badges\":[{three},{five}]}", is_heard: false)
   close_gap(tab)
-  expect badges(tab) == ["3", "5"] and tab.count(css(".toast")) == 0
+  expect badges(tab) == ["3", "5"] and badge_toasts(tab) == 0
 }
 
 test "a number earns one badge even when the browser won't save it" {
@@ -108,5 +110,5 @@ test "a number earns one badge even when the browser won't save it" {
   close_gap(tab)
   tap(tab, 4, 2)
   tap(tab, 4, 2)
-  expect badges(tab) == ["1", "3"] and tab.count(css(".toast")) == 2
+  expect badges(tab) == ["1", "3"] and badge_toasts(tab) == 2
 }

@@ -1,6 +1,6 @@
 import test_tabs { BrowserTab, css }
 import ../player {
-  badges, build, close_gap, determinant, explanation, figures, headline, open_page, tap,
+  badges, build, close_gap, close_tour, determinant, explanation, figures, headline, open_page, tap,
 }
 import ../rules/tangles { sketch_a, sketch_b, sketch_c, sketch_d, sketch_e }
 
@@ -26,11 +26,6 @@ test "a road with eight crossings isn't named, though it has the trefoil's numbe
 }
 
 fn reading(tab: BrowserTab) -> Text { "{determinant(tab)}: {headline(tab)} {figures(tab)}" }
-
-fn close_tour(tab: BrowserTab, title: Str, column: Int, row: Int) {
-  for label in ["Roads to finish", title] { tab.click(label) }
-  tap(tab, column, row)
-}
 
 const unsettled = "This number alone didn't settle the name, but the Jones polynomial did."
 

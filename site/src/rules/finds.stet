@@ -1,0 +1,72 @@
+// The knots that the player has found, for the atlas.
+import json { Json }
+import ./board { Board }
+import ./knot_table { Knot }
+import ./road { Road }
+import ./souvenirs { saved_entries }
+
+// A find remembers the map that first tied its knot, as a sketch.
+pub data Find { key knot: Knot, sketch: Text }
+pub Find is Json
+
+// The finds are in the order that they were made, and no knot has two.
+pub type Finds { pub readonly finds: List<Find> = [] }
+  claim @finds.all_distinct(find => find.knot)
+
+pub Finds is Json
+
+pub fn Finds.new() -> Finds { Finds {} }
+pub fn Finds.has(self, knot: Knot) -> Bool { @finds.any(find => find.knot == knot) }
+pub fn Finds.get(self, knot: Knot) -> Find? { @finds.first_where(find => find.knot == knot) }
+
+// Keeps the first find of each knot that's new, and returns those.
+pub fn Finds.add(edit self, offered: [Find]) -> List<Find> {
+  // No find is ever lost, replaced or made up, and no knot that's offered goes without one.
+  claim @finds == old @finds + result
+  claim every find in result { offered.has(find) and not (old self).has(find.knot) }
+  claim every find in offered { @has(find.knot) }
+
+  var added = List<Find>()
+  for find in offered {
+    if @has(find.knot) { continue }
+    @finds.push(find)
+    added.push(find)
+  }
+
+  added
+}
+
+pub fn Finds.joined(take self, others: [Find]) -> Finds {
+  var all = self
+  _ = all.add(others)
+  all
+}
+
+// What these roads of a map have to offer.
+pub fn tied_by(roads: [Road], land: Board) -> List<Find> {
+  claim every find in result {
+    find.sketch == land.sketch() and any road in roads { road.verdict().knot() == find.knot }
+  }
+
+  claim every road in roads {
+    if road.verdict().knot() is some(knot) { result.any(find => find.knot == knot) }
+  }
+
+  roads.filter_map(road => Find { knot: try road.knot(), sketch: land.sketch() })
+}
+
+// A find needs only its knot to count.
+data Remnant is Json { knot: Knot }
+
+// Reads the saved finds. If they're damaged, this keeps each that can still be made out, since one
+// that was dropped would be announced again. It gives none if there's no such find.
+pub fn Finds.recover(text: Str) -> Finds? {
+  legible = saved_entries(text).filter_map(entry => {
+    json.try_decode<Find>(entry)
+      else Find { knot: (try json.try_decode<Remnant>(entry)).knot, sketch: "" }
+  })
+
+  decoded = json.try_decode<Finds>(text)
+  if decoded is none and legible.is_empty() { return none }
+  (decoded else Finds()).joined(legible)
+}
