@@ -40,7 +40,8 @@ main {
   padding: 0 0.25rem;
 }
 
-.row > :global(button) { background: var(--cream); box-shadow: inset 0 0 0 1px var(--rule) }
+.row { --gap: 0.375rem }
+.row > :global(button) { padding-inline: 0.6rem; background: var(--cream); box-shadow: inset 0 0 0 1px var(--rule) }
 .row > :global(button:hover) { background: white }
 
 h1 { font-size: 1.9rem; line-height: 1.05; color: var(--pine) }
@@ -71,7 +72,9 @@ header p { margin-top: 0.4rem }
 
   .stage { position: sticky; top: 0.375rem }
   .panel { display: flex; gap: 0.375rem; contain: none; overflow: visible; padding: 0 }
-  .row > :global(button) { flex: auto; padding-inline: 0.5rem; font-size: 0.8rem }
+  .row { --gap: 0.25rem }
+  .books { flex: auto }
+  .row > :global(button) { flex: auto; gap: 0.2rem; padding-inline: 0.25rem; font-size: 0.8rem }
   h1 { margin: 0; font-size: 1.05rem }
   header p { display: none }
 

@@ -5,6 +5,7 @@ import ./rules/souvenirs { Collection }
 import ./state/country
 import ./state/glovebox
 import ./state/logbook
+import ./views/atlas { Atlas }
 import ./views/badges { Souvenirs }
 import ./views/flight { Flight }
 import ./views/guidebook { Guidebook }
@@ -39,7 +40,7 @@ view Page() {
         <p class="muted">"Motorists here prize a properly tangled drive."</p>
       </header>
       <Signpost/>
-      <div class="row"><TourMenu/><Guidebook/></div>
+      <div class="row"><TourMenu/><div class="row books"><Guidebook/><Atlas/></div></div>
       <Souvenirs/>
     </div>
     <toasts.ToastList/>

@@ -68,3 +68,19 @@ pub fn close_tour(tab: BrowserTab, title: Str, column: Int, row: Int) {
   for label in ["Roads to finish", title] { tab.click(label) }
   tap(tab, column, row)
 }
+
+// Opens the atlas, reads the names on its found cards, and closes it.
+pub fn found_knots(tab: BrowserTab) -> List<Text> {
+  tab.click("Atlas")
+  titles = tab.texts(css(".knot.found h3"))
+  expect tab.texts(css(".atlas .tally")) == ["{titles.size} of 17"]
+  tab.click("Close")
+  titles
+}
+
+// Few frames make a test quicker, if it doesn't watch the cord or the car.
+pub fn open_quiet_page() -> BrowserTab {
+  tab = open_page()
+  tab.set_frame_rate(2)
+  tab
+}

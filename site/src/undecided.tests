@@ -19,7 +19,7 @@ const allowed = """
   Each new number earns a badge. Tap one to revisit it.
   Souvenirs | Revisit badge | badge | not found yet
   The Knotted Mountain Road | Motorists here prize a properly tangled drive.
-  Roads to finish | Road | Guidebook
+  Roads to finish | Road | Guidebook | Atlas
   Drag to lay a road. Tap a crossing to swap over and under.
   Draw | Bend | Straight | Two bends | Bridge | Tunnel | Twist | Erase | Undo | Redo | Clear
   The map | Column 7, row 4 | meadow | straight, west to east

@@ -1,23 +1,29 @@
 import test_tabs
-import ../player { badges, build, close_gap, close_tour, knot_toasts, open_page, store_map, tap }
+import ../player {
+  badges, build, close_gap, close_tour, found_knots, knot_toasts, open_quiet_page, saved_map,
+  store_map, tap,
+}
+import ../rules/board { sketched }
 import ../rules/tangles { sketch_a, sketch_e }
 
 with test_tabs
 
 test "a knot is announced once, even after Undo and a reload" {
-  tab = open_page()
+  tab = open_quiet_page()
   close_tour(tab, "Pilgrim's Way", 6, 5)
   expect knot_toasts(tab) == ["Found: the endless knot!"]
   tab.click("Undo")
+  expect found_knots(tab) == ["Endless knot"]
   tab.reload()
+  expect found_knots(tab) == ["Endless knot"]
   tap(tab, 6, 5)
   expect knot_toasts(tab) == []
 }
 
 test "a new knot may earn no badge, and a new badge may be no knot" {
-  tab = open_page()
+  tab = open_quiet_page()
   build(tab, sketch_e)
-  expect knot_toasts(tab) == [] and badges(tab) == ["3"]
+  expect knot_toasts(tab) == [] and found_knots(tab) == [] and badges(tab) == ["3"]
   close_tour(tab, "Climber's Circuit", 3, 5)
   build(tab, sketch_a)
   expect knot_toasts(tab) == ["Found: the cinquefoil!", "Found: the figure-eight!"]
@@ -25,7 +31,7 @@ test "a new knot may earn no badge, and a new badge may be no knot" {
 }
 
 test "one piece that closes two roads finds both knots, though the signpost shows one" {
-  tab = open_page()
+  tab = open_quiet_page()
   store_map(tab, "╭─╮\n│╭║╮\n╰║═.─╮\n.╰╯│╭║╮\n...╰║═║╮\n....╰║═╯\n.....╰╯")
   tab.click("Two bends")
   tap(tab, 3, 2)
@@ -33,8 +39,45 @@ test "one piece that closes two roads finds both knots, though the signpost show
 }
 
 test "a knot that another tab has just saved isn't announced again" {
-  tab = open_page()
+  tab = open_quiet_page()
   tab.store(:local, "atlas", `{"finds":[{"knot":"trefoil","sketch":""}]}`, is_heard: false)
   close_gap(tab)
   expect knot_toasts(tab) == []
+}
+
+test "two tabs add to one atlas" {
+  set_time_limit(120s)
+  (here, there) = (open_quiet_page(), open_quiet_page())
+  close_gap(here)
+  close_tour(there, "Climber's Circuit", 3, 5)
+  for _ in 0..2 { there.click("Undo") }
+  expect found_knots(here) == ["Trefoil", "Figure-eight"]
+    and found_knots(there) == found_knots(here)
+  expect knot_toasts(there) == ["Found: the figure-eight!"]
+}
+
+type Mishap = killed | overwritten | no_room
+
+// The figure-eight has the badge for 5, so no badge's map has the cinquefoil.
+test "a find and its first map outlast a killed browser, a stale tab's save and a full store" {
+  set_time_limit(120s)
+  mishap = each(Mishap.all)
+  tab = open_quiet_page()
+  close_tour(tab, "Climber's Circuit", 3, 5)
+  store_map(tab, sketch_a.replace("╰╯", "╰."))
+  tab.set_storage_full(mishap == :no_room)
+  tap(tab, 2, 4)
+  tab.set_storage_full(false)
+  tap(tab, 11, 6)
+  match mishap {
+    :killed => for name in tab.stored_keys(:local) {
+      tab.store(:local, name, none, is_heard: false)
+    }
+    :overwritten => tab.store(:local, "atlas", `{"finds":[]}`)
+    :no_room => {}
+  }
+
+  tab.reload()
+  for label in ["Clear", "Undo", "Atlas", "Revisit the cinquefoil"] { tab.click(label) }
+  expect saved_map(tab) == sketched(sketch_a) and knot_toasts(tab) == []
 }

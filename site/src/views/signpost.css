@@ -30,6 +30,7 @@ h2 { font-size: 1.25rem; line-height: 1.15 }
   margin: 0.8rem 0 0;
   padding: 0.6rem 0 0;
   border-top: 2px dashed var(--rule);
+  font-size: 0.92em;
   font-weight: 600;
   list-style: none;
 }
