@@ -5,7 +5,7 @@ import ./rules/souvenirs { Collection }
 import ./state/country
 import ./state/glovebox
 import ./state/logbook
-import ./views/atlas { Atlas }
+import ./views/atlas { Atlas, Goal }
 import ./views/badges { Souvenirs }
 import ./views/flight { Flight }
 import ./views/guidebook { Guidebook }
@@ -40,6 +40,7 @@ view Page() {
         <p class="muted">"Motorists here prize a properly tangled drive."</p>
       </header>
       <Signpost/>
+      <Goal/>
       <div class="row"><TourMenu/><div class="row books"><Guidebook/><Atlas/></div></div>
       <Souvenirs/>
     </div>

@@ -5,9 +5,11 @@ import ./glovebox
 import ./logbook
 import ../rules/board { Board }
 import ../rules/journal { Journal }
+import ../rules/knot_table { Knot }
 import ../rules/road { Road, closed_roads }
 
 var chosen: Road? = none
+var wanted: Knot? = none
 
 // Earlier versions saved the map by itself. It's only read, to start a journal from.
 live first_map = storage.slot("map", Tour.clover.map())
@@ -21,7 +23,17 @@ pub live featured: Road? = @roads.first_where(road => road == @chosen) else @roa
 pub live can_undo = @saved.value.can_undo()
 pub live can_redo = @saved.value.can_redo()
 
+// The knot that the player is trying for, until any tab finds it.
+pub live goal: Knot? = if @wanted is some(knot) and not logbook.found.has(knot) { knot } else { none }
+
 pub fn feature(road: Road) { @chosen = road }
+pub fn dismiss_goal() { @wanted = none }
+
+// Replaces the whole map, and the goal with it.
+pub fn start_from(next: Board, aim: Knot? = none) {
+  @wanted = aim
+  build(_ => next)
+}
 
 // The plan is given the newest saved map, which this tab may not have heard of yet.
 pub fn build(plan: pure fn(Board) -> Board) { change(journal => journal.build(plan(journal.land))) }

@@ -36,8 +36,25 @@ p { margin: 0; font-size: 0.85rem; line-height: 1.3 }
 .found button { position: static }
 .found button::after { content: ""; position: absolute; inset: 0 }
 
-/* On a sideways phone, a whole card fits under the heading. */
+.goal {
+  display: grid;
+  grid-template-columns: 7.5rem 1fr auto;
+  gap: 0.25rem 0.75rem;
+  align-items: start;
+  padding: 0.6rem 0.25rem 0.6rem 0.6rem;
+  border: 2px dashed #c4b28e;
+  border-radius: 14px;
+  background: var(--cream);
+  color: #6b5e46;
+}
+
+.goal h3, .advice { margin-block: 0.15rem }
+
+/* On a sideways phone, a whole card fits under the heading, and the goal doesn't push the buttons out of view. */
 @media (560px <= width <= 960px) and (height <= 480px) {
   header { padding-block: 0.25rem }
   .knot :global(svg.diagram) { height: 6rem }
+  .goal { order: 1; grid-template-columns: 5.5rem 1fr auto; column-gap: 0.5rem; padding-block: 0.3rem }
+  .goal p { font-size: 0.72rem }
+  .goal h3 { font-size: 0.9rem }
 }

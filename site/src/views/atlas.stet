@@ -4,14 +4,16 @@ import widgets/dialog
 import ../rules/board { Board }
 import ../rules/finds { Find }
 import ../rules/knot_table { Knot }
+import ../rules/pictures { exercise }
 import ../state/country
+import ../state/hand
 import ../state/logbook
 import ./picture { Picture }
 
 pub view Atlas() {
   var is_open = false
 
-  <button on.click={@is_open = true}><Icon name={icons.layout_grid}/>"Atlas"</button>
+  <button id="atlas" on.click={@is_open = true}><Icon name={icons.layout_grid}/>"Atlas"</button>
   if @is_open {
     <dialog.Dialog class="atlas" aria-label="The atlas of knots" on.close={@is_open = false}>
       <header class="row">
@@ -45,8 +47,39 @@ view Card(knot: Knot, on.choose) {
       </button>
     } else {
       <p class="state">"Not found yet"</p>
+      <button
+        aria-label="Try it: the {knot.title}"
+        on.click={
+          try_tying(knot)
+          on.choose()
+        }
+      >
+        "Try it"
+      </button>
     }
   </li>
+}
+
+pub view Goal() {
+  knot = country.goal else return
+
+  <section class="goal" aria-label="Your goal">
+    <Picture knot={knot}/>
+    <div>
+      <p class="state">"Your goal"</p>
+      <Facts knot={knot}/>
+      <p class="advice">"Close the gap, then swap crossings to match."</p>
+    </div>
+    <button class="ghost icon" aria-label="Dismiss the goal" on.click={dismiss()}>
+      <Icon name={icons.x}/>
+    </button>
+  </section>
+}
+
+// The button that had the focus is about to go.
+fn dismiss() {
+  country.dismiss_goal()
+  Window.focus("atlas")
 }
 
 view Facts(knot: Knot) {
@@ -54,10 +87,15 @@ view Facts(knot: Knot) {
   <p class="facts">"{knot.crossings} crossings"<br/>"Determinant {knot.determinant}"</p>
 }
 
+fn try_tying(knot: Knot) {
+  hand.pick(:draw)
+  country.start_from(exercise(knot), aim: knot)
+}
+
 fn revisit(find: Find) {
   // A find from a damaged save may have no map.
   if Board.from_sketch(find.sketch) is some(land) and not land.is_empty() {
-    country.build(_ => land)
+    country.start_from(land)
   }
 
   if country.roads.first_where(road => road.knot() == find.knot) is some(road) {

@@ -17,8 +17,8 @@ test "the atlas has seventeen cards, simplest first, and says which are found" {
   cards = tab.texts(css(".knot"))
   expect cards.size == 17
   expect cards[0] == "Trefoil 3 crossings Determinant 3 Found Revisit"
-  expect cards[1] == "Figure-eight 4 crossings Determinant 5 Not found yet"
-  expect cards[16] == "Knot 7₇ 7 crossings Determinant 21 Not found yet"
+  expect cards[1] == "Figure-eight 4 crossings Determinant 5 Not found yet Try it"
+  expect cards[16] == "Knot 7₇ 7 crossings Determinant 21 Not found yet Try it"
   sizes = tab.texts(css(".facts")).map(facts => facts.first_bytes(1).to_int() else 0)
   expect sizes == [3, 4, 5, 5, 6, 6, 6, 6, 6, 7, 7, 7, 7, 7, 7, 7, 7]
 }

@@ -19,3 +19,8 @@ text { font-weight: 700; text-anchor: middle; dominant-baseline: central }
 }
 
 @keyframes pin-on { from { transform: scale(0) rotate(-60deg) } }
+
+/* On a sideways phone, these follow the goal. */
+@media (560px <= width <= 960px) and (height <= 480px) {
+  section { order: 2 }
+}

@@ -54,7 +54,7 @@ pub view Souvenirs() {
 fn revisit(badge: Badge) {
   // A badge from a damaged collection may have no map.
   if Board.from_sketch(badge.sketch) is some(land) and not land.is_empty() {
-    country.build(_ => land)
+    country.start_from(land)
   }
 
   if country.roads.first_where(road => road.determinant() == badge.determinant) is some(road) {

@@ -48,7 +48,7 @@ pub view Toolbox() {
       label="Clear"
       icon={icons.trash_2}
       disabled={country.land.is_empty()}
-      on.click={country.build(_ => Board())}
+      on.click={country.start_from(Board())}
     />
   </div>
 }

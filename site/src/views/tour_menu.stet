@@ -18,5 +18,5 @@ pub view TourMenu() {
 
 fn open(tour: Tour) {
   hand.pick(:draw)
-  country.build(_ => tour.map())
+  country.start_from(tour.map())
 }
