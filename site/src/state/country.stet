@@ -26,6 +26,15 @@ pub live can_redo = @saved.value.can_redo()
 // The knot that the player is trying for, until any tab finds it.
 pub live goal: Knot? = if @wanted is some(knot) and not logbook.found.has(knot) { knot } else { none }
 
+// The save may be from before the atlas. This waits for the records, which may have badges that a
+// crash took from the collection, and finds whose first maps mustn't be replaced.
+task fill_in_atlas {
+  at_opening = copy @land
+  await until not glovebox.is_loading and not logbook.is_loading
+  won_on = glovebox.collection.badges.filter_map(badge => Board.from_sketch(badge.sketch))
+  logbook.inherit(won_on + [at_opening, @land])
+}
+
 pub fn feature(road: Road) { @chosen = road }
 pub fn dismiss_goal() { @wanted = none }
 

@@ -12,6 +12,7 @@ live saved = storage.slot("badges", Collection(), from_text: Collection.recover)
 live copies = storage.records<Badge>("won", shows_notice: false)
 
 pub live collection = @saved.value.joined(@copies.all.values())
+pub live is_loading = @copies.is_loading
 
 pub fn collect(road: Road, land: Board) {
   badge = Badge { determinant: road.determinant(), sketch: land.sketch() }

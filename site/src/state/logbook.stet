@@ -3,16 +3,22 @@ import storage
 import widgets/toasts
 import ../rules/board { Board }
 import ../rules/finds { Find, Finds, tied_by }
-import ../rules/road { Road }
+import ../rules/road { Road, closed_roads }
 
 live saved = storage.slot("atlas", Finds(), from_text: Finds.recover)
 live copies = storage.records<Find>("tied", shows_notice: false)
 
 pub live found = @saved.value.joined(@copies.all.values())
+pub live is_loading = @copies.is_loading
 
 pub fn collect(roads: [Road], land: Board) {
   added = keep(tied_by(roads, land))
   if not added.is_empty() { announce(added) }
+}
+
+// The knots on maps that the player already has count as found, unannounced.
+pub fn inherit(maps: [Board]) {
+  _ = keep(maps.flat_map(land => tied_by(closed_roads(land), land)))
 }
 
 // Returns the finds that were new.

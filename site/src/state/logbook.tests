@@ -1,10 +1,14 @@
-import test_tabs
+import json
+import test_tabs { BrowserTab, css }
 import ../player {
   badges, build, close_gap, close_tour, found_knots, knot_toasts, open_quiet_page, saved_map,
   store_map, tap,
 }
-import ../rules/board { sketched }
-import ../rules/tangles { sketch_a, sketch_e }
+import ../rules/board { Cell, sketched }
+import ../rules/tours { Tour }
+import ../rules/tools { tapped }
+import ../rules/souvenirs { Badge }
+import ../rules/tangles { sketch_a, sketch_c, sketch_e }
 
 with test_tabs
 
@@ -80,4 +84,50 @@ test "a find and its first map outlast a killed browser, a stale tab's save and 
   tab.reload()
   for label in ["Clear", "Undo", "Atlas", "Revisit the cinquefoil"] { tab.click(label) }
   expect saved_map(tab) == sketched(sketch_a) and knot_toasts(tab) == []
+}
+
+const clover = sketched(Tour.clover.sketch.replace("╰──", "╰───╯"))
+const climber = tapped(Tour.climber.map(), Cell(3, 5), :draw)
+
+const old_badges = [
+  Badge { determinant: 3, sketch: clover.sketch() },
+  Badge { determinant: 5, sketch: climber.sketch() },
+]
+
+fn expect_old_knots(tab: BrowserTab) {
+  expect found_knots(tab) == ["Trefoil", "Figure-eight", "Cinquefoil"]
+  expect tab.count(css(".toast")) == 0
+}
+
+test "in a save from before the atlas, the knots on the map and the badges' maps are found" {
+  tab = open_quiet_page()
+  tab.store(:local, "badges", "\{\"badges\":{json.encode(old_badges)}}")
+
+  // The first version saved the map by itself.
+  if each(true, false) {
+    store_map(tab, sketch_a)
+  } else {
+    tab.store(:local, "map", json.encode(sketch_a))
+  }
+
+  tab.reload()
+  expect_old_knots(tab)
+  tab.click("Clear")
+  tab.reload()
+  expect_old_knots(tab)
+  for label in ["Atlas", "Revisit the cinquefoil"] { tab.click(label) }
+  expect saved_map(tab) == sketched(sketch_a) and tab.count(css(".toast")) == 0
+}
+
+test "an old badge counts even if only its record is left, and its map comes before a later one" {
+  tab = open_quiet_page()
+  for badge in old_badges {
+    tab.store_file("won/{badge.determinant}", json.encode(badge).bytes)
+  }
+
+  store_map(tab, sketch_c)
+  tab.reload()
+  expect found_knots(tab) == ["Trefoil", "Figure-eight"] and tab.count(css(".toast")) == 0
+  for label in ["Atlas", "Revisit the trefoil"] { tab.click(label) }
+  expect saved_map(tab) == clover
 }

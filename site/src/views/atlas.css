@@ -27,7 +27,6 @@ ul { display: grid; grid-template-columns: repeat(auto-fill, minmax(8.5rem, 1fr)
 .found { border: 2px solid var(--brick); background: white; color: var(--brick) }
 
 h3 { margin: 0.25rem 0 0; color: var(--ink); font: 700 1rem / 1.15 var(--font-heading) }
-h3::first-letter { text-transform: uppercase }
 p { margin: 0; font-size: 0.85rem; line-height: 1.3 }
 .facts { color: var(--ink) }
 .state { display: flex; align-items: center; gap: 0.25rem; margin-top: auto; font-weight: 600 }
