@@ -60,6 +60,17 @@ header p { margin-top: 0.4rem }
   h1 { font-size: 1.4rem }
 }
 
+/* An upright phone has a taller sky, so the rest is packed closer. */
+@media (width <= 600px) and (aspect-ratio <= 3/5) {
+  main { gap: 0.5rem; padding-top: 0.5rem }
+  h1, header p { margin: 0 }
+
+  /* Two toasts fit over the title. At the bottom, they'd cover the signpost's number. */
+  main:not(:has(:global(dialog))) :global(.toasts) { --toasts-inset: 0 0.5rem auto; width: auto }
+  main :global(.toast) { min-height: 0; margin: 0.15rem 0 0; padding: 0 0 0 0.5rem; font-size: 0.8rem }
+  main :global(.toast button) { min-height: 0; height: 1.6rem; margin: 0 }
+}
+
 /* On a sideways phone, the stage fills the height and stays put, while the rest scrolls beside it. */
 @media (560px <= width <= 960px) and (height <= 480px) {
   main {

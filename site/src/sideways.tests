@@ -1,13 +1,14 @@
 // The layout on a phone that's held sideways.
 import test_tabs { BoundingBox, BrowserTab, css, open_blank_tab, wait }
-import ./player { build, close_gap, determinant, headline, open_page, saved_map }
+import ./player { build, close_gap, determinant, headline, open_page, saved_map, store_map, tap }
+import ./rules/pictures { pictured }
 import ./rules/tangles { largest, trefoil }
 import ./rules/tours { Tour }
 import ./views/toolbox { Slot }
 
 with test_tabs
 
-fn open_sideways(window: BoundingBox) -> BrowserTab {
+pub fn open_phone(window: BoundingBox) -> BrowserTab {
   tab = open_blank_tab()
   tab.add_touch_screen()
   tab.resize(window.width.to_int_clamped(), window.height.to_int_clamped())
@@ -16,9 +17,11 @@ fn open_sideways(window: BoundingBox) -> BrowserTab {
   tab
 }
 
-fn sized(width: F64, height: F64) -> BoundingBox { BoundingBox { x: 0.0, y: 0.0, width, height } }
+pub fn sized(width: F64, height: F64) -> BoundingBox {
+  BoundingBox { x: 0.0, y: 0.0, width, height }
+}
 
-fn is_inside(inner: BoundingBox, outer: BoundingBox) -> Bool {
+pub fn is_inside(inner: BoundingBox, outer: BoundingBox) -> Bool {
   outer.x <= inner.x <= outer.x + outer.width - inner.width
     and outer.y <= inner.y <= outer.y + outer.height - inner.height
 }
@@ -26,7 +29,7 @@ fn is_inside(inner: BoundingBox, outer: BoundingBox) -> Bool {
 test "the map, the cord, the tools and the result are on the screen together" {
   set_time_limit(120s)
   window = each(sized(844.0, 390.0), sized(667.0, 375.0))
-  tab = open_sideways(window)
+  tab = open_phone(window)
   expect is_inside(tab.bounding_box(css(".land")), window)
   close_gap(tab)
   wait(11s)
@@ -38,7 +41,7 @@ test "the map, the cord, the tools and the result are on the screen together" {
 }
 
 // Slides a finger up to the top of the window, from a point of the target.
-fn swipe_up(tab: BrowserTab, target: Str, y: F64) {
+pub fn swipe_up(tab: BrowserTab, target: Str, y: F64) {
   top = tab.bounding_box(target).y
   tab.finger_down(target, 40.0, y)
   tab.finger_move(target, 40.0, 1.0 - top)
@@ -46,7 +49,7 @@ fn swipe_up(tab: BrowserTab, target: Str, y: F64) {
 }
 
 // A plain tap would scroll to its target first.
-fn tap_within(tab: BrowserTab, label: Str, frame: BoundingBox) {
+pub fn tap_within(tab: BrowserTab, label: Str, frame: BoundingBox) {
   expect is_inside(tab.bounding_box(label), frame)
   tab.tap(label)
 }
@@ -54,7 +57,7 @@ fn tap_within(tab: BrowserTab, label: Str, frame: BoundingBox) {
 test "a swipe beside the map reaches the tours, the Guidebook and the badges" {
   set_time_limit(120s)
   window = each(sized(844.0, 390.0), sized(667.0, 375.0))
-  tab = open_sideways(window)
+  tab = open_phone(window)
   tab.set_reduced_motion(true)
   close_gap(tab)
   wait(6s)
@@ -91,7 +94,7 @@ fn expect_a_fit_at_every_size(tab: BrowserTab) {
 
 test "whatever the page has to say, it fits at every size from 667 × 375 to 844 × 390" {
   set_time_limit(120s)
-  tab = open_sideways(sized(667.0, 375.0))
+  tab = open_phone(sized(667.0, 375.0))
   tab.set_reduced_motion(true)
   for slot in Slot.all {
     tab.click(slot.label)
@@ -105,6 +108,25 @@ test "whatever the page has to say, it fits at every size from 667 × 375 to 844
     expect tab.count(css(".toast")) == [1, 3, 3][i]
     expect_a_fit_at_every_size(tab)
   }
+}
+
+test "the longest name fits with its toasts, and a goal moves nothing out of view" {
+  set_time_limit(120s)
+  window = sized(667.0, 375.0)
+  tab = open_phone(window)
+  tab.set_reduced_motion(true)
+  for label in ["Atlas", "Try it: the stevedore"] { tab.tap(label) }
+  for box in tab.bounding_boxes(css(".toolbox, .signpost, .panel > .row, .goal h3")) {
+    expect is_inside(box, window)
+  }
+
+  tab.tap("Undo")
+  close_gap(tab)
+  store_map(tab, pictured(:trefoil_and_eight).sketch())
+  for _ in 0..2 { tap(tab, 7, 1) }
+  expect headline(tab) == "You tied the trefoil joined to a figure-eight!"
+  expect tab.count(css(".toast")) == 3 and tab.is_visible(css(".goal"))
+  expect_a_fit_at_every_size(tab)
 }
 
 test "an upright phone has the tools under the map, and a desktop has them on its left" {

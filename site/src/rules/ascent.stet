@@ -3,7 +3,7 @@ import math
 import ./cord { Cord, Vector, map_scale, rolled }
 import ./geometry { land_width, sky_height }
 
-const perch = Vector { x: land_width / 2.0, y: sky_height / 2.0 - 10.0, z: 0.0 }
+// These are for a sky with no headroom.
 const room_above = 178.0
 const room_beside = 340.0
 const largest_scale = 84.0
@@ -29,26 +29,28 @@ fn eased(seconds: F64, from: F64, to: F64) -> F64 {
 // The cord's points in the picture, and how large one of its thicknesses is there.
 pub data Pose { points: List<Vector>, scale: F64 }
 
-// `roll` is how far the player has turned it.
-pub fn posed(cord: Cord, seconds: F64, roll: Vector) -> Pose {
+// `roll` is how far the player has turned it, and `headroom` is how far the sky goes on upward.
+pub fn posed(cord: Cord, seconds: F64, roll: Vector, headroom: F64) -> Pose {
   center = cord.center()
   twirl = 2.0 * math.pi * eased(seconds, arrival, end_of_twirl)
   offsets = cord.points().map(point => rolled(point - center, twirl + roll.x, roll.y))
 
   height = eased(seconds, lift_off, arrival)
-  scale = map_scale + (scale_in_sky(offsets) - map_scale) * height
+  scale = map_scale + (scale_in_sky(offsets, headroom) - map_scale) * height
   on_map = center * map_scale + Vector { x: 0.0, y: sky_height, z: 0.0 }
+  perch = Vector { x: land_width / 2.0, y: (sky_height - headroom) / 2.0 - 10.0, z: 0.0 }
   place = on_map.mix(perch, height)
   Pose { points: offsets.map(offset => place + offset * scale), scale }
 }
 
 // As large as will fit, with a margin for the cord's own width.
-fn scale_in_sky(offsets: [Vector]) -> F64 {
+fn scale_in_sky(offsets: [Vector], headroom: F64) -> F64 {
   margin = 0.3
-  var scale = largest_scale
+  (above, beside) = (room_above + headroom / 2.0, room_beside + headroom / 4.0)
+  var scale = largest_scale * above / room_above
   for offset in offsets {
-    scale = min(scale, room_above / (offset.y.abs() + margin))
-    scale = min(scale, room_beside / (offset.length() + margin))
+    scale = min(scale, above / (offset.y.abs() + margin))
+    scale = min(scale, beside / (offset.length() + margin))
   }
 
   scale

@@ -170,7 +170,8 @@ pub fn Road.determinant(self) -> Int {
 // The crossings of its own at which the lower strand comes from the right, as seen from the upper.
 pub fn Road.right_handed(self) -> List<Int> {
   bridges = @steps.filter(step => step.level == :over)
-  bridges.filter(top => @steps.any(below => below.cell == top.cell and goes_left(top, below)))
+  bridges
+    .filter(top => @steps.any(below => below.cell == top.cell and goes_left(top, below)))
     .map(top => top.cell.index())
 }
 

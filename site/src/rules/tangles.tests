@@ -55,7 +55,9 @@ pub fn slack_tangle(seed: u32) -> Board {
     if step.level == :ground or passed.has(step.cell) { continue }
     passed.add(step.cell)
     should_be_over = rng.below(6) == 0
-    if (step.level == :over) != should_be_over { board.put(step.cell, board.at(step.cell).turned()) }
+    if (step.level == :over) != should_be_over {
+      board.put(step.cell, board.at(step.cell).turned())
+    }
   }
 
   board
@@ -67,8 +69,7 @@ pub const sketch_a = "..╭╮\n╭─║═╮\n│╭═║╯\n╰║═╯\n
 pub const sketch_b = ".╭╮╭╮\n╭║══║╮\n╰═╯╰═╯\n.╰──╯"
 pub const sketch_c = "...╭────╮\n...│..╭─═╮\n...│.╭═─═╯\n╭──═─═║─╯\n╰──═─║╯\n...│.│\n...╰─╯"
 pub const sketch_d = "..╭╮\n╭─║═╮\n│╭║║╯\n╰═║╯\n.╰╯"
-pub const sketch_e =
-  "╭────╮╭╮\n│╭───║╯│╭╮\n│╰╮╭─═╮│││\n╰─║═─║║═║╯\n..╰║─║═║╯\n..╭═─╯│╰╮\n..╰╯..╰─╯"
+pub const sketch_e = "╭────╮╭╮\n│╭───║╯│╭╮\n│╰╮╭─═╮│││\n╰─║═─║║═║╯\n..╰║─║═║╯\n..╭═─╯│╰╮\n..╰╯..╰─╯"
 
 // Reads a Gauss code, in which a negative number is an underpass.
 pub fn drive_of(code: [Int]) -> List<Pass> {

@@ -24,7 +24,11 @@ pub live can_undo = @saved.value.can_undo()
 pub live can_redo = @saved.value.can_redo()
 
 // The knot that the player is trying for, until any tab finds it.
-pub live goal: Knot? = if @wanted is some(knot) and not logbook.found.has(knot) { knot } else { none }
+pub live goal: Knot? = if @wanted is some(knot) and not logbook.found.has(knot) {
+  knot
+} else {
+  none
+}
 
 // The save may be from before the atlas. This waits for the records, which may have badges that a
 // crash took from the collection, and finds whose first maps mustn't be replaced.

@@ -63,7 +63,7 @@ view Card(knot: Knot, on.choose) {
 pub view Goal() {
   knot = country.goal else return
 
-  <section class="goal" aria-label="Your goal">
+  <section id="goal" class="goal" aria-label="Your goal">
     <Picture knot={knot}/>
     <div>
       <p class="state">"Your goal"</p>
@@ -92,6 +92,9 @@ fn capitalized(title: Str) -> Text { title[..1].upper_ascii() + title[1..] }
 fn try_tying(knot: Knot) {
   hand.pick(:draw)
   country.start_from(exercise(knot), aim: knot)
+
+  // On a sideways phone, this would scroll the tools away.
+  if Window.matches_media("(height > 480px)") { Window.scroll_into_view("goal") }
 }
 
 fn revisit(find: Find) {

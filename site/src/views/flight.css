@@ -2,7 +2,7 @@
 
 /* The cord passes over the map, where the player may go on building. */
 .flight { pointer-events: none; will-change: transform }
-.grip { aspect-ratio: 3; cursor: grab; touch-action: pan-y }
+.grip { cursor: grab; touch-action: pan-y }
 .grip:active { cursor: grabbing }
 .grip:focus-visible { outline: 3px solid var(--ink); outline-offset: -3px; border-radius: 14px }
 

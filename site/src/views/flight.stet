@@ -7,6 +7,7 @@ import ../rules/road { Road }
 import ./keys
 import ./motion { Frames, prefers_stillness }
 import ./rope { Rope }
+import ./sky
 
 // With reduced motion, the cord is tightened out of sight, by this many pulls in each frame.
 const hurried_pulls = 40
@@ -51,11 +52,11 @@ pub view Flight(road: Road) {
     }
   }
 
-  live pose = posed(@cord, @seconds, @roll)
+  live pose = posed(@cord, @seconds, @roll, sky.headroom)
 
   <svg
     class="flight"
-    viewBox="0 0 {land_width} {sky_height + land_height}"
+    viewBox="0 {0.0 - sky.headroom} {land_width} {sky.headroom + sky_height + land_height}"
     role="img"
     aria-label="The road as a cord"
   >
@@ -63,6 +64,7 @@ pub view Flight(road: Road) {
   </svg>
   <div
     class="grip"
+    style.aspect-ratio={land_width / (sky.headroom + sky_height)}
     role="application"
     tabindex="0"
     aria-label="Turn the cord"

@@ -46,6 +46,14 @@ h2 { font-size: 1.25rem; line-height: 1.15 }
 
 @keyframes flip-up { from { transform: rotateY(90deg) } }
 
+/* An upright phone. */
+@media (width <= 600px) and (aspect-ratio <= 3/5) {
+  .signpost { padding: 0.6rem 0.75rem }
+  .reading { align-items: start }
+  .determinant { min-width: 4.5rem; height: 4.5rem; border-width: 0.5rem; font-size: 1.8rem }
+  h2 { margin-top: 0 }
+}
+
 /* A sideways phone. */
 @media (560px <= width <= 960px) and (height <= 480px) {
   .signpost { padding: 0.5rem; font-size: 0.78rem }

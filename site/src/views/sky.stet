@@ -1,8 +1,28 @@
 // The backdrop above the map.
 import ../rules/geometry { land_width, sky_height }
 
+// How much taller the sky is on an upright phone, so that the cord can be larger.
+pub var headroom = spare_headroom()
+
+// The signpost's number has to stay on the first screen, so a short phone has less to spare.
+fn spare_headroom() -> F64 {
+  if Window.matches_media("(width <= 600px) and (aspect-ratio <= 1/2) and (height >= 780px)") { return 380.0 }
+  if Window.matches_media("(width <= 600px) and (aspect-ratio <= 3/5)") { 160.0 } else { 0.0 }
+}
+
+task follow_window {
+  loop {
+    await Window.wait_for(["resize"])
+    @headroom = spare_headroom()
+  }
+}
+
 pub view Sky() {
-  <svg class="sky" viewBox="0 0 {land_width} {sky_height}" aria-hidden="true">
+  <svg
+    class="sky"
+    viewBox="0 {0.0 - @headroom} {land_width} {sky_height + @headroom}"
+    aria-hidden="true"
+  >
     <circle cx="1010" cy="190" r="92" fill="#fff6d650"/>
     <circle cx="1010" cy="190" r="60" fill="#fff3c4"/>
     <Cloud x={230} y={150}/>

@@ -1,0 +1,70 @@
+// The cord on an upright phone, and the atlas in all three layouts.
+import test_tabs { css, wait }
+import ./player { close_gap, determinant, headline }
+import ./sideways { is_inside, open_phone, sized, swipe_up, tap_within }
+import ./views/toolbox { Slot }
+
+with test_tabs
+
+const first_screen = ".land, .rope, .toolbox button, .determinant, .signpost h2"
+
+test "at 390 × 800 the trefoil is 140 px across, with the map, the tools and the result in view" {
+  set_time_limit(120s)
+  window = sized(390.0, 800.0)
+  tab = open_phone(window)
+  tab.set_reduced_motion(each(false, true))
+  close_gap(tab)
+  wait(1s)
+  for toast in tab.bounding_boxes(css(".toast")) {
+    expect tab.bounding_boxes(css(first_screen)).filter(box => box.overlaps(toast)) == []
+  }
+
+  wait(10s)
+  expect tab.is_visible("Taut. Drag to turn it.")
+  expect determinant(tab) == "3" and headline(tab) == "You tied the trefoil!"
+  rope = tab.bounding_box(css(".rope"))
+  expect rope.width >= 140.0 and is_inside(rope, tab.bounding_box(css(".sky")))
+  expect is_inside(rope, tab.bounding_box(css(".grip")))
+  for slot in Slot.all {
+    tab.tap(slot.label)
+    for box in tab.bounding_boxes(css(first_screen)) { expect is_inside(box, window) }
+  }
+}
+
+test "the cord follows a phone that's turned, and a shorter phone keeps its headline in view" {
+  set_time_limit(120s)
+  tab = open_phone(sized(667.0, 375.0))
+  tab.set_reduced_motion(true)
+  close_gap(tab)
+  wait(2s)
+  for (width, height, least) in [
+    (375, 667, 95.0), (360, 740, 90.0), (360, 800, 130.0), (667, 375, 65.0),
+  ] {
+    tab.resize(width, height)
+    wait(500ms)
+    rope = tab.bounding_box(css(".rope"))
+    expect rope.width >= least and is_inside(rope, tab.bounding_box(css(".sky")))
+    for box in tab.bounding_boxes(css(first_screen)) {
+      expect is_inside(box, sized(F64(width), F64(height)))
+    }
+  }
+}
+
+test "in each layout, a finger can open the atlas, read to its last card, close it and try a knot" {
+  set_time_limit(120s)
+  window = each(sized(1280.0, 800.0), sized(390.0, 800.0), sized(667.0, 375.0))
+  tab = open_phone(window)
+  tab.set_reduced_motion(true)
+  [guidebook, atlas] =
+    ["Guidebook", "Atlas"].map(label => tab.bounding_box(label)) else panic("a button is missing")
+  expect guidebook.y == atlas.y and guidebook.x < atlas.x
+  tab.tap("Atlas")
+  for _ in 0..7 { swipe_up(tab, css("dialog"), window.height - 100.0) }
+  expect is_inside(tab.bounding_box(css(".knot:last-child")), tab.bounding_box(css("dialog")))
+  expect is_inside(tab.bounding_box(css("dialog")), window)
+  expect not tab.overflows_horizontally(css("html, dialog, .knot"))
+  tap_within(tab, "Close", window)
+  for label in ["Atlas", "Try it: the knot 7₇"] { tab.tap(label) }
+  for box in tab.bounding_boxes(css(".land, .goal h3")) { expect is_inside(box, window) }
+  expect not tab.overflows_horizontally(css("html, .goal"))
+}
