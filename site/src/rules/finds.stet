@@ -11,7 +11,10 @@ pub Find is Json
 
 // The finds are in the order that they were made, and no knot has two.
 pub type Finds { pub readonly finds: List<Find> = [] }
-  claim @finds.all_distinct(find => find.knot)
+  // allow(slow-guard): There are only seventeen knots, so a longer list soon repeats one.
+  claim every later in 0..@finds.size {
+    every earlier in 0..later { @finds[earlier].knot != @finds[later].knot }
+  }
 
 pub Finds is Json
 
@@ -37,6 +40,10 @@ pub fn Finds.add(edit self, offered: [Find]) -> List<Find> {
 }
 
 pub fn Finds.joined(take self, others: [Find]) -> Finds {
+  claim result.finds.size >= @finds.size and result.finds[..@finds.size] == @finds
+  claim every find in others { result.has(find.knot) }
+  claim every find in result.finds { @finds.has(find) or others.has(find) }
+
   var all = self
   _ = all.add(others)
   all

@@ -1,11 +1,11 @@
 // Following the tiles, to find the roads that have closed into loops.
 import ./board { Board, Cell, cells }
 import ./determinant { determinant, knot_determinant, untwisting_changes_nothing }
-import ./jones { SignedPass, signed }
+import ./jones { SignedPass, jones, signed }
 import ./knot_table { Knot, most_crossings_listed }
-import ./slack { tightened }
+import ./slack { slides_to, tightened }
 import ./tile { Level, Side, opposite }
-import ./twists { Pass, is_evenly_spaced, is_paired, untwist }
+import ./twists { Pass, is_evenly_spaced, is_new_to, is_paired, untwist, untwisted, with_twist }
 import ./verdict { Verdict, judge }
 
 part proofs/lap, proofs/shading
@@ -188,7 +188,43 @@ pub fn Road.twist_count(self) -> Int { @crossing_count() - untwist(@drive()).siz
 pub fn Road.left_count(self) -> Int { tightened(@drive()).size / 2 }
 
 pub fn Road.without_slack(self) -> List<SignedPass> { signed(tightened(@drive()), @right_handed()) }
-pub fn Road.verdict(self) -> Verdict { judge(@determinant(), @without_slack()) }
+
+pub fn Road.verdict(self) -> Verdict {
+  // It's only a plain ring if every crossing can be slid out.
+  claim if result == :plain_ring { slides_to(untwisted(@drive()), []) }
+
+  // It's only named if what it slides to has at most seven crossings, and that knot's numbers.
+  spec left = tightened(@drive())
+  claim if result.knot() is some(knot) {
+    slides_to(untwisted(@drive()), left)
+      and left.size / 2 <= 7
+      and knot.determinant == knot_determinant(@drive())
+      and knot.has_polynomial(jones(signed(left, @right_handed())))
+  }
+
+  judge(@determinant(), @without_slack())
+}
+
+// Adding a simple twist never changes a road's name, or anything else in its verdict. The old
+// crossings have to keep their hands, and the new one may have either.
+pub proof fn twist_keeps_the_name(plain: Road, twisted: Road, at: Int, pass: Pass) {
+  spec drive = plain.drive()
+
+  require 0 <= at <= drive.size and is_new_to(drive, pass)
+  require twisted.drive() == with_twist(drive, at, pass)
+    or twisted.drive() == [pass] + drive + [pass.partner()]
+  require every other in drive {
+    twisted.right_handed().has(other.crossing) == plain.right_handed().has(other.crossing)
+  }
+
+  claim twisted.verdict() == plain.verdict()
+
+  twists.twist_comes_out(drive, at, pass)
+  twists.twist_at_start_comes_out(drive, pass)
+  slack.twists_come_out_first(drive, twisted.drive())
+  prove twisted.determinant() == plain.determinant()
+  prove twisted.without_slack() == plain.without_slack()
+}
 
 // This spares a large road its determinant, which is slow.
 pub fn Road.knot(self) -> Knot? {

@@ -59,6 +59,8 @@ pub spec fn without_pairs(drive: [Pass]) -> [Pass] {
 }
 
 pub spec fn without_ends(drive: [Pass]) -> [Pass] {
+  claim every pass in result { drive.has(pass) }
+
   if drive.size < 2 or drive[drive.size - 1] != drive[0].partner() { return drive }
   without_ends(drive[1..drive.size - 1])
 }

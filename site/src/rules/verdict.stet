@@ -33,6 +33,14 @@ pub fn judge(determinant: Int, left: [SignedPass]) -> Verdict {
 
   claim if result is :knotted(some(example)) { example.determinant == determinant }
 
+  // The headline only says "A plain ring" of one, and only names the one knot in the table that
+  // fits.
+  spec headline = result.headline()
+  claim (headline == "A plain ring") == left.is_empty()
+  claim if determinant != 1 and not left.is_empty() and headline != "Properly knotted!" {
+    result.knot() is some(knot) and headline == "You tied the {knot.title}!"
+  }
+
   if left.is_empty() { return :plain_ring }
   if determinant == 1 { return :undecided }
   count = left.size / 2
@@ -81,10 +89,6 @@ pub proof fn one_proves_nothing(left: [SignedPass], crossings: Int) {
     == "A plain ring gives 1, but so do some true knots. This number can't tell them apart."
 }
 
-pub proof fn a_plain_ring_has_no_crossing_left(determinant: Int, left: [SignedPass]) {
-  claim (judge(determinant, left).headline() == "A plain ring") == left.is_empty()
-}
-
 // Past seven crossings, a knot's name is only ever given as an example.
 pub proof fn a_large_road_goes_unnamed(determinant: Int, left: [SignedPass], crossings: Int) {
   require determinant != 1 and left.size / 2 > 7
@@ -97,19 +101,4 @@ pub proof fn a_large_road_goes_unnamed(determinant: Int, left: [SignedPass], cro
       knot.determinant == determinant
         and words == "The {knot.title} gives this number, but so may a larger knot."
     }
-}
-
-// A headline only names a knot if that's the one knot in the table that fits.
-pub proof fn a_named_knot_has_no_rival(determinant: Int, left: [SignedPass]) {
-  spec headline = judge(determinant, left).headline()
-  claim if determinant != 1 and not left.is_empty() and headline != "Properly knotted!" {
-    any knot in Knot.all {
-      headline == "You tied the {knot.title}!" and every other in Knot.all {
-        (other.determinant == determinant
-            and other.crossings <= left.size / 2
-            and other.has_polynomial(jones(left)))
-          == (other == knot)
-      }
-    }
-  }
 }

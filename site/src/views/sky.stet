@@ -6,7 +6,10 @@ pub var headroom = spare_headroom()
 
 // The signpost's number has to stay on the first screen, so a short phone has less to spare.
 fn spare_headroom() -> F64 {
-  if Window.matches_media("(width <= 600px) and (aspect-ratio <= 1/2) and (height >= 780px)") { return 380.0 }
+  if Window.matches_media("(width <= 600px) and (aspect-ratio <= 1/2) and (height >= 780px)") {
+    return 380.0
+  }
+
   if Window.matches_media("(width <= 600px) and (aspect-ratio <= 3/5)") { 160.0 } else { 0.0 }
 }
 
