@@ -1,6 +1,6 @@
 # The Knotted Mountain Road
 
-Lay a looping road with bridges and tunnels, while hills and inns grow around it. When the loop closes, the road lifts off the map and is pulled tight in the sky, and a signpost gives its *determinant*, a number that helps tell knots apart. Each new number earns a souvenir badge.
+Lay a looping road with bridges and tunnels, while hills and inns grow around it. When the loop closes, the road lifts off the map and is pulled tight in the sky, and a signpost gives its *determinant*, a number that helps tell knots apart. Each new number earns a souvenir badge, and each small knot gets its name and a card in the atlas.
 
 It's a page of HTML and SVG with no server, written in Stet. Stet's pages are experimental, and this one has only been tried in Chromium.
 
@@ -14,7 +14,8 @@ It's a page of HTML and SVG with no server, written in Stet. Stet's pages are ex
 - **Tap a crossing** with Draw to swap which strand is on top. **Twist** adds a curl to a bend.
 - **Drag the knot** in the sky to turn it, or Tab to it and use the arrows. **Tap a badge** to bring back the map that won it.
 - **Roads to finish** has five to start from. Impostor's Gorge is a true knot whose determinant is 1.
-- The **Guidebook** explains the number, and lists the keys.
+- The **Atlas** has seventeen knots to find, and lays any of them out to try.
+- The **Guidebook** explains the number, slack and names, and lists the keys.
 
 ## Slack, names and the atlas
 
@@ -28,11 +29,6 @@ Two things are *slack*: a simple twist, and an overlap, which is two crossings t
 | More than seven | "Properly knotted!" |
 
 The atlas has a card for each of the seventeen. A knot is found, and announced once, when a move leaves a new or changed road that has its name. A found card brings back the map that first tied it. A missing card's **Try it** lays its shape with a gap and a wrong crossing, and keeps the card under the signpost as the goal. In a save from before the atlas, the knots on the map and on the badges' maps count as found.
-
-Three more rules must hold:
-- A name, including "A plain ring", is only given when it's certain, and never from a 1 alone.
-- Adding a simple twist never changes a road's name.
-- A knot is marked as found only once the player has had a road that ties it, and then it's never lost or announced again.
 
 ## The rules that it keeps
 
@@ -52,12 +48,22 @@ Three more rules must hold:
 - Only tested: offering each closed road's number to the player's whole collection, saving that, and sharing it between tabs, in games where saves are refused or taken back (glovebox.tests).
 
 **A result of one is never claimed as proof that the road is unknotted.**
-- Proved: the verdict is "undecided" exactly when the determinant is 1, and its words then say that the number can't tell a plain ring from some true knots (verdict.stet).
-- Only tested: what the page shows. For six roads that give 1, every word on the page is checked against a list, from the closing of the road until the cord is taut (undecided.tests). So a new phrase on the page has to be added there.
+- Proved: a road that gives 1 is "undecided" unless no crossing is left, and its words then say that the number can't tell a plain ring from some true knots. Whether it's "A plain ring" doesn't depend on the number at all (verdict.stet).
+- Only tested: what the page shows. For seven roads that give 1, every word on the page is checked against a list, from the closing of the road until the cord is taut (undecided.tests). So a new phrase on the page has to be added there.
 
-**A knot is only named when that's certain.**
-- Proved: a headline names a knot only if no other in the table fits, and a list of possible knots leaves out none that does. Past seven crossings, the words give a name only as an example (verdict.stet).
-- Only tested: that the signpost counts the crossings rightly and shows those words, how a list is put into words, and the table itself. Each row is checked against a list of crossings that ties its knot, and the table's numbers against those of every reduced, alternating drawing of up to seven crossings. Which name goes with which list was entered by hand, with no published table to compare.
+**A name, including "A plain ring", is only given when it's certain.**
+- Proved: what's left of a road comes from taking out twists and overlaps and nothing else, and has no slack. The road is a plain ring exactly when nothing is left (slack.stet, road.stet, verdict.stet).
+- Proved: a knot is named exactly when at most seven crossings are left, and its row of the table has the road's determinant, no more crossings, and the Jones polynomial that was worked out. No other row then fits. Past seven, the words give a name only as an example (verdict.stet). That assumes that working out the polynomial doesn't panic.
+- Only tested: working out the polynomial, which hand each crossing has, that the order in which slack comes out doesn't matter, and that the signpost shows the verdict. Every drawing of up to seven crossings that has no slack is tried, and gets a name unless it gives 1. That sliding out slack keeps the knot is taken from knot theory, and tested by both numbers.
+- Only tested: the table. Each row is checked against a list of crossings that ties its knot, and the table's numbers against those of every reduced, alternating drawing of up to seven crossings. Which name goes with which list was entered by hand, with no published table to compare. The granny and the reef share a list, so they're checked on maps, as two trefoils of one hand or of both.
+
+**Adding a simple twist never changes a road's name.**
+- Proved: a twist anywhere in a road's list of crossings leaves its whole verdict alone, if the other crossings keep their hands (road.stet).
+- Only tested: that the Twist tool does just that to the list, and that it doesn't matter where a lap starts or which way it runs (verdict.tests).
+
+**A knot is marked as found only once the player has had a road that ties it, and then it's never lost or announced again.**
+- Proved: some roads offer just the knots that they're named as. The finds never have a knot twice, and adding to them loses, replaces and makes up none (finds.stet). The page only announces what such an addition returned as new (app.stet). That rests on the same model of a page, and doesn't say which finds were added to.
+- Only tested: which roads and maps are offered, saving the finds, recovering damaged ones, sharing them between tabs, and filling them in from an old save (logbook.tests, finds.tests). So are the pictures, "Try it" and the goal, for each of the seventeen (pictures.tests, goal.tests).
 
 **A press that stays less than 10 px from where it went down does exactly what a still tap there does.**
 - Proved: until a press has been 10 px away, it leaves the map and the cursor as a tap on its first field does, with any tool (gesture.stet).
@@ -75,14 +81,20 @@ The rest is only tested. That includes the cord, which is a simulation in floati
 
 - Each closed loop is a road of its own, and its crossings with other roads don't count. So there are no links, and every determinant is odd.
 - A 1 earns a badge like any other number. The ready-made roads earn badges and cards too.
+- Knots that share a determinant are told apart by their Jones polynomials. The words say that the number didn't settle the name when another knot has that number, and no more crossings than are left.
+- Undo and Redo are moves, so they can find a knot. All the knots that one move finds share one toast.
+- "Try it" takes up Draw, and lays one wrong crossing. Closing its gap may tie a simpler knot, which counts. The goal belongs to its tab, outlasts Undo, and goes when any tab finds its knot.
+- Each time that the page opens, the knots on the badges' maps and then on the map count as found, unannounced. Maps that are only in the history don't.
 - A new strand goes over an old one. If the stroke closes the road, the crossings that it made are woven over and under by turns, since otherwise no doodle would ever be knotted.
 - For weaving, an unbroken run of Shift+arrow presses is one stroke, though each press is a step of Undo. An arrow on the map without Shift breaks the run, and so does picking a tool, reloading, or any other change to the map, in any tab. Nothing else does, even a tap or a Redo that changes nothing.
 - Each of those presses lays what a drag of one field would. So it joins a loose end beside the field that it comes to, and may close a road a press early.
-- A window that's 560 to 960 px wide and at most 480 px high counts as a sideways phone. The sky and the map fill its height and stay put, while the tools, the signpost and the rest scroll beside them. The line under the title is left out. The fit is tested from 667 × 375 to 844 × 390.
+- A window that's 560 to 960 px wide and at most 480 px high counts as a sideways phone. The sky and the map fill its height and stay put, while the tools, the signpost and the rest scroll beside them. The line under the title is left out. The goal comes after the three buttons there, so that it pushes none of them out of view. The fit is tested from 667 × 375 to 844 × 390.
+- A window that's at most 600 px wide, and at least 5/3 as high, counts as an upright phone. Its sky is taller, and its toasts are at the top, clear of the signpost. The cord is twice its old size if the window is at least 780 px high and twice as high as wide, and otherwise nearly half as large again.
 - The map, its last 1,000 steps and the badges are saved in the browser, shared by its tabs, and kept if it's killed. A badge's map or a ready-made road replaces the player's without asking, and Undo brings that back, even after a reload. Undo takes back the latest step, whichever tab made it, but never a badge.
 - A saved map that can't be read is set aside by the next move, under `journal.unread`.
 - Each badge is saved in the collection and in a record of its own, so it outlasts a killed browser, or two tabs that save at once. If there's no room, each move tries again.
 - A damaged collection keeps each badge whose entry and number can still be read, and the first of any two for one number. A badge that has lost its map still counts as won. The next save sets the damaged text aside, under `badges.replaced` or `badges.unread`.
+- Finds are saved and recovered in the same ways as badges, under `atlas` and in records. One that has lost its map still counts, and its card leaves the player's map alone.
 
 ## Known limits
 
