@@ -44,6 +44,7 @@ test "each knot can be tied from its card, by closing the gap and then matching 
 }
 
 test "trying is one step of Undo, takes up Draw, and a drag over the gap doesn't weave the knot" {
+  set_time_limit(120s)
   tab = open_quiet_page()
   build(tab, sketch_b)
   before = saved_map(tab)

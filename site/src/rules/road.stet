@@ -190,11 +190,13 @@ pub fn Road.left_count(self) -> Int { tightened(@drive()).size / 2 }
 pub fn Road.without_slack(self) -> List<SignedPass> { signed(tightened(@drive()), @right_handed()) }
 
 pub fn Road.verdict(self) -> Verdict {
+  spec left = tightened(@drive())
+  claim result == judge(@determinant(), signed(left, @right_handed()))
+
   // It's only a plain ring if every crossing can be slid out.
   claim if result == :plain_ring { slides_to(untwisted(@drive()), []) }
 
   // It's only named if what it slides to has at most seven crossings, and that knot's numbers.
-  spec left = tightened(@drive())
   claim if result.knot() is some(knot) {
     slides_to(untwisted(@drive()), left)
       and left.size / 2 <= 7

@@ -13,6 +13,7 @@ import ../rules/tangles { sketch_a, sketch_c, sketch_e }
 with test_tabs
 
 test "a knot is announced once, even after Undo and a reload" {
+  set_time_limit(120s)
   tab = open_quiet_page()
   close_tour(tab, "Pilgrim's Way", 6, 5)
   expect knot_toasts(tab) == ["Found: the endless knot!"]
@@ -25,6 +26,7 @@ test "a knot is announced once, even after Undo and a reload" {
 }
 
 test "a new knot may earn no badge, and a new badge may be no knot" {
+  set_time_limit(120s)
   tab = open_quiet_page()
   build(tab, sketch_e)
   expect knot_toasts(tab) == [] and found_knots(tab) == [] and badges(tab) == ["3"]

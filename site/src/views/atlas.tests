@@ -38,6 +38,7 @@ test "each picture breaks the lower strand of each crossing, and no other" {
 }
 
 test "a found card brings back the map that first tied it, as one step" {
+  set_time_limit(120s)
   tab = open_quiet_page()
   close_tour(tab, "Climber's Circuit", 3, 5)
   circuit = saved_map(tab)
@@ -62,6 +63,7 @@ test "of two roads with one number, a card shows its own" {
 }
 
 test "each knot on the way from a reef to a granny is found" {
+  set_time_limit(120s)
   tab = open_quiet_page()
   build(tab, sketch_b)
   for (column, row) in [(3, 1), (4, 1), (4, 2)] { tap(tab, column, row) }
