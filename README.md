@@ -30,6 +30,8 @@ Two things are *slack*: a simple twist, and an overlap, which is two crossings t
 
 The atlas has a card for each of the seventeen. A knot is found, and announced once, when a move leaves a new or changed road that has its name. A found card brings back the map that first tied it. A missing card's **Try it** lays its shape with a gap and a wrong crossing, and keeps the card under the signpost as the goal. In a save from before the atlas, the knots on the map and on the badges' maps count as found.
 
+Each badge has one *caption*, which names the knot on the map that won it. That's the name as the atlas spells it, or "Plain ring", or else "Unnamed". The caption is part of the badge, for a tap and for a screen reader, and the empty places have none. It's at least 11 px, wraps between words or at a hyphen, and is never cut short. Captions change nothing about which badges and cards a player has or earns.
+
 ## The rules that it keeps
 
 **Adding a simple twist never changes a road's determinant.**
@@ -81,6 +83,8 @@ The rest is only tested. That includes the cord, which is a simulation in floati
 
 - Each closed loop is a road of its own, and its crossings with other roads don't count. So there are no links, and every determinant is odd.
 - A 1 earns a badge like any other number. The ready-made roads earn badges and cards too.
+- A caption goes by the badge's own road, and not by its number. So a 5 may be "Figure-eight", "Cinquefoil" or "Unnamed", and a 1 from Impostor's Gorge is "Unnamed". A later road with the same number doesn't change it.
+- Captions aren't saved, but worked out from the badges' maps, so old badges have them too. If several roads on a map have the badge's number, the caption names the first in reading order, which is the one that a tap shows. A badge that has lost its map is "Unnamed".
 - Knots that share a determinant are told apart by their Jones polynomials. The words say that the number didn't settle the name when another knot has that number, and no more crossings than are left.
 - Undo and Redo are moves, so they can find a knot. All the knots that one move finds share one toast.
 - "Try it" takes up Draw, and lays one wrong crossing. Closing its gap may tie a simpler knot, which counts. The goal belongs to its tab, outlasts Undo, and goes when any tab finds its knot.
