@@ -26,6 +26,9 @@ pub table Knot      | crossings: Int | determinant: Int | title: Str {
 
 pub Knot is Json
 
+// The title as it's spelled when it stands alone.
+pub fn Knot.heading(self) -> Text { @title[..1].upper_ascii() + @title[1..] }
+
 // The coefficients of each knot's Jones polynomial.
 table polynomial(knot: Knot) -> List<Int> {
   :trefoil           => [-1, 1, 0, 1]

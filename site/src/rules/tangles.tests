@@ -71,6 +71,16 @@ pub const sketch_c = "...╭────╮\n...│..╭─═╮\n...│.╭═
 pub const sketch_d = "..╭╮\n╭─║═╮\n│╭║║╯\n╰═║╯\n.╰╯"
 pub const sketch_e = "╭────╮╭╮\n│╭───║╯│╭╮\n│╰╮╭─═╮│││\n╰─║═─║║═║╯\n..╰║─║═║╯\n..╭═─╯│╰╮\n..╰╯..╰─╯"
 
+// In reading order, these are a ring, a cinquefoil and a figure-eight.
+pub const three_roads = """
+  ╭╮
+  ╰╯╭╮....╭──╮
+  ╭─║═╮╭──║─╮│
+  │╭═║╯│.╭═─┃╯
+  ╰║═╯.│.╰┃─╯
+  .╰╯..╰──╯
+  """
+
 // Reads a Gauss code, in which a negative number is an underpass.
 pub fn drive_of(code: [Int]) -> List<Pass> {
   code.map(number => Pass { crossing: number.abs(), is_over: number > 0 })

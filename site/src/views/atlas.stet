@@ -83,11 +83,9 @@ fn dismiss() {
 }
 
 view Facts(knot: Knot) {
-  <h3>{capitalized(knot.title)}</h3>
+  <h3>{knot.heading()}</h3>
   <p class="facts">"{knot.crossings} crossings"<br/>"Determinant {knot.determinant}"</p>
 }
-
-fn capitalized(title: Str) -> Text { title[..1].upper_ascii() + title[1..] }
 
 fn try_tying(knot: Knot) {
   hand.pick(:draw)
