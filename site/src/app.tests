@@ -123,7 +123,7 @@ test "the largest number fits a phone, and so does its badge" {
   store_map(tab, largest.sketch())
   tap(tab, 1, 1)
   tap(tab, 1, 1)
-  expect determinant(tab) == "1,606,806,171" and tab.is_visible("Revisit badge 1606806171")
+  expect determinant(tab) == "1,606,806,171" and tab.is_visible("Revisit badge 1606806171, Unnamed")
   expect not tab.overflows_horizontally(css("html"))
 }
 

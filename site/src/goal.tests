@@ -64,7 +64,7 @@ test "the goal goes when it's dismissed, or the player starts on another map" {
   ways: List<List<Text>> = [
     ["Dismiss the goal"],
     ["Clear", "Undo"],
-    ["Revisit badge 3"],
+    ["Revisit badge 3, Trefoil"],
     ["Atlas", "Revisit the trefoil"],
     ["Roads to finish", "Clover Pass"],
   ]

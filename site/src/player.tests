@@ -52,6 +52,7 @@ pub fn explanation(tab: BrowserTab) -> Text { tab.texts(css(".explanation")).joi
 pub fn figures(tab: BrowserTab) -> Text { tab.texts(css(".figures li")).join(", ") }
 pub fn lanes(tab: BrowserTab) -> Int { tab.count(css(".land .lane")) }
 pub fn badges(tab: BrowserTab) -> List<Text> { tab.texts(css(".enamel text")) }
+pub fn captions(tab: BrowserTab) -> List<Text> { tab.texts(css(".knot-name")) }
 
 pub fn badge_toasts(tab: BrowserTab) -> Int { tab.count(css(".toast"), showing: "A new souvenir") }
 

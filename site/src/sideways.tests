@@ -71,7 +71,7 @@ test "a swipe beside the map reaches the tours, the Guidebook and the badges" {
   for _ in 0..3 { swipe_up(tab, css("dialog"), 280.0) }
   expect is_inside(tab.bounding_box(css("dialog .keys")), window)
   tap_within(tab, "Close", window)
-  tap_within(tab, "Revisit badge 3", window)
+  tap_within(tab, "Revisit badge 3, Trefoil", window)
   expect tab.count(css("dialog")) == 0 and determinant(tab) == "3"
 }
 

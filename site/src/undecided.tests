@@ -17,7 +17,7 @@ const allowed = """
   The road as a cord | Pulling tight… | Taut. Drag to turn it. | Pull again
   A new souvenir, for the number 1! | Dismiss
   Each new number earns a badge. Tap one to revisit it.
-  Souvenirs | Revisit badge | badge | not found yet
+  Souvenirs | Revisit badge | badge | Unnamed | not found yet
   The Knotted Mountain Road | Motorists here prize a properly tangled drive.
   Roads to finish | Road | Guidebook | Atlas
   Drag to lay a road. Tap a crossing to swap over and under.
@@ -32,6 +32,7 @@ const ring_warning = "A 1 alone wouldn't show that it's a ring."
 const ring_words: List<Text> = [
   ring_warning,
   "A plain ring",
+  "Plain ring",
   "It never crosses itself.",
   "Every crossing slid out.",
 ]

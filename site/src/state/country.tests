@@ -112,7 +112,7 @@ test "a look at a badge doesn't cost the road that was being built" {
   close_gap(tab)
   tab.click("Clear")
   drag(tab, [(0, 0), (9, 0)])
-  tab.click("Revisit badge 3")
+  tab.click("Revisit badge 3, Trefoil")
   tab.reload()
   expect tab.is_enabled("Undo")
   tab.click("Undo")
@@ -138,7 +138,7 @@ test "whatever replaces a map, in whichever tab, Undo leads back to it, and Redo
       :lay => tap(tab, turn, 6)
       :clear => if tab.is_enabled("Clear") { tab.click("Clear") }
       :open_tour => for label in ["Roads to finish", "The Grand Tour"] { tab.click(label) }
-      :revisit_badge => tab.click("Revisit badge 3")
+      :revisit_badge => tab.click("Revisit badge 3, Trefoil")
       :reload => tab.reload()
     }
 

@@ -1,6 +1,8 @@
 import random
 import test_tabs { css }
-import ../player { badge_toasts, badges, close_gap, determinant, dismiss_toasts, open_page, tap }
+import ../player {
+  badge_toasts, badges, captions, close_gap, determinant, dismiss_toasts, open_page, tap,
+}
 
 with test_tabs
 
@@ -66,6 +68,6 @@ test "whatever befalls the saves, each number has its badge, and is announced on
     }
 
     if rng.below(3) == 0 { tab.reload() }
-    expect Set.of(badges(tab)) == found
+    expect Set.of(badges(tab)) == found and captions(tab).size == found.size
   }
 }

@@ -91,7 +91,7 @@ test "a find and its first map outlast a killed browser, a stale tab's save and 
 const clover = sketched(Tour.clover.sketch.replace("╰──", "╰───╯"))
 const climber = tapped(Tour.climber.map(), Cell(3, 5), :draw)
 
-const old_badges = [
+pub const old_badges = [
   Badge { determinant: 3, sketch: clover.sketch() },
   Badge { determinant: 5, sketch: climber.sketch() },
 ]

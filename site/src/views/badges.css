@@ -5,6 +5,17 @@ li { margin: 0 auto; width: 100%; max-width: 5.5rem; list-style: none }
 button, svg { display: block; width: 100%; padding: 0 }
 text { font-weight: 700; text-anchor: middle; dominant-baseline: central }
 
+/* The margin leaves room for a badge to tilt. */
+.knot-name {
+  display: block;
+  margin-top: 0.3rem;
+  color: var(--ink);
+  font: max(11px, 0.7rem) / 1.2 var(--font-sans);
+  text-align: center;
+  white-space: normal;
+  overflow-wrap: normal;
+}
+
 .enamel { filter: drop-shadow(0 2px 2px #5b452255) }
 .enamel text, .peaks { fill: var(--cream) }
 .rim { stroke: #dfb65c; stroke-width: 5; stroke-linejoin: round }

@@ -1,5 +1,6 @@
 // The souvenirs, which look like the enamel badges on an old car's grille.
 import ../rules/board { Board }
+import ../rules/captions { caption, winning_road }
 import ../rules/souvenirs { Badge }
 import ../state/country
 import ../state/glovebox
@@ -34,15 +35,7 @@ pub view Souvenirs() {
     </p>
     <ul>
       for badge in held.sorted_by(each_badge => each_badge.determinant) {
-        <li>
-          <button
-            class="plain"
-            aria-label="Revisit badge {badge.determinant}"
-            on.click={revisit(badge)}
-          >
-            <Enamel number={badge.determinant}/>
-          </button>
-        </li>
+        <li><Souvenir badge={badge}/></li>
       }
       for number in glovebox.collection.wanted(places - held.size) {
         <li><EmptyPlace number={number}/></li>
@@ -51,15 +44,26 @@ pub view Souvenirs() {
   </section>
 }
 
+view Souvenir(badge: Badge) {
+  live words = caption(badge).words()
+
+  <button
+    class="plain"
+    aria-label="Revisit badge {badge.determinant}, {@words}"
+    on.click={revisit(badge)}
+  >
+    <Enamel number={badge.determinant}/>
+    <span class="knot-name">{@words}</span>
+  </button>
+}
+
 fn revisit(badge: Badge) {
   // A badge from a damaged collection may have no map.
   if Board.from_sketch(badge.sketch) is some(land) and not land.is_empty() {
     country.start_from(land)
   }
 
-  if country.roads.first_where(road => road.determinant() == badge.determinant) is some(road) {
-    country.feature(road)
-  }
+  if winning_road(country.roads, badge) is some(road) { country.feature(road) }
 }
 
 // The odd numbers take the choices in turn.

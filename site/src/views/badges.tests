@@ -40,10 +40,10 @@ test "a badge outlasts its road, and brings it back" {
   draw_ring(tab)
   close_gap(tab)
   tab.click("Clear")
-  tab.click("Revisit badge 3")
+  tab.click("Revisit badge 3, Trefoil")
   expect determinant(tab) == "3"
   tab.click("Road 1")
-  tab.click("Revisit badge 3")
+  tab.click("Revisit badge 3, Trefoil")
   expect determinant(tab) == "3"
 }
 
@@ -93,7 +93,7 @@ test "a saved text with no badge in it is set aside, and a new collection begins
 test "a badge that has lost its map leaves the player's map alone" {
   tab = open_with_saved(`{"badges":[{"determinant":5}]}`)
   close_gap(tab)
-  tab.click("Revisit badge 5")
+  tab.click("Revisit badge 5, Unnamed")
   expect determinant(tab) == "3"
 }
 
