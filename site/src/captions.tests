@@ -6,10 +6,13 @@ import ./player {
   saved_map, tap,
 }
 import ./rules/board { Cell }
+import ./rules/knot_table { Knot }
+import ./rules/pictures { pictured }
 import ./rules/souvenirs { Badge }
 import ./rules/tangles { sketch_a, sketch_d, three_roads }
 import ./rules/tools { tapped }
 import ./rules/tours { Tour }
+import ./sideways { is_inside, open_phone, sized }
 import ./state/logbook { old_badges }
 
 with test_tabs
@@ -91,4 +94,76 @@ test "a caption follows its badge's map, if another tab's save replaces that" {
   expect captions(tab) == ["Cinquefoil"]
   tab.click("Revisit badge 5, Cinquefoil")
   expect headline(tab) == "You tied the cinquefoil!"
+}
+
+fn expect_tidy_rows(tab: BrowserTab) {
+  [places, pictures, names] = [".enamel, .wanted", ".enamel", ".knot-name"].map(
+    part => tab.bounding_boxes(css(part))
+  ) else panic("a part is missing")
+
+  // There are four to a row, and they're level.
+  for i, place in places {
+    first = places[i - i % 4]
+    expect place.y == first.y and (place.height - first.height).abs() < 0.1
+    expect (place.x == places[0].x) == (i % 4 == 0)
+  }
+
+  // A line of 11 px is 13.2 px high.
+  expect names.size == pictures.size
+  for i, name in names {
+    expect name.x == pictures[i].x and name.y > pictures[i].y + pictures[i].height
+    expect name.height >= 13.2 and (places + names[..i]).filter(box => box.overlaps(name)) == []
+  }
+
+  expect not tab.overflows_horizontally(css("html, section:has(.enamel), .knot-name"))
+}
+
+test "in each layout, a long caption is level with a short one, and can be read past the toasts" {
+  set_time_limit(120s)
+  window = each(sized(1280.0, 800.0), sized(390.0, 800.0), sized(667.0, 375.0))
+  has_touch_screen = each(false, true)
+  tab = if has_touch_screen { open_phone(window) } else { open_quiet_page() }
+  tab.resize(window.width.to_int_clamped(), window.height.to_int_clamped())
+  tab.set_reduced_motion(true)
+  for label in ["Atlas", "Try it: the Miller Institute knot"] { tab.click(label) }
+  tap(tab, 7, 5)
+  tap(tab, 4, 2)
+  expect badges(tab) == ["5", "11"] and captions(tab) == ["Figure-eight", "Miller Institute knot"]
+  tab.scroll_by(css(".signpost"), 0.0, 2000.0)
+  expect_tidy_rows(tab)
+  others = tab.bounding_boxes(css(".toast, .stage"))
+  expect tab.count(css(".toast")) == 3
+  for name in tab.bounding_boxes(css(".knot-name")) {
+    expect is_inside(name, window) and others.filter(box => box.overlaps(name)) == []
+  }
+}
+
+test "every name fits under its badge, down to the narrowest window of each layout" {
+  set_time_limit(120s)
+  tab = open_phone(sized(1280.0, 800.0))
+  tab.set_reduced_motion(true)
+  var shown = Set<Text>()
+
+  // Up to three knots share a number, so it takes three collections to show them all.
+  for turn in 0..3 {
+    won = Knot.all.filter(knot => {
+      Knot.all.filter(other => other.determinant == knot.determinant).find(knot) == turn
+    })
+
+    store_badges(
+      tab,
+      won.map(knot => Badge { determinant: knot.determinant, sketch: pictured(knot).sketch() })
+        + [Badge { determinant: 1, sketch: three_roads }, Badge { determinant: 459, sketch: "" }],
+    )
+
+    for words in captions(tab) { shown.add(words) }
+    for (width, height) in [
+      (1280, 800), (961, 700), (390, 800), (320, 640), (667, 375), (560, 375),
+    ] {
+      tab.resize(width, height)
+      expect_tidy_rows(tab)
+    }
+  }
+
+  expect shown.size == Knot.all.size + 2
 }

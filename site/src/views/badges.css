@@ -31,7 +31,12 @@ text { font-weight: 700; text-anchor: middle; dominant-baseline: central }
 
 @keyframes pin-on { from { transform: scale(0) rotate(-60deg) } }
 
-/* On a sideways phone, these follow the goal. */
+/* A tablet's larger buttons push the captions down to the toasts, so there's room to scroll them clear. */
+@media (width > 960px) and (pointer: coarse) {
+  section { padding-bottom: 10rem }
+}
+
+/* On a sideways phone, these follow the goal, and can be scrolled clear of three toasts. */
 @media (560px <= width <= 960px) and (height <= 480px) {
-  section { order: 2 }
+  section { order: 2; padding-bottom: 7rem }
 }
