@@ -12,7 +12,7 @@ It's a page of HTML and SVG with no server, written in Stet. Stet's pages are ex
 
 - **Drag** across the fields to lay a road, or pick a piece and tap to place it. A second tap turns it.
 - **Tap a crossing** with Draw to swap which strand is on top. **Twist** adds a curl to a bend.
-- **Drag the knot** in the sky to turn it, or Tab to it and use the arrows. **Tap a badge** to bring back the map that won it.
+- **Drag the knot** in the sky to turn it, or Tab to it and use the arrows. **Tap a badge** or its name to bring back the map that won it.
 - **Roads to finish** has five to start from. Impostor's Gorge is a true knot whose determinant is 1.
 - The **Atlas** has seventeen knots to find, and lays any of them out to try.
 - The **Guidebook** explains the number, slack and names, and lists the keys.
@@ -59,6 +59,11 @@ Each badge has one *caption*, which names the knot on the map that won it. That'
 - Only tested: working out the polynomial, which hand each crossing has, that the order in which slack comes out doesn't matter, and that the signpost shows the verdict. Every drawing of up to seven crossings that has no slack is tried, and gets a name unless it gives 1. That sliding out slack keeps the knot is taken from knot theory, and tested by both numbers.
 - Only tested: the table. Each row is checked against a list of crossings that ties its knot, and the table's numbers against those of every reduced, alternating drawing of up to seven crossings. Which name goes with which list was entered by hand, with no published table to compare. The granny and the reef share a list, so they're checked on maps, as two trefoils of one hand or of both.
 
+**Every badge has exactly one caption, and captions change nothing about which badges and cards a player has or earns.**
+- Proved: a caption names a knot exactly when the first road with the badge's number, of those found on its map, is named as that knot. A 1 says "Plain ring" exactly when that road is one, and no badge says so otherwise. Every other badge is "Unnamed", and no name goes under another knot's number (captions.stet). That assumes that working out the caption doesn't panic.
+- Checked by the compiler: working out a caption only reads the badge, and drawing it can't change or save anything.
+- Only tested: reading a badge's map, how each name is spelled, that the page shows one caption under each badge and in its label, and that every name fits in each layout (the two captions.tests).
+
 **Adding a simple twist never changes a road's name.**
 - Proved: a twist anywhere in a road's list of crossings leaves its whole verdict alone, if the other crossings keep their hands (road.stet).
 - Only tested: that the Twist tool does just that to the list, and that it doesn't matter where a lap starts or which way it runs (verdict.tests).
@@ -94,6 +99,7 @@ The rest is only tested. That includes the cord, which is a simulation in floati
 - Each of those presses lays what a drag of one field would. So it joins a loose end beside the field that it comes to, and may close a road a press early.
 - A window that's 560 to 960 px wide and at most 480 px high counts as a sideways phone. The sky and the map fill its height and stay put, while the tools, the signpost and the rest scroll beside them. The line under the title is left out. The goal comes after the three buttons there, so that it pushes none of them out of view. The fit is tested from 667 × 375 to 844 × 390.
 - A window that's at most 600 px wide, and at least 5/3 as high, counts as an upright phone. Its sky is taller, and its toasts are at the top, clear of the signpost. The cord is twice its old size if the window is at least 780 px high and twice as high as wide, and otherwise nearly half as large again.
+- On a sideways phone or a wide touch screen, there's some room after the badges, so that their captions can be scrolled clear of the toasts.
 - The map, its last 1,000 steps and the badges are saved in the browser, shared by its tabs, and kept if it's killed. A badge's map or a ready-made road replaces the player's without asking, and Undo brings that back, even after a reload. Undo takes back the latest step, whichever tab made it, but never a badge.
 - A saved map that can't be read is set aside by the next move, under `journal.unread`.
 - Each badge is saved in the collection and in a record of its own, so it outlasts a killed browser, or two tabs that save at once. If there's no room, each move tries again.
