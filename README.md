@@ -99,7 +99,7 @@ The rest is only tested. That includes the cord, which is a simulation in floati
 - Each of those presses lays what a drag of one field would. So it joins a loose end beside the field that it comes to, and may close a road a press early.
 - A window that's 560 to 960 px wide and at most 480 px high counts as a sideways phone. The sky and the map fill its height and stay put, while the tools, the signpost and the rest scroll beside them. The line under the title is left out. The goal comes after the three buttons there, so that it pushes none of them out of view. The fit is tested from 667 × 375 to 844 × 390.
 - A window that's at most 600 px wide, and at least 5/3 as high, counts as an upright phone. Its sky is taller, and its toasts are at the top, clear of the signpost. The cord is twice its old size if the window is at least 780 px high and twice as high as wide, and otherwise nearly half as large again.
-- On a sideways phone or a wide touch screen, there's some room after the badges, so that their captions can be scrolled clear of the toasts.
+- On a sideways phone or a wide touch screen, there's some room after the badges, so that the first row's captions can be scrolled clear of the toasts. The last row's may be covered until the toasts go.
 - The map, its last 1,000 steps and the badges are saved in the browser, shared by its tabs, and kept if it's killed. A badge's map or a ready-made road replaces the player's without asking, and Undo brings that back, even after a reload. Undo takes back the latest step, whichever tab made it, but never a badge.
 - A saved map that can't be read is set aside by the next move, under `journal.unread`.
 - Each badge is saved in the collection and in a record of its own, so it outlasts a killed browser, or two tabs that save at once. If there's no room, each move tries again.
