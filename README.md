@@ -34,53 +34,57 @@ Each badge has one *caption*, which names the knot on the map that won it. That'
 
 ## The rules that it keeps
 
+The proofs are about the rules, and not about the screen. Which road the signpost is on, what the page shows, and everything that's saved or shared between tabs are at most tested. The proofs about names, captions and weaving assume that the code doesn't panic. The two about announcements rest on Stet's experimental model of a page.
+
 **Adding a simple twist never changes a road's determinant.**
-- Proved: a twist changes nothing, wherever it goes in a road's list of crossings and whichever way it turns. That holds for the code, which takes twists out first, and for the textbook's matrix with the twist left in. Nor does it matter where a lap starts (determinant.stet).
+- Proved: the number is worked out from the list of crossings that a car meets on one lap. A twist anywhere in that list, turning either way, leaves the number alone. So does starting the lap somewhere else (determinant.stet).
 - Proved: a tap or a drag with the Twist tool either does nothing, or turns the bend that was pressed into a crossing with a loop of three new bends, and changes no other field (tools.stet, gesture.stet).
 - Only tested: that the lap over those new tiles then has one more crossing and the same number, which bends can be twisted, and that it doesn't matter which way a lap runs.
 
 **The determinant is calculated in whole numbers.**
 - Proved: each closed road that's found follows the tiles, meets each of its crossings once from above and once from below, and has at most 50 of them (road.stet).
-- Proved: for every such road, the calculation ends, nothing overflows or panics, every division is exact, and the result is the determinant that the Guidebook defines (road.stet, matrix.stet).
+- Proved: for every such road, the calculation ends, nothing overflows or panics, every division is exact, and the result is the determinant that the Guidebook defines, with any twists left in (road.stet, matrix.stet).
 - Only tested: that every closed road is found, and only once, and that a tile is drawn with the right strand on top. The definition itself is tested against known knots, against Kauffman's bracket on maps of up to nine crossings, and against Goeritz's matrix on generated roads that fill the map. That it's unchanged by sliding one strand over another is taken from knot theory.
 
 **A badge is awarded only for a number that's new to the collection.**
-- Proved: a collection never has a number twice, an award adds a badge exactly when its number is new, and it never loses or replaces one (souvenirs.stet). The page's one announcement of a new souvenir only follows such an award (app.stet). That last proof rests on Stet's experimental model of a page, and doesn't say which collection took the badge.
-- Checked at run time: a saved collection is checked for repeats as it's read. However it's damaged, it's proved that no number that was picked out of the text is lost. Picking them out is only tested.
-- Only tested: offering each closed road's number to the player's whole collection, saving that, and sharing it between tabs, in games where saves are refused or taken back (glovebox.tests).
+- Proved: a collection never has a number twice, an award adds a badge exactly when its number is new, and it never loses or replaces one (souvenirs.stet). A souvenir is only announced after some collection has taken it as new (app.stet).
+- Proved: every number that's picked out of a damaged save keeps a badge, though the badge may lose its map (souvenirs.stet).
+- Checked at run time: a saved collection has no number twice.
+- Only tested: that each closed road's number is compared with all of the player's badges, and that a new one is announced just once. So are saving, sharing between tabs, and picking numbers out of a damaged save (glovebox.tests, souvenirs.tests).
 
 **A result of one is never claimed as proof that the road is unknotted.**
-- Proved: a road that gives 1 is "undecided" unless no crossing is left, and its words then say that the number can't tell a plain ring from some true knots. Whether it's "A plain ring" doesn't depend on the number at all (verdict.stet).
+- Proved: a road is called "A plain ring" exactly when no crossing is left, whatever its number. Any other road that gives 1 gets "Knotted? It could go either way", and words that say that some true knots give 1 too (verdict.stet).
 - Only tested: what the page shows. For seven roads that give 1, every word on the page is checked against a list, from the closing of the road until the cord is taut (undecided.tests). So a new phrase on the page has to be added there.
 
 **A name, including "A plain ring", is only given when it's certain.**
-- Proved: what's left of a road comes from taking out twists and overlaps and nothing else, and has no slack. The road is a plain ring exactly when nothing is left (slack.stet, road.stet, verdict.stet).
-- Proved: a knot is named exactly when at most seven crossings are left, and its row of the table has the road's determinant, no more crossings, and the Jones polynomial that was worked out. No other row then fits. Past seven, the words give a name only as an example (verdict.stet). That assumes that working out the polynomial doesn't panic.
-- Only tested: working out the polynomial, which hand each crossing has, that the order in which slack comes out doesn't matter, and that the signpost shows the verdict. Every drawing of up to seven crossings that has no slack is tried, and gets a name unless it gives 1. That sliding out slack keeps the knot is taken from knot theory, and tested by both numbers.
+- Proved: what's left of a road comes from taking out twists and overlaps and nothing else, and has no slack. So "A plain ring" means that every crossing slid out (slack.stet, road.stet).
+- Proved: a road is named exactly when at most seven crossings are left and a knot in the program's table fits it. That knot has the road's determinant and Jones polynomial, and needs no more crossings than are left. Two knots never both fit. Past seven, the words give a name only as an example (verdict.stet).
+- Only tested: working out the polynomial, whether each crossing is left- or right-handed, that the order in which slack comes out doesn't matter, and that the signpost shows the verdict. Every drawing of up to seven crossings that has no slack is tried, and gets a name unless it gives 1. That sliding out slack keeps the knot is taken from knot theory, and tested by both numbers.
 - Only tested: the table. Each row is checked against a list of crossings that ties its knot, and the table's numbers against those of every reduced, alternating drawing of up to seven crossings. Which name goes with which list was entered by hand, with no published table to compare. The granny and the reef share a list, so they're checked on maps, as two trefoils of one hand or of both.
 
 **Every badge has exactly one caption, and captions change nothing about which badges and cards a player has or earns.**
-- Proved: a caption names a knot exactly when the first road with the badge's number, of those found on its map, is named as that knot. A 1 says "Plain ring" exactly when that road is one, and no badge says so otherwise. Every other badge is "Unnamed", and no name goes under another knot's number (captions.stet). That assumes that working out the caption doesn't panic.
+- Proved: a caption goes by the first road found on the badge's map that has the badge's number. If that road has a knot's name, so has the caption. If it gives 1 and every crossing slides out, the caption is "Plain ring". Every other badge is "Unnamed", and no name goes under another knot's number (captions.stet).
 - Checked by the compiler: working out a caption only reads the badge, and drawing it can't change or save anything.
 - Only tested: reading a badge's map, how each name is spelled, that the page shows one caption under each badge and in its label, and that every name fits in each layout (the two captions.tests).
 
 **Adding a simple twist never changes a road's name.**
-- Proved: a twist anywhere in a road's list of crossings leaves its whole verdict alone, if the other crossings keep their hands (road.stet).
+- Proved: a twist anywhere in a road's list of crossings leaves its name, or its lack of one, alone, so long as each other crossing stays left- or right-handed as it was (road.stet).
 - Only tested: that the Twist tool does just that to the list, and that it doesn't matter where a lap starts or which way it runs (verdict.tests).
 
 **A knot is marked as found only once the player has had a road that ties it, and then it's never lost or announced again.**
-- Proved: some roads offer just the knots that they're named as. The finds never have a knot twice, and adding to them loses, replaces and makes up none (finds.stet). The page only announces what such an addition returned as new (app.stet). That rests on the same model of a page, and doesn't say which finds were added to.
-- Only tested: which roads and maps are offered, saving the finds, recovering damaged ones, sharing them between tabs, and filling them in from an old save (logbook.tests, finds.tests). So are the pictures, "Try it" and the goal, for each of the seventeen (pictures.tests, goal.tests).
+- Proved: a road counts as a find of just the knot that it's named as. A list of finds never has a knot twice, and adding to it loses, replaces and makes up none (finds.stet). A knot is only announced after some such list has taken it as new (app.stet).
+- Only tested: that only the player's roads are counted, that they're compared with all of the player's finds, and that a knot is announced just once. So are saving the finds, recovering damaged ones, sharing them between tabs, and filling them in from an old save (logbook.tests, finds.tests). The pictures, "Try it" and the goal are tested for each of the seventeen (pictures.tests, goal.tests).
 
 **A press that stays less than 10 px from where it went down does exactly what a still tap there does.**
 - Proved: until a press has been 10 px away, it leaves the map and the cursor as a tap on its first field does, with any tool (gesture.stet).
-- Only tested: that the page passes on the right field and pixels, for a finger and a mouse, and that a press that has gone farther is a drag, even if it comes back (hand.tests). A pen runs the same code, but hasn't been tried.
+- Only tested: that the page passes on the right field and pixels, for a finger and a mouse, and that a press that has gone farther, into another field, is a drag even if it comes back (hand.tests). One that stays in its own field is still a tap. A pen runs the same code, but hasn't been tried.
 
 **Weaving never swaps a crossing that was there before the drag or the run of keys began.**
-- Proved: weaving changes no field that has a crossing on the older map that it's given (stroke.stet). Each press of a run is given the map that the run began on, and once anything else has been built, undone or redone, the next press begins a new run (run.stet, journal.stet). That assumes that laying the road doesn't panic.
-- Only tested: that a drag is given the map from before it, that the older map is handed on to the weaving, that the new crossings are woven, and by a run just as by a drag, that only the woven road earns a badge, and what else breaks a run (weaving.tests, run.tests).
+- Proved: weaving leaves alone every crossing on the map that it's told is the older one (stroke.stet). Laying the road is another matter: a drag that turns on a crossing replaces it with a bend.
+- Proved: a run remembers the map that it began on, and once anything else has been built, undone or redone, the next press begins a new run (run.stet, journal.stet).
+- Only tested: that weaving is told the right older map, for a drag and for a run, that the new crossings are woven, and by a run just as by a drag, that only the woven road earns a badge, and what else breaks a run (weaving.tests, run.tests).
 
-It's also proved that no tile's road forks, that building keeps the old map as a step, and that Undo and Redo lose no step (journal.stet). Saving those steps is only tested.
+It's also proved that no tile's road forks (tile.stet), and that Undo and Redo lose no step. Any other change keeps the old map for Undo, but empties Redo, and only the last 1,000 steps are kept (journal.stet).
 
 The rest is only tested. That includes the cord, which is a simulation in floating point: tests read the crossings off the tightened cord, and check that they give the road's determinant. A cord could snag, so one that stays tangled is no proof of a knot.
 
