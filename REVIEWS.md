@@ -1,5 +1,57 @@
 # Reviews
 
+## 2027-01-08, at 1da4333
+
+This looks where the review below didn't, and mostly at how a drag or a run of keys becomes a road. The code is the same, so that review's bug and questions still stand.
+
+Columns and rows count from 1 at the top left. Each case starts in a new browser.
+
+### Bug: a drag that crosses a road on a slant cuts it, so a freehand knot doesn't close
+
+1. Clear.
+2. Drag a figure of eight in one stroke, in straight lines between the middles of these (column, row) fields: (3, 2), (9, 6), (9, 2), (3, 6), (3, 2).
+
+**Right:** one closed road with one crossing, which gives 1 and "A plain ring". The signpost says "Drag a road that crosses itself, and bring it back to where it began", and the Guidebook says that its crossings are then woven. README.md says that a new strand goes over an old one, and that weaving is there so that a doodle can be knotted. None of them says that roads have to cross along a row and a column.
+
+**Seen:** there's no crossing. The second diagonal takes a piece out of the first, and the signpost says "No loop yet". It happens with a mouse and a finger, whether the pointer moves in small steps or jumps from corner to corner. Small steps leave this:
+
+    ..╭╮...╭╮...
+    ..│╰╮.╭╯│...
+    ..│.╭─╯.│...
+    ..│╭╯.╰╮│...
+    ..╰╯...╰╯...
+
+It's the usual result for a curved stroke. These were drawn large and smooth, turned at random, and carried a little past their starts:
+
+| Stroke | Drawn | Closed as one road |
+|-|-|-|
+| An oval | 40 | 40 |
+| A figure of eight | 40 | 13 |
+| A trefoil | 60 | 0 |
+
+Three of the trefoils were called "A plain ring", for a scrap that closed. The rest had no loop.
+
+An older road is cut too. Clear, and drag a ring through (3, 2), (9, 2), (9, 6), (3, 6), (3, 2). Then drag straight from (2, 1) to (10, 3). The ring is no longer closed, until Undo.
+
+### For the owner to decide
+
+- **Should a run of keys join its own start when it's only passing?** Clear, Tab to the map, and press Up. Then hold Shift for Left ×3, Down ×2, Right ×3, Up ×3, Left ×2, Down ×4, Right ×4, Up ×3, Left ×2. That makes two plain rings, and wins the 1. A drag through the same fields ties the trefoil. README.md says that a run joins loose ends and "may close a road a press early", but this one closes long before its end, and as another knot. Of 243 generated runs, 50 laid a different road from the one walked. Each of those passed through its first field, or the one behind it.
+- **Should a drag that ends on the very point where it began always close?** Of 40 ovals that stopped there, four were left open. The three that were looked at began near a corner of a field, and ended in the next one. Going a little farther closes them.
+- **Should the windows between the three layouts be fitted too?** At 960 × 540, which is a 1920 × 1080 screen at 200%, the sky and the map are taller than the window, and the tools and the signpost are below them. At 375 × 553, the first map's two toasts cover the tools.
+
+### What was tried, and held
+
+All of this but the cords was on the built page, in Chromium.
+
+- **Drags along rows and columns.** 300 generated loops, begun anywhere on the lap and carried up to three fields past the start, were each laid as drawn and woven. So were the other 193 runs of keys.
+- **Pointers.** An emulated pen drew a ring, and a right click laid nothing. A drag ended when it was let go outside the window, and kept a road that another tab had laid meanwhile. A tap on a half-hidden map hit the right field.
+- **Keys.** The shortcuts worked as the page opened, and after Clear or Undo had lost the focus. They didn't reach the map from the atlas or the Guidebook.
+- **Large cords,** which the last review left out. All 120, with 28 to 45 crossings left, kept their determinants when taut, by a separate calculation.
+- **Settings and size.** Dark mode and forced colors were readable. With the browser's font at 20 and 24 px, four long captions fit their badges in each layout. On a map of 33 rings, the last could be chosen in each layout.
+- **Random play.** 2,700 taps, drags and keys, by mouse and by touch, raised no error. A reload after each hundred kept the map and the badges, and announced nothing.
+
+Not tried: a screen reader, a real pen or phone, or another browser.
+
 ## 2027-01-08, at c63154e
 
 Columns and rows count from 1 at the top left. Each case starts in a new browser.
