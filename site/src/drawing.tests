@@ -1,4 +1,5 @@
 // What becomes of a road that's drawn on the page. Points are (column, row), from 1.
+import random
 import test_tabs { BrowserTab, css }
 import ./player { close_gap, determinant, drag, figures, headline, open_quiet_page }
 
@@ -35,4 +36,28 @@ test "a ring that's closed across a longer trefoil is shown and pulled tight" {
   close_gap(tab)
   draw(tab, [(10, 4), (10, 5), (8, 5), (8, 4), (10, 4)])
   expect reading(tab) == "1: A plain ring" and is_pulling(tab, 6)
+}
+
+test "a loop is shown when a drag, Undo or Redo closes it, whichever roads it crosses" {
+  set_time_limit(120s)
+  var rng = random.new(each(1, 2, 3))
+  tab = open_empty_map()
+  draw(tab, [(2, 2), (11, 2), (11, 6), (2, 6), (2, 2)])
+  draw(tab, [(4, 1), (9, 1), (9, 4), (4, 4), (4, 1)])
+  for _ in 0..4 {
+    // No side of this lies along an older road.
+    columns = rng.sample([1, 3, 5, 6, 7, 8, 10, 12], 2).sorted()
+    rows = rng.sample([3, 5, 7], 2).sorted()
+    (left, right, top, bottom) = (columns[0], columns[1], rows[0], rows[1])
+    kilometers = 2 * (right - left + bottom - top)
+    draw(tab, [(left, top), (right, top), (right, bottom), (left, bottom), (left, top)])
+    expect is_pulling(tab, kilometers)
+    for label in ["Undo", "Redo"] { tab.click(label) }
+    expect is_pulling(tab, kilometers)
+    tab.click("Erase")
+    draw(tab, [(left, top)])
+    for label in ["Draw", "Undo"] { tab.click(label) }
+    expect is_pulling(tab, kilometers)
+    tab.click("Undo")
+  }
 }
