@@ -84,6 +84,10 @@ The proofs are about the rules, and not about the screen. Which road the signpos
 - Proved: a run remembers the map that it began on, and once anything else has been built, undone or redone, the next press begins a new run (run.stet, journal.stet).
 - Only tested: that weaving is told the right older map, for a drag and for a run, that the new crossings are woven, and by a run just as by a drag, that only the woven road earns a badge, and what else breaks a run (weaving.tests, run.tests).
 
+**The loop that a move closes is shown, ahead of any road that it only crosses.**
+- Proved: of the closed roads that a move changed, one is picked, and it's one that wasn't closed on those same fields before, if there is one (spotlight.stet).
+- Only tested: finding the roads that changed, and that the signpost and the cord follow the pick (drawing.tests).
+
 It's also proved that no tile's road forks (tile.stet), and that Undo and Redo lose no step. Any other change keeps the old map for Undo, but empties Redo, and only the last 1,000 steps are kept (journal.stet).
 
 The rest is only tested. That includes the cord, which is a simulation in floating point: tests read the crossings off the tightened cord, and check that they give the road's determinant. A cord could snag, so one that stays tangled is no proof of a knot.
@@ -91,6 +95,7 @@ The rest is only tested. That includes the cord, which is a simulation in floati
 ## What was decided here
 
 - Each closed loop is a road of its own, and its crossings with other roads don't count. So there are no links, and every determinant is odd.
+- After a move, the signpost and the sky go to the longest loop that it closed or rerouted. If there's none, they go to the longest closed road that it crossed or changed.
 - A 1 earns a badge like any other number. The ready-made roads earn badges and cards too.
 - A caption goes by the badge's own road, and not by its number. So a 5 may be "Figure-eight", "Cinquefoil" or "Unnamed", and a 1 from Impostor's Gorge is "Unnamed". A later road with the same number doesn't change it.
 - Captions aren't saved, but worked out from the badges' maps, so old badges have them too. If several roads on a map have the badge's number, the caption names the first in reading order, which is the one that a tap shows. A badge that has lost its map is "Unnamed".

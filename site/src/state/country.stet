@@ -7,6 +7,7 @@ import ../rules/board { Board }
 import ../rules/journal { Journal }
 import ../rules/knot_table { Knot }
 import ../rules/road { Road, closed_roads }
+import ../rules/spotlight { to_show }
 
 var chosen: Road? = none
 var wanted: Knot? = none
@@ -54,15 +55,15 @@ pub fn build(plan: pure fn(Board) -> Board) { change(journal => journal.build(pl
 pub fn go_back() { change(journal => journal.undo()) }
 pub fn go_forward() { change(journal => journal.redo()) }
 
-// A road that has just closed or changed may earn a badge or a card, and becomes the featured one.
+// A road that has just closed or changed may earn a badge or a card, and may be featured.
 pub fn change<R: Owned>(step: pure fn(edit Journal) -> R) -> R {
-  known = copy @roads
+  (before, known) = (copy @land, copy @roads)
   answer = @saved.change(step)
   fresh = @roads.filter(road => not known.has(road))
   glovebox.retry_failed_saves()
   logbook.retry_failed_saves()
   for road in fresh { glovebox.collect(road, @land) }
   logbook.collect(fresh, @land)
-  if fresh.max_by(road => road.steps.size) is some(road) { feature(road) }
+  if to_show(fresh, before) is some(road) { feature(road) }
   answer
 }
