@@ -1,7 +1,7 @@
 // Roads that are drawn with Shift and the arrows.
 import random
 import test_tabs { BrowserTab, css, open_tab, wait }
-import ./player { badges, determinant, headline, lanes, open_page, saved_map }
+import ./player { badges, determinant, drag, headline, lanes, open_page, saved_map }
 import ./rules/board { Cell }
 import ./rules/road { closed_roads }
 import ./rules/stroke { Stroke }
@@ -39,6 +39,19 @@ test "a trefoil that's drawn by keyboard is woven, and only that earns a badge" 
   expect determinant(tab) == "?" and saved_map(tab) == unclosed and lanes(tab) == 25
   tab.click("Redo")
   expect determinant(tab) == "3" and badges(tab) == ["3"]
+}
+
+test "a run that passes through its first field ties the trefoil that a drag does" {
+  tab = open_page()
+  tab.set_frame_rate(2)
+  tab.click("Clear")
+  arrows(tab, "u" + "LLLDDRRRUUULLDDDDRRRRUUULL")
+  expect determinant(tab) == "3" and headline(tab) == "You tied the trefoil!"
+  walked = saved_map(tab)
+  expect closed_roads(walked).size == 1
+  tab.click("Clear")
+  drag(tab, [(6, 2), (3, 2), (3, 4), (6, 4), (6, 1), (4, 1), (4, 5), (8, 5), (8, 2), (6, 2)])
+  expect saved_map(tab) == walked
 }
 
 test "the crossings of an earlier run aren't woven" {
