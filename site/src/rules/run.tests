@@ -1,9 +1,11 @@
 import json
 import random
 import ./board { Cell, cells, sketched }
+import ./geometry { cell_size, middle }
+import ./gesture { Position }
 import ./road { closed_roads }
 import ./tangles { large_tangle }
-import ./tile { Side }
+import ./tile { Side, Tile, opposite }
 
 fn key_press(from: Cell, side: Side) -> Gesture {
   var press = Gesture(0, from)
@@ -30,6 +32,26 @@ test "a wandering run keeps the older crossings, weaves only as it closes, and u
     undone.undo()
     expect changed.is_empty() or undone.land == before
     cursor = press.end()
+  }
+}
+
+test "after each press, a run that never turns back has left the map that a drag would" (
+  placed: List<(Cell, Tile)>,
+  start: Cell,
+  seed: u32,
+) {
+  var rng = random.new(seed), before = Board()
+  for (cell, tile) in placed { before.put(cell, tile) }
+  var journal = Journal(before), so_far: Run? = none, heading: Side? = none
+  var drag = Gesture(0, start, origin: middle(start))
+  for _ in 0..40 {
+    side = Side.all[rng.below(4)]
+    next = drag.end().neighbor(side) else continue
+    if heading == opposite(side) { continue }
+    heading = side
+    so_far = carry_on(edit journal, so_far, key_press(drag.end(), side), :draw)
+    drag.chase(Position { in_cells: middle(next) / cell_size, in_pixels: middle(next) })
+    expect journal.land == drag.outcome(before, :draw, before)
   }
 }
 
