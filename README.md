@@ -80,9 +80,9 @@ The proofs are about the rules, and not about the screen. Which road the signpos
 - Only tested: that the page passes on the right field and pixels, for a finger and a mouse, and that a press that has gone farther, into another field, is a drag even if it comes back (hand.tests). One that stays in its own field is still a tap. A pen runs the same code, but hasn't been tried.
 
 **Weaving never swaps a crossing that was there before the drag or the run of keys began.**
-- Proved: weaving leaves alone every crossing on the map that it's told is the older one (stroke.stet). Laying the road is another matter: a drag that turns on a crossing replaces it with a bend.
+- Proved: weaving leaves alone every crossing on the map that it's told is the older one (stroke.stet). Laying the road is another matter: a drag or a run that turns on a crossing replaces it with a bend.
 - Proved: a run remembers the map that it began on, and once anything else has been built, undone or redone, the next press begins a new run (run.stet, journal.stet).
-- Only tested: that weaving is told the right older map, for a drag and for a run, that the new crossings are woven, and by a run just as by a drag, that only the woven road earns a badge, and what else breaks a run (weaving.tests, run.tests).
+- Only tested: that weaving is told the right older map, for a drag and for a run, that the new crossings are woven, that a run which never turns straight back leaves the map that a drag would, that a road earns no badge until it's woven, and what else breaks a run (weaving.tests, run.tests).
 
 **The loop that a move closes is shown, ahead of any road that it only crosses.**
 - Proved: of the closed roads that a move changed, one is picked, and it's one that wasn't closed on those same fields before, if there is one (spotlight.stet).
@@ -104,8 +104,8 @@ The rest is only tested. That includes the cord, which is a simulation in floati
 - "Try it" takes up Draw, and lays one wrong crossing. Closing its gap may tie a simpler knot, which counts. The goal belongs to its tab, outlasts Undo, and goes when any tab finds its knot.
 - Each time that the page opens, the knots on the badges' maps and then on the map count as found, unannounced. Maps that are only in the history don't.
 - A new strand goes over an old one. If the stroke closes the road, the crossings that it made are woven over and under by turns, since otherwise no doodle would ever be knotted.
-- For weaving, an unbroken run of Shift+arrow presses is one stroke, though each press is a step of Undo. An arrow on the map without Shift breaks the run, and so does picking a tool, reloading, or any other change to the map, in any tab. Nothing else does, even a tap or a Redo that changes nothing.
-- Each of those presses lays what a drag of one field would. So it joins a loose end beside the field that it comes to, and may close a road a press early.
+- An unbroken run of Shift+arrow presses is laid and woven as one drag, though each press is a step of Undo. An arrow on the map without Shift breaks the run, and so does picking a tool, reloading, or any other change to the map, in any tab. Nothing else does, even a tap or a Redo that changes nothing.
+- Each of those presses leaves the map that the drag would if it ended there. So a loop may close on the way, and earn its badge, and the next press opens it again. A press that turns straight back lays nothing, and the next one begins a new drag, which is still woven with the run.
 - A window that's 560 to 960 px wide and at most 480 px high counts as a sideways phone. The sky and the map fill its height and stay put, while the tools, the signpost and the rest scroll beside them. The line under the title is left out. The goal comes after the three buttons there, so that it pushes none of them out of view. The fit is tested from 667 × 375 to 844 × 390.
 - A window that's at most 600 px wide, and at least 5/3 as high, counts as an upright phone. Its sky is taller, and its toasts are at the top, clear of the signpost. The cord is twice its old size if the window is at least 780 px high and twice as high as wide, and otherwise nearly half as large again.
 - On a sideways phone or a wide touch screen, there's some room after the badges, so that the first row's captions can be scrolled clear of the toasts. The last row's may be covered until the toasts go.

@@ -13,7 +13,7 @@ pub data Position { in_cells: Point, in_pixels: Point }
 
 pub type Gesture {
   pub readonly pointer: Int,
-  stroke: Stroke,
+  pub readonly stroke: Stroke,
   // This keeps the cells that the stroke has backed out of, too.
   touched: Set<Cell>,
   // Where on the screen it went down, and whether it has ever been `drag_pixels` from there.

@@ -1,11 +1,19 @@
-// An unbroken run of Shift+arrow presses, which counts as one stroke for weaving.
-import ./board { Board }
+// An unbroken run of Shift+arrow presses, which is laid and woven as one drag would be.
+import ./board { Board, Cell }
 import ./gesture { Gesture }
 import ./journal { Journal }
+import ./tile { Side }
 import ./tools { Tool }
 
+// This stands in for a pointer's id when the keys make a gesture.
+pub const keyboard = -1
+
 // The map that the run began on, and the journal's map and count as its latest press left them.
-pub type Run { start: Board, land: Board, changes: Int }
+pub type Run { start: Board, land: Board, changes: Int, walk: Walk? }
+
+// The presses that make up one drag so far, and the map from before them. Each press lays the whole
+// drag again, so whatever its ends were joined to in passing isn't kept.
+type Walk { drag: Gesture, base: Board }
 
 // The count shows an Undo that was redone, and the map shows a save that didn't keep the count.
 fn Run.is_unbroken(self, journal: Journal) -> Bool {
@@ -13,20 +21,39 @@ fn Run.is_unbroken(self, journal: Journal) -> Bool {
 }
 
 // Makes one press, as a step of its own, and gives the run that it's part of.
-pub fn carry_on(edit journal: Journal, so_far: Run?, press: Gesture, tool: Tool) -> Run {
+pub fn carry_on(edit journal: Journal, so_far: Run?, from: Cell, side: Side, tool: Tool) -> Run {
   // After any other change, every crossing on the map counts as older than the run.
   claim if so_far is some(last)
       and last.changes == old journal.changes
       and last.land == old journal.land {
     result.start == last.start
   } else {
-    result.start == old journal.land
+    result.start == old journal.land and (result.walk?.base else result.start) == old journal.land
   }
 
-  claim journal.land == press.outcome(old journal.land, tool, result.start)
+  claim journal.land == match result.walk {
+    some(walk) => walk.drag.outcome(walk.base, tool, result.start)
+    none => old journal.land
+  }
+
   claim result.is_unbroken(journal)
 
-  start = if so_far is some(last) and last.is_unbroken(journal) { last.start } else { journal.land }
-  journal.build(press.outcome(journal.land, tool, start))
-  Run { start, land: journal.land, changes: journal.changes }
+  var start = journal.land, walk = Walk { drag: Gesture(keyboard, from), base: journal.land }
+  if so_far is some(last) and last.is_unbroken(journal) {
+    start = last.start
+
+    // A drag with Twist only twists its first field, so there each press is a drag of its own.
+    if last.walk is some(earlier) and earlier.drag.end() == from and tool != :twist {
+      walk = earlier
+    }
+  }
+
+  // A drag would take its road up again here, but the keys have Undo for that.
+  if walk.drag.stroke.turns_back(side) {
+    return Run { start, land: journal.land, changes: journal.changes, walk: none }
+  }
+
+  walk.drag.step(side)
+  journal.build(walk.drag.outcome(walk.base, tool, start))
+  Run { start, land: journal.land, changes: journal.changes, walk }
 }

@@ -14,14 +14,14 @@ pub fn Stroke.new(start: Cell) -> Stroke { Stroke { cells: [start] } }
 pub fn Stroke.head(self) -> Cell { @cells[@cells.size - 1] }
 pub fn Stroke.has_moved(self) -> Bool { @cells.size > 1 }
 
+pub fn Stroke.turns_back(self, side: Side) -> Bool {
+  @has_moved() and @head().neighbor(side) == @cells[@cells.size - 2]
+}
+
 // Going back the way that it came takes the road up again. Returns false at the border.
 pub fn Stroke.step(edit self, side: Side) -> Bool {
   next = @head().neighbor(side) else return false
-  if @has_moved() and next == @cells[@cells.size - 2] {
-    _ = @cells.pop()
-  } else {
-    @cells.push(next)
-  }
+  if @turns_back(side) { _ = @cells.pop() } else { @cells.push(next) }
 
   true
 }

@@ -2,13 +2,10 @@
 // changes when a gesture ends, so one that's interrupted leaves nothing behind.
 import ../rules/board { Board, Cell }
 import ../rules/gesture { Gesture, Position }
-import ../rules/run { Run, carry_on }
+import ../rules/run { Run, carry_on, keyboard }
 import ../rules/tile { Side }
 import ../rules/tools { Tool }
 import ./country
-
-// This stands in for a pointer's id when the keys make a gesture.
-const keyboard = -1
 
 pub var tool = Tool.draw
 pub var cursor = Cell(board.columns / 2, board.rows / 2)
@@ -65,12 +62,10 @@ pub fn move_cursor(side: Side) {
 
 pub fn tap_cursor() { finish(Gesture(keyboard, @cursor)) }
 
-// Does what a drag of one cell would, but weaves the whole run. It's ignored during a press.
+// Takes the run of keys one cell farther. It's ignored during a press.
 pub fn drag_cursor(side: Side) {
-  if @gesture is not none or @cursor.neighbor(side) is none { return }
-  var drag = Gesture(keyboard, @cursor)
-  drag.step(side)
-  @cursor = drag.end()
-  (so_far, used) = (@key_run, @tool)
-  @key_run = country.change(journal => carry_on(edit journal, so_far, drag, used))
+  if @gesture is not none { return }
+  (so_far, from, used) = (@key_run, copy @cursor, @tool)
+  @cursor = from.neighbor(side) else return
+  @key_run = country.change(journal => carry_on(edit journal, so_far, from, side, used))
 }

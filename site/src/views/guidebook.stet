@@ -79,8 +79,9 @@ view Keys() {
     "field. Escape abandons a drag. Tab goes on to the cord in the sky, which the arrows turn."
   </p>
   <p>
-    "A run of Shift+arrow presses is woven like one stroke, even if you pause. An arrow without "
-    "Shift ends the run, and so does picking a tool, reloading or any other change to the map."
+    "A run of Shift+arrow presses is woven like one stroke, even if you pause, and lays the road "
+    "that a drag would. An arrow without Shift ends the run, and so does picking a tool, reloading "
+    "or any other change to the map."
   </p>
   <shortcuts.Sheet class="keys" commands={keys.commands}/>
 }
