@@ -1,7 +1,10 @@
 // What becomes of a road that's drawn on the page. Points are (column, row), from 1.
 import random
 import test_tabs { BrowserTab, css }
-import ./player { close_gap, determinant, drag, figures, headline, open_quiet_page }
+import ./player {
+  close_gap, determinant, drag, figures, headline, open_quiet_page, point, saved_map,
+}
+import ./rules/road { closed_roads }
 
 with test_tabs
 
@@ -16,6 +19,10 @@ fn draw(tab: BrowserTab, corners: [(Int, Int)]) {
 }
 
 fn reading(tab: BrowserTab) -> Text { "{determinant(tab)}: {headline(tab)}" }
+
+fn is_one_road(tab: BrowserTab) -> Bool {
+  closed_roads(saved_map(tab)).size == 1 and tab.count(css(".barrier")) == 0
+}
 
 // A cord starts out with four pieces for each kilometer of its road.
 fn is_pulling(tab: BrowserTab, kilometers: Int) -> Bool {
@@ -36,6 +43,16 @@ test "a ring that's closed across a longer trefoil is shown and pulled tight" {
   close_gap(tab)
   draw(tab, [(10, 4), (10, 5), (8, 5), (8, 4), (10, 4)])
   expect reading(tab) == "1: A plain ring" and is_pulling(tab, 6)
+}
+
+test "a drag that's let go where it was pressed closes, even at the edge of its field" {
+  tab = open_empty_map()
+  tab.point_at(css(".land"), 405.0, 350.0)
+  tab.pointer_down()
+  for (column, row) in [(5, 2), (2, 2), (2, 4)] { point(tab, column - 1, row - 1) }
+  tab.point_at(css(".land"), 405.0, 350.0)
+  tab.pointer_up()
+  expect reading(tab) == "1: A plain ring" and is_one_road(tab)
 }
 
 test "a loop is shown when a drag, Undo or Redo closes it, whichever roads it crosses" {
