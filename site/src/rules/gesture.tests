@@ -1,6 +1,11 @@
+import codec
 import math
 import random
+import sha256
+import ./board { cells }
 import ./doodles { between, dragged, oval, polar, sole_road }
+import ./geometry { cell_size, middle }
+import ./tile { Tile }
 
 test "an oval closes if it's let go within a tap's slip of where it was pressed" (seed: u32) {
   var rng = random.new(seed)
@@ -10,4 +15,27 @@ test "an oval closes if it's let go within a tap's slip of where it was pressed"
     expect sole_road(dragged(Board(), lap, pixels)) == (0, 1)
     expect sole_road(dragged(Board(), lap + [lap[0] + slip], pixels)) == (0, 1)
   }
+}
+
+// The digest is of the maps that were laid before any drag was shifted or closed for the player.
+test "drags from middle to middle of fields, along rows and columns, lay what they always have" {
+  var rng = random.new(1), maps = ""
+  for _ in 0..600 {
+    var land = Board()
+    for _ in 0..rng.below(60) {
+      land.put(cells[rng.below(cells.size)], Tile.all[rng.below(13)])
+    }
+
+    start = cells[rng.below(cells.size)]
+    var corners: List<Cell> = [start], at = start
+    for _ in 0..=rng.below(10) {
+      at = if rng.chance(0.5) { Cell(rng.below(12), at.row) } else { Cell(at.column, rng.below(7)) }
+      corners.push(at)
+    }
+
+    if rng.chance(0.5) { corners.extend([Cell(start.column, at.row), start]) }
+    maps.add(dragged(land, corners.map(cell => middle(cell) / cell_size)).sketch())
+  }
+
+  expect codec.hex(sha256.sha256(maps))[..16] == "a50c34ccbe421132"
 }
