@@ -103,6 +103,7 @@ The rest is only tested. That includes the cord, which is a simulation in floati
 - Undo and Redo are moves, so they can find a knot. All the knots that one move finds share one toast.
 - "Try it" takes up Draw, and lays one wrong crossing. Closing its gap may tie a simpler knot, which counts. The goal belongs to its tab, outlasts Undo, and goes when any tab finds its knot.
 - Each time that the page opens, the knots on the badges' maps and then on the map count as found, unannounced. Maps that are only in the history don't.
+- A drag that goes round closes if it's let go within 10 px of where it was pressed, or runs on from there by less than a field. But one from middle to middle of fields is laid field by field, so its start may join a loose end beside it instead.
 - A new strand goes over an old one. If the stroke closes the road, the crossings that it made are woven over and under by turns, since otherwise no doodle would ever be knotted.
 - An unbroken run of Shift+arrow presses is laid and woven as one drag, though each press is a step of Undo. An arrow on the map without Shift breaks the run, and so does picking a tool, reloading, or any other change to the map, in any tab. Nothing else does, even a tap or a Redo that changes nothing.
 - Each of those presses leaves the map that the drag would if it ended there. So a loop may close on the way, and earn its badge, and the next press opens it again. A press that turns straight back lays nothing, and the next one begins a new drag, which is still woven with the run.

@@ -15,7 +15,7 @@ pub fn polar(radius: F64, angle: F64) -> Point { Point { x: angle.cos(), y: angl
 // Presses on the first point, and lets go on the last. A field is so many pixels wide.
 pub fn dragged(land: Board, trail: [Point], pixels: F64 = 65.0) -> Board {
   start = Cell(trail[0].x.to_int_clamped(), trail[0].y.to_int_clamped())
-  var drag = Gesture(0, start, origin: trail[0] * pixels)
+  var drag = Gesture(0, start, origin: trail[0] * pixels, pressed: trail[0])
   for point in trail[1..] { drag.chase(Position { in_cells: point, in_pixels: point * pixels }) }
   drag.outcome(land, :draw, land)
 }

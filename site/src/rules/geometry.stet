@@ -12,8 +12,10 @@ pub const land_width = F64(board.columns) * cell_size
 pub const land_height = F64(board.rows) * cell_size
 pub const sky_height = 400.0
 
-pub fn middle(cell: Cell) -> Point {
-  Point { x: F64(cell.column) + 0.5, y: F64(cell.row) + 0.5 } * cell_size
+pub fn middle(cell: Cell) -> Point { middle_in_cells(cell) * cell_size }
+
+pub fn middle_in_cells(cell: Cell) -> Point {
+  Point { x: F64(cell.column) + 0.5, y: F64(cell.row) + 0.5 }
 }
 
 // From the middle of a tile to the middle of one of its sides.

@@ -8,6 +8,9 @@ import ./tools { Tool, can_twist, is_twisted_at, tapped }
 // A press is a tap until it gets this many pixels from where it went down.
 const drag_pixels = 10.0
 
+// A drag that has come back to where it began still ends there if it runs on by less than a cell.
+const overrun = 0.9
+
 // Where a pointer is, on the map and on the screen.
 pub data Position { in_cells: Point, in_pixels: Point }
 
@@ -19,13 +22,20 @@ pub type Gesture {
   // Where on the screen it went down, and whether it has ever been `drag_pixels` from there.
   origin: Point,
   has_strayed: Bool = false,
+  // Whether it's back within `drag_pixels` of there, or has only just overrun.
+  is_home: Bool = false,
 }
 
-pub fn Gesture.new(pointer: Int, start: Cell, origin: Point = Point.zero()) -> Gesture {
+pub fn Gesture.new(
+  pointer: Int,
+  start: Cell,
+  origin: Point = Point.zero(),
+  pressed: Point? = none,
+) -> Gesture {
   claim result.stroke.cells[0] == start and identical(result.origin, origin)
   claim not result.has_strayed
 
-  Gesture { pointer, stroke: Stroke(start), touched: Set.of([start]), origin }
+  Gesture { pointer, stroke: Stroke(start, pressed), touched: Set.of([start]), origin }
 }
 
 pub fn Gesture.is_tap(self) -> Bool { not @has_strayed or @touched.size == 1 }
@@ -41,7 +51,10 @@ pub fn Gesture.chase(edit self, to: Position) {
   claim @stroke.cells[0] == old @stroke.cells[0] and identical(@origin, old @origin)
   claim @has_strayed == (old @has_strayed or (to.in_pixels - @origin).length() >= 10.0)
 
-  if (to.in_pixels - @origin).length() >= drag_pixels { @has_strayed = true }
+  pixels = (to.in_pixels - @origin).length()
+  if pixels >= drag_pixels { @has_strayed = true }
+  is_near = (to.in_cells - @stroke.pressed).length() < overrun
+  @is_home = pixels <= drag_pixels or (@is_home and is_near)
   @stroke.chase(to.in_cells.x, to.in_cells.y)
   for cell in @stroke.cells { @touched.add(cell) }
 }
@@ -64,7 +77,10 @@ pub fn Gesture.outcome(self, take land: Board, tool: Tool, older: Board) -> Boar
   claim if not @has_strayed { result == tapped(land, start, tool) }
 
   if @is_tap() or tool == :twist { return tapped(land, @stroke.cells[0], tool) }
-  if tool != :erase { return @stroke.laid_on(land, older) }
+  if tool != :erase {
+    return (if @is_home { @stroke.brought_home() } else { @stroke }).laid_on(land, older)
+  }
+
   for cell in @touched { land.put(cell, :meadow) }
   land
 }

@@ -2,9 +2,9 @@ import codec
 import math
 import random
 import sha256
-import ./board { cells }
+import ./board { cells, sketched }
 import ./doodles { between, dragged, oval, polar, sole_road }
-import ./geometry { cell_size, middle }
+import ./geometry { middle_in_cells }
 import ./tile { Tile }
 
 test "an oval closes if it's let go within a tap's slip of where it was pressed" (seed: u32) {
@@ -15,6 +15,20 @@ test "an oval closes if it's let go within a tap's slip of where it was pressed"
     expect sole_road(dragged(Board(), lap, pixels)) == (0, 1)
     expect sole_road(dragged(Board(), lap + [lap[0] + slip], pixels)) == (0, 1)
   }
+}
+
+fn points(pairs: [(F64, F64)]) -> List<Point> { pairs.map(((x, y)) => Point { x, y }) }
+
+test "a loop closes on itself beside a loose end, and if it comes back by the side that it left" {
+  ring = points([(1.2, 0.5), (2.5, 0.5), (2.5, 1.5), (1.5, 1.5), (1.2, 0.5)])
+  expect dragged(sketched("─"), ring) == sketched("─╭╮\n.╰╯")
+  on_a_stem = points([(0.8, 0.5), (2.5, 0.5), (2.5, 1.5), (1.5, 1.5), (1.5, 0.5), (0.8, 0.5)])
+  expect dragged(Board(), on_a_stem) == sketched(".╭╮\n.╰╯")
+}
+
+test "a drag that stops short of where it was pressed, in another field, stays open" {
+  trail = points([(4.05, 3.5), (4.5, 1.5), (1.5, 1.5), (1.5, 3.5), (3.85, 3.5)])
+  expect sole_road(dragged(Board(), trail)) is none
 }
 
 // The digest is of the maps that were laid before any drag was shifted or closed for the player.
@@ -34,7 +48,7 @@ test "drags from middle to middle of fields, along rows and columns, lay what th
     }
 
     if rng.chance(0.5) { corners.extend([Cell(start.column, at.row), start]) }
-    maps.add(dragged(land, corners.map(cell => middle(cell) / cell_size)).sketch())
+    maps.add(dragged(land, corners.map(middle_in_cells)).sketch())
   }
 
   expect codec.hex(sha256.sha256(maps))[..16] == "a50c34ccbe421132"

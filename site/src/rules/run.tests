@@ -1,7 +1,7 @@
 import json
 import random
 import ./board { Cell, cells, sketched }
-import ./geometry { cell_size, middle }
+import ./geometry { middle, middle_in_cells }
 import ./gesture { Position }
 import ./road { closed_roads }
 import ./tangles { large_tangle }
@@ -50,7 +50,7 @@ test "after each press, a run that never turns back has left the map that a drag
     if heading == opposite(side) { continue }
     heading = side
     so_far = carry_on(edit journal, so_far, drag.end(), side, :draw)
-    drag.chase(Position { in_cells: middle(next) / cell_size, in_pixels: middle(next) })
+    drag.chase(Position { in_cells: middle_in_cells(next), in_pixels: middle(next) })
     expect journal.land == drag.outcome(before, :draw, before)
   }
 }

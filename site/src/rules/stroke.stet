@@ -1,5 +1,6 @@
 // Laying a road by dragging across the country.
 import ./board { Board, Cell }
+import ./geometry { Point, middle_in_cells }
 import ./road { Road, closed_roads }
 import ./tile { Piece, Side, Strand, Tile, opposite }
 
@@ -7,10 +8,26 @@ import ./tile { Piece, Side, Strand, Tile, opposite }
 // so an unsteady hand doesn't lay zigzags.
 const reach = 0.62
 
-// The cells that a drag has been through. Each is next to the one before.
-pub type Stroke { pub readonly cells: List<Cell> } where cells.size > 0
+// The pointer is followed in hops no longer than this, however far it jumps.
+const hop = 0.02
 
-pub fn Stroke.new(start: Cell) -> Stroke { Stroke { cells: [start] } }
+// This close to a cell's middle counts as on it.
+const leeway = 0.1
+
+// The cells that a drag has been through. Each is next to the one before. Points are in cells.
+pub type Stroke {
+  pub readonly cells: List<Cell>,
+  // For each of those, the nearest that the pointer came to its middle.
+  passed: List<Point>,
+  pub readonly pressed: Point,
+  pointer: Point,
+} where cells.size > 0
+
+pub fn Stroke.new(start: Cell, at: Point? = none) -> Stroke {
+  pressed = at else middle_in_cells(start)
+  Stroke { cells: [start], passed: [pressed], pressed, pointer: pressed }
+}
+
 pub fn Stroke.head(self) -> Cell { @cells[@cells.size - 1] }
 pub fn Stroke.has_moved(self) -> Bool { @cells.size > 1 }
 
@@ -19,29 +36,60 @@ pub fn Stroke.turns_back(self, side: Side) -> Bool {
 }
 
 // Going back the way that it came takes the road up again. Returns false at the border.
-pub fn Stroke.step(edit self, side: Side) -> Bool {
+pub fn Stroke.step(edit self, side: Side, at: Point? = none) -> Bool {
   next = @head().neighbor(side) else return false
-  if @turns_back(side) { _ = @cells.pop() } else { @cells.push(next) }
+  if @turns_back(side) {
+    _ = @cells.pop()
+    _ = @passed.pop()
+  } else {
+    @cells.push(next)
+    @passed.push(at else middle_in_cells(next))
+  }
 
   true
 }
 
-// Steps toward a point that's measured in cells. A quick pointer may be several cells ahead.
+// Follows the pointer in a straight line. A quick one may be several cells ahead.
 pub fn Stroke.chase(edit self, x: F64, y: F64) {
-  loop {
-    dx = x.clamp(0.0, F64(board.columns)) - (F64(@head().column) + 0.5)
-    dy = y.clamp(0.0, F64(board.rows)) - (F64(@head().row) + 0.5)
-    is_far = dx.abs() > reach or dy.abs() > reach
-    if not is_far or not @step(heading(dx, dy)) { return }
+  from = copy @pointer
+  @pointer = Point { x: x.clamp(0.0, F64(board.columns)), y: y.clamp(0.0, F64(board.rows)) }
+  hops = ((@pointer - from).length() / hop).to_int_clamped() + 1
+  for i in 1..=hops { @hop_to(from.mix(@pointer, F64(i) / F64(hops))) }
+}
+
+fn Stroke.hop_to(edit self, point: Point) {
+  offset = point - middle_in_cells(@head())
+  if offset.max_abs_component() > reach {
+    _ = @step(heading(offset), at: point)
+  } else if offset.length() < @miss(@cells.size - 1) {
+    @passed[@cells.size - 1] = point
   }
 }
 
-fn heading(dx: F64, dy: F64) -> Side {
-  if dx.abs() > dy.abs() {
-    return if dx > 0.0 { :east } else { :west }
+// A tie is settled with room to spare, so a true diagonal makes even stairs despite rounding.
+fn heading(offset: Point) -> Side {
+  if offset.x.abs() > offset.y.abs() + 0.05 {
+    return if offset.x > 0.0 { :east } else { :west }
   }
 
-  if dy > 0.0 { :south } else { :north }
+  if offset.y > 0.0 { :south } else { :north }
+}
+
+// How far the pointer was from the middle of one of the cells.
+fn Stroke.miss(self, i: Int) -> F64 { (@passed[i] - middle_in_cells(@cells[i])).length() }
+
+// Whether it went from middle to middle of its cells, as the keys do.
+fn Stroke.is_ruled(self) -> Bool {
+  (@pressed - middle_in_cells(@cells[0])).length() < leeway
+    and List.filled_by(@cells.size, i => @miss(i)).all(miss => miss < leeway)
+}
+
+// The stroke carried on to its first cell, if that makes a loop and doesn't just take it all up.
+pub fn Stroke.brought_home(self) -> Stroke {
+  var home = self
+  target = middle_in_cells(@cells[0])
+  home.chase(target.x, target.y)
+  if home.has_moved() { home } else { self }
 }
 
 // The crossings on the `older` map aren't woven.
@@ -49,19 +97,46 @@ pub fn Stroke.laid_on(self, before: Board, older: Board) -> Board {
   if not @has_moved() { return before }
 
   var after = before
-  last = @cells.size - 1
-  lay_end(edit after, @cells[0], @side_toward(0, 1))
-  for i in 1..last {
-    lay(edit after, @cells[i], Strand(@side_toward(i, i - 1), @side_toward(i, i + 1)))
+  if not @is_ruled() and lap_of(@cells) is some((from, to)) {
+    lay_loop(edit after, @cells[from..=to])
+  } else {
+    lay_open(edit after, @cells)
   }
 
-  lay_end(edit after, @cells[last], @side_toward(last, last - 1))
   woven(after, older)
 }
 
-fn Stroke.side_toward(self, from: Int, to: Int) -> Side {
-  Side.all.first_where(side => @cells[from].neighbor(side) == @cells[to])
-    else panic("a stroke has a gap")
+// If the cells come back to their start, this gives the first and last places of the loop in them.
+fn lap_of(cells: [Cell]) -> (Int, Int)? {
+  var from = 0, to = cells.size - 1
+  if cells[from] != cells[to] { return none }
+
+  // A press near a cell's edge may leave and come back by the same side.
+  while cells[from + 1] == cells[to - 1] { (from, to) = (from + 1, to - 1) }
+  (from, to)
+}
+
+// The last of the cells is the first again.
+fn lay_loop(edit land: Board, cells: [Cell]) {
+  last = cells.size - 1
+  for i in 0..last {
+    lay_between(edit land, cells[(i + last - 1) % last], cells[i], cells[i + 1])
+  }
+}
+
+fn lay_open(edit land: Board, cells: [Cell]) {
+  last = cells.size - 1
+  lay_end(edit land, cells[0], side_toward(cells[0], cells[1]))
+  for i in 1..last { lay_between(edit land, cells[i - 1], cells[i], cells[i + 1]) }
+  lay_end(edit land, cells[last], side_toward(cells[last], cells[last - 1]))
+}
+
+fn lay_between(edit land: Board, behind: Cell, cell: Cell, ahead: Cell) {
+  lay(edit land, cell, Strand(side_toward(cell, behind), side_toward(cell, ahead)))
+}
+
+fn side_toward(from: Cell, to: Cell) -> Side {
+  Side.all.first_where(side => from.neighbor(side) == to) else panic("a stroke has a gap")
 }
 
 // Adds a strand to a cell, and keeps the one that's there if it's not in the way.

@@ -31,7 +31,7 @@ pub fn press(pointer: Int, at: Position) {
   if @gesture is some(other) and other.pointer != pointer { return }
   (x, y) = (at.in_cells.x, at.in_cells.y)
   cell = Cell(x.to_int_clamped(0, board.columns - 1), y.to_int_clamped(0, board.rows - 1))
-  @gesture = Gesture(pointer, cell, origin: at.in_pixels)
+  @gesture = Gesture(pointer, cell, origin: at.in_pixels, pressed: at.in_cells)
 }
 
 pub fn move(pointer: Int, to: Position) {
