@@ -2,8 +2,10 @@
 import random
 import test_tabs { BrowserTab, css }
 import ./player {
-  close_gap, determinant, drag, figures, headline, open_quiet_page, point, saved_map,
+  badges, close_gap, determinant, drag, figures, headline, open_quiet_page, point, saved_map,
 }
+import ./rules/board { Cell, cells }
+import ./rules/geometry { middle }
 import ./rules/road { closed_roads }
 
 with test_tabs
@@ -53,6 +55,66 @@ test "a drag that's let go where it was pressed closes, even at the edge of its 
   tab.point_at(css(".land"), 405.0, 350.0)
   tab.pointer_up()
   expect reading(tab) == "1: A plain ring" and is_one_road(tab)
+}
+
+type Pointer = mouse | finger
+
+// Drags in straight lines between the corners, with so many moves to each.
+fn sweep(tab: BrowserTab, pointer: Pointer, moves: Int, corners: [(Int, Int)]) {
+  places = corners.map(((column, row)) => middle(Cell(column - 1, row - 1)))
+  land = css(".land")
+  if pointer == :finger {
+    tab.finger_down(land, places[0].x, places[0].y)
+  } else {
+    tab.point_at(land, places[0].x, places[0].y)
+    tab.pointer_down()
+  }
+
+  for i in 1..places.size {
+    for move in 1..=moves {
+      to = places[i - 1].mix(places[i], F64(move) / F64(moves))
+      if pointer == :finger {
+        tab.finger_move(land, to.x, to.y)
+      } else {
+        tab.point_at(land, to.x, to.y)
+      }
+    }
+  }
+
+  if pointer == :finger { tab.finger_up() } else { tab.pointer_up() }
+}
+
+test "a figure of eight that's dragged on a slant has one crossing" {
+  set_time_limit(120s)
+  tab = open_empty_map()
+  sweep(tab, each(Pointer.mouse, :finger), each(1, 11), [(3, 2), (9, 6), (9, 2), (3, 6), (3, 2)])
+  expect reading(tab) == "1: A plain ring" and is_one_road(tab)
+  expect figures(tab).contains(" km, 1 crossing,")
+}
+
+test "a trefoil that's dragged on a slant is tied, in one step" {
+  set_time_limit(120s)
+  tab = open_empty_map()
+  corners = [(4, 7), (1, 5), (4, 1), (11, 5), (11, 7), (8, 7), (4, 4), (8, 1), (11, 3), (4, 7)]
+  sweep(tab, each(Pointer.mouse, :finger), each(1, 11), corners)
+  expect reading(tab) == "3: You tied the trefoil!" and is_one_road(tab)
+  expect figures(tab).contains(" km, 3 crossings,") and badges(tab) == ["3"]
+  tab.click("Undo")
+  expect saved_map(tab).is_empty()
+}
+
+test "a drag on a slant goes over a ring, and leaves it whole" {
+  set_time_limit(120s)
+  (pointer, moves) = (each(Pointer.mouse, :finger), each(1, 11))
+  tab = open_empty_map()
+  sweep(tab, pointer, 1, [(3, 2), (9, 2), (9, 6), (3, 6), (3, 2)])
+  ring = closed_roads(saved_map(tab))[0].steps.map(step => step.cell)
+  sweep(tab, pointer, moves, [(4, 1), (7, 4)])
+  land = saved_map(tab)
+  expect reading(tab) == "1: A plain ring" and tab.count(css(".barrier")) == 2
+  expect closed_roads(land).map(road => road.steps.map(step => step.cell)) == [ring]
+  [crossing] = cells.filter(cell => land.at(cell).is_crossing()) else panic("not one crossing")
+  expect crossing.row == 1 and land.at(crossing).level(:north) == :over
 }
 
 test "a loop is shown when a drag, Undo or Redo closes it, whichever roads it crosses" {
