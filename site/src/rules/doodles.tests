@@ -38,3 +38,53 @@ pub fn oval(edit rng: random.Rng) -> List<Point> {
     center + Point { x: long * angle.cos(), y: short * angle.sin() }.rotate(turn)
   })
 }
+
+pub table Doodle | crossings: Int | determinant: Int {
+  eight          | 1              | 1
+  slim_eight     | 1              | 1
+  trefoil        | 3              | 3
+  round_trefoil  | 3              | 3
+}
+
+fn Doodle.at(self, t: F64) -> Point {
+  match self {
+    :eight => Point { x: t.sin(), y: 0.55 * (2.0 * t).sin() }
+    :slim_eight => Point { x: t.cos(), y: t.sin() * t.cos() } / (1.0 + t.sin() * t.sin())
+    :trefoil => Point { x: t.sin() + 2.0 * (2.0 * t).sin(), y: t.cos() - 2.0 * (2.0 * t).cos() }
+    :round_trefoil => polar(2.0 + (3.0 * t).cos(), 2.0 * t)
+  }
+}
+
+// Nearly as large as the map allows, turned any way, and begun anywhere. The hand goes round so many
+// laps, and sways by up to so many cells.
+pub fn Doodle.trail(self, edit rng: random.Rng, laps: F64, sway: F64) -> List<Point> {
+  (turn, phase) = (polar(1.0, rng.float() * math.tau), rng.float() * math.tau)
+  way = if rng.chance(0.5) { 1.0 } else { -1.0 }
+  shape = List.filled_by((laps * 200.0).to_int_clamped() + 1, i => {
+    @at(phase + way * math.tau * F64(i) / 200.0).rotate(turn)
+  })
+
+  var low = shape[0], high = shape[0]
+  for point in shape { (low, high) = (low.min(point), high.max(point)) }
+  room = Point { x: 11.4, y: 6.4 }
+  scale = min(room.x / (high.x - low.x), room.y / (high.y - low.y)) * between(edit rng, 0.85, 1.0)
+  spare = room - (high - low) * scale
+  corner = Point { x: 0.3 + spare.x * rng.float(), y: 0.3 + spare.y * rng.float() }
+  List.filled_by(shape.size, i => {
+    angle = phase + math.tau * F64(i) / 200.0
+    swaying = Point { x: (13.0 * angle).sin(), y: (17.0 * angle).cos() } * sway
+    corner + (shape[i] - low) * scale + swaying
+  })
+}
+
+// A straight line, or an arc that bends by so many radians in each cell.
+pub fn line_through(point: Point, angle: F64, bend: F64, length: F64) -> List<Point> {
+  var trail: List<Point> = [point]
+  for i in 1..=(length * 5.0).to_int_clamped() {
+    turn = bend * 0.1 * F64(i)
+    trail.insert(0, trail[0] - polar(0.1, angle - turn))
+    trail.push(trail[trail.size - 1] + polar(0.1, angle + turn))
+  }
+
+  trail
+}

@@ -1,0 +1,81 @@
+// Drags that pass across a road on a slant. Points are measured in cells.
+import math
+import random
+import ./board { Board, Cell, cells, sketched }
+import ./doodles { Doodle, between, dragged, line_through, sole_road }
+import ./geometry { Point, middle_in_cells }
+import ./tile { Side, Tile }
+
+test "a large, smooth figure of eight or trefoil comes out as drawn, however it's turned" {
+  set_time_limit(120s)
+  doodle = Doodle.all[each(0..Doodle.all.size)]
+  var rng = random.new(1), as_drawn = 0
+  for i in 0..200 {
+    laps = if i % 2 == 0 { 1.0 } else { between(edit rng, 1.0, 1.1) }
+    land = dragged(Board(), doodle.trail(edit rng, laps, between(edit rng, 0.0, 0.04)))
+    if sole_road(land) == (doodle.crossings, doodle.determinant) { as_drawn += 1 }
+  }
+
+  expect as_drawn >= 196
+}
+
+// Every road is still there, and every crossing has the same strand on top.
+fn is_whole(after: Board, before: Board) -> Bool {
+  cells.all(cell => {
+    (was, now) = (before.at(cell), after.at(cell))
+    was.strands().all(strand => now.exit(strand.from) == strand.to)
+      and (now == was or not was.is_crossing())
+  })
+}
+
+fn loose_ends(land: Board) -> Int { cells.sum(cell => land.loose_ends(cell).size) }
+
+fn is_on_map(point: Point) -> Bool { 0.0 < point.x < 12.0 and 0.0 < point.y < 7.0 }
+
+// The part of a trail from where it's first on the map until it leaves.
+fn clipped(trail: [Point]) -> List<Point> {
+  rest = trail[(trail.find_where(is_on_map) else panic("it misses the map"))..]
+  rest[..(rest.find_where(point => not is_on_map(point)) else rest.size)].list()
+}
+
+const long_road = sketched(".\n.\n.\n────────────")
+const tall_road = sketched(".....│\n".repeat(7))
+
+test "a drag across a straight road, on any slant, goes over it nearby and leaves both whole" (
+  seed: u32,
+) {
+  var rng = random.new(seed)
+  is_tall = rng.chance(0.5)
+  (before, along) = if is_tall { (tall_road, math.pi / 2.0) } else { (long_road, 0.0) }
+  (spot, least) = if is_tall {
+    (Point { x: 5.5, y: between(edit rng, 3.0, 4.0) }, 0.3)
+  } else {
+    (Point { x: between(edit rng, 5.0, 7.0), y: 3.5 }, 0.16)
+  }
+
+  slant = between(edit rng, least, math.pi - least)
+  bend = if slant.sin() > 0.7 { between(edit rng, -0.2, 0.2) } else { 0.0 }
+  line = clipped(line_through(spot, along + slant, bend, 3.0 / slant.sin()))
+  after = dragged(before, if rng.chance(0.5) { line } else { line.reversed() })
+  expect is_whole(after, before) and loose_ends(after) == 4
+  [crossing] = cells.filter(cell => after.at(cell).is_crossing()) else panic("not one crossing")
+  expect (middle_in_cells(crossing) - spot).length() < 1.5
+  expect after.at(crossing).level(if is_tall { :west } else { :north }) == :over
+}
+
+test "however crowded the map is, a slanting line between free fields cuts no road" (
+  placed: List<(Cell, Tile)>,
+  seed: u32,
+) {
+  var rng = random.new(seed), before = Board()
+  for (cell, tile) in placed { before.put(cell, tile) }
+  spot = Point { x: between(edit rng, 3.0, 9.0), y: between(edit rng, 2.0, 5.0) }
+  angle = between(edit rng, 0.45, 1.1) + F64(rng.below(4)) * math.pi / 2.0
+  line = clipped(line_through(spot, angle, 0.0, 14.0))
+  for cell in cells {
+    ends = [line[0], line[line.size - 1]]
+    if ends.any(end => (middle_in_cells(cell) - end).length() < 2.0) { before.put(cell, :meadow) }
+  }
+
+  expect is_whole(dragged(before, line), before)
+}
