@@ -16,6 +16,10 @@ pub fn Cell.neighbor(self, side: Side) -> Cell? {
   Cell(try Column.of(@column + side.dx), try Row.of(@row + side.dy))
 }
 
+pub fn Cell.side_toward(self, next: Cell) -> Side {
+  Side.all.first_where(side => @neighbor(side) == next) else panic("those cells aren't neighbors")
+}
+
 // Every cell, in reading order.
 pub const cells: List<Cell> = List.filled_by(columns * rows, i => Cell(i % columns, i / columns))
 

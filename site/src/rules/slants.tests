@@ -2,7 +2,7 @@
 import math
 import random
 import ./board { Board, Cell, cells, sketched }
-import ./doodles { Doodle, between, dragged, line_through, sole_road }
+import ./doodles { Doodle, between, dragged, line_through, polar, sole_road }
 import ./geometry { Point, middle_in_cells }
 import ./tile { Side, Tile }
 
@@ -78,4 +78,44 @@ test "however crowded the map is, a slanting line between free fields cuts no ro
   }
 
   expect is_whole(dragged(before, line), before)
+}
+
+const ring = sketched(".\n..╭─────╮\n..│.....│\n..│.....│\n..│.....│\n..╰─────╯")
+
+// Goes in straight lines between the middles of cells.
+fn through(corners: [(Int, Int)]) -> List<Point> {
+  corners.map(((column, row)) => middle_in_cells(Cell(column, row)))
+}
+
+test "an unsteady drag along a road and off it reroutes it, just as a steady one does" (seed: u32) {
+  var rng = random.new(seed)
+  corners = through(
+    each(
+      [(3, 1), (6, 1), (6, 3)].list(),
+      [(3, 0), (3, 1), (6, 1), (6, 3)].list(),
+      [(4, 3), (4, 1), (6, 1), (6, 3)].list(),
+      [(0, 1), (5, 1), (5, 0)].list(),
+      [(0, 1), (10, 1)].list(),
+      [(6, 0), (6, 1), (8, 1), (8, 3), (10, 3)].list(),
+    )
+  )
+
+  // Any farther off, and it could turn in another cell.
+  shift = polar(between(edit rng, 0.1, 0.22), rng.float() * math.tau)
+  unsteady = corners.map(point => point + shift + polar(0.15, rng.float() * math.tau))
+  rerouted = dragged(ring, corners)
+  expect dragged(ring, unsteady) == rerouted and not is_whole(rerouted, ring)
+}
+
+test "a drag reroutes a road that it follows, even if it comes or goes on a slant" {
+  leaving = dragged(ring, through([(3, 1), (5, 1), (7, 3)]))
+  expect leaving.at(Cell(4, 1)) == :across and leaving.at(Cell(5, 1)) == :south_west
+  passing = dragged(ring, through([(2, 0), (3, 1), (6, 1), (7, 2)]))
+  expect passing.at(Cell(3, 1)) == :across and passing.at(Cell(6, 1)) == :south_west
+}
+
+test "where a road is all bends, there's no room to cross it, and the new one breaks off" {
+  stairs = dragged(Board(), through([(2, 0), (8, 6)]))
+  after = dragged(stairs, through([(8, 0), (2, 6)]))
+  expect is_whole(after, stairs) and loose_ends(after) == 6
 }

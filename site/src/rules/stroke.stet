@@ -1,7 +1,9 @@
 // Laying a road by dragging across the country.
 import ./board { Board, Cell }
 import ./geometry { Point, middle_in_cells }
+import ./overlap { Visit }
 import ./road { Road, closed_roads }
+import ./route { Stop, fitted }
 import ./tile { Piece, Side, Strand, Tile, opposite }
 
 // The pointer has to get this far from a cell's middle to leave it. That's a little past the edge,
@@ -97,13 +99,23 @@ pub fn Stroke.laid_on(self, before: Board, older: Board) -> Board {
   if not @has_moved() { return before }
 
   var after = before
-  if not @is_ruled() and lap_of(@cells) is some((from, to)) {
-    lay_loop(edit after, @cells[from..=to])
+  if @is_ruled() {
+    lay_road(edit after, @cells.map(cell => Stop { cell, link: :fixed }), false)
+  } else if lap_of(@cells) is some((from, to)) {
+    lay_road(edit after, fitted(@visits()[from..=to], true, before), true)
   } else {
-    lay_open(edit after, @cells)
+    lay_road(edit after, fitted(@visits(), false, before), false)
   }
 
   woven(after, older)
+}
+
+// The first and last are where it was pressed and where it has got to.
+fn Stroke.visits(self) -> List<Visit> {
+  var visits = List.filled_by(@cells.size, i => Visit { cell: @cells[i], point: @passed[i] })
+  visits[0].point = @pressed
+  visits[@cells.size - 1].point = @pointer
+  visits
 }
 
 // If the cells come back to their start, this gives the first and last places of the loop in them.
@@ -116,27 +128,23 @@ fn lap_of(cells: [Cell]) -> (Int, Int)? {
   (from, to)
 }
 
-// The last of the cells is the first again.
-fn lay_loop(edit land: Board, cells: [Cell]) {
-  last = cells.size - 1
-  for i in 0..last {
-    lay_between(edit land, cells[(i + last - 1) % last], cells[i], cells[i + 1])
+// The cells at both ends of a gap are left as they are. A loop's last stop is its first again.
+fn lay_road(edit land: Board, stops: [Stop], is_loop: Bool) {
+  last = stops.size - 1
+  if not is_loop and stops[0].link != :gap {
+    lay_end(edit land, stops[0].cell, stops[0].cell.side_toward(stops[1].cell))
   }
-}
 
-fn lay_open(edit land: Board, cells: [Cell]) {
-  last = cells.size - 1
-  lay_end(edit land, cells[0], side_toward(cells[0], cells[1]))
-  for i in 1..last { lay_between(edit land, cells[i - 1], cells[i], cells[i + 1]) }
-  lay_end(edit land, cells[last], side_toward(cells[last], cells[last - 1]))
-}
+  for i in (if is_loop { 0 } else { 1 })..last {
+    (behind, here) = (stops[(i - 1).floor_mod(last)], stops[i])
+    if behind.link == :gap or here.link == :gap { continue }
+    cell = here.cell
+    lay(edit land, cell, Strand(cell.side_toward(behind.cell), cell.side_toward(stops[i + 1].cell)))
+  }
 
-fn lay_between(edit land: Board, behind: Cell, cell: Cell, ahead: Cell) {
-  lay(edit land, cell, Strand(side_toward(cell, behind), side_toward(cell, ahead)))
-}
-
-fn side_toward(from: Cell, to: Cell) -> Side {
-  Side.all.first_where(side => from.neighbor(side) == to) else panic("a stroke has a gap")
+  if not is_loop and stops[last - 1].link != :gap {
+    lay_end(edit land, stops[last].cell, stops[last].cell.side_toward(stops[last - 1].cell))
+  }
 }
 
 // Adds a strand to a cell, and keeps the one that's there if it's not in the way.
