@@ -16,8 +16,18 @@ pub fn Cell.neighbor(self, side: Side) -> Cell? {
   Cell(try Column.of(@column + side.dx), try Row.of(@row + side.dy))
 }
 
+// A cell counts as beside itself, and beside those at its corners.
+pub fn Cell.is_beside(self, other: Cell) -> Bool {
+  (@column - other.column).abs() <= 1 and (@row - other.row).abs() <= 1
+}
+
 pub fn Cell.side_toward(self, next: Cell) -> Side {
   Side.all.first_where(side => @neighbor(side) == next) else panic("those cells aren't neighbors")
+}
+
+// The sides between neighbors are numbered, with two numbers for each cell.
+pub fn side_between(a: Cell, b: Cell) -> Int {
+  2 * min(a.index(), b.index()) + if a.row == b.row { 0 } else { 1 }
 }
 
 // Every cell, in reading order.

@@ -1,6 +1,6 @@
 // Where a drag's cells run along a road. The player may mean to follow that road, but a drag that
 // only passes across it on a slant does this too, since its cells form stairs.
-import ./board { Board, Cell, cells }
+import ./board { Board, Cell, cells, side_between }
 import ./geometry { Point, middle_in_cells }
 import ./tile { Side, opposite }
 
@@ -16,16 +16,19 @@ pub data Visit { cell: Cell, point: Point }
 // A step from one visit to the next.
 type Leg {
   side: Side,
-  // How the pointer really moved, with x in the step's direction. It's (1, 0) along a row.
-  travel: Point,
-  // Whether a road was already there in the cell that it leaves, and in the one that it enters.
-  leaves_road: Bool,
-  enters_road: Bool,
+  // How far the pointer really moved that way. It's 1 along a row, and less on a slant.
+  advance: F64,
+  // How far the pointer's move was from the step, on this pass or on an earlier one, if that's
+  // more.
+  skew: F64,
+  // If a road is already there, this is how it goes on from the step's first cell, and its second.
+  road_behind: Side?,
+  road_ahead: Side?,
   // Whether that road came the same way as the step before.
   keeps_to_road: Bool,
 }
 
-fn Leg.is_on_road(self) -> Bool { @leaves_road or @enters_road }
+fn Leg.is_on_road(self) -> Bool { @road_behind is not none or @road_ahead is not none }
 
 fn direction(side: Side) -> Point { Point { x: F64(side.dx), y: F64(side.dy) } }
 
@@ -36,7 +39,9 @@ pub fn followed_steps(visits: [Visit], is_loop: Bool, land: Board) -> List<Bool>
   var followed = List<Bool>()
   while followed.size < legs.size {
     from = followed.size
-    to = from + 1 + (legs[from + 1..].find_where(leg => not leg.keeps_to_road) else legs.size - from - 1)
+    to = from
+      + 1
+      + (legs[from + 1..].find_where(leg => not leg.keeps_to_road) else legs.size - from - 1)
     followed.grow_to(to, legs[from].is_on_road() and is_followed(visits, legs, is_loop, from, to))
   }
 
@@ -44,7 +49,7 @@ pub fn followed_steps(visits: [Visit], is_loop: Bool, land: Board) -> List<Bool>
 }
 
 fn legs_of(visits: [Visit], land: Board) -> List<Leg> {
-  var exits = Map<(Cell, Side), Side>(), legs = List<Leg>()
+  var exits = Map<(Cell, Side), Side>(), skews = Map<Int, F64>(), legs = List<Leg>()
   for cell in cells {
     for strand in land.at(cell).strands() { join(edit exits, cell, strand.from, strand.to) }
   }
@@ -53,11 +58,14 @@ fn legs_of(visits: [Visit], land: Board) -> List<Leg> {
     (here, next) = (visits[i - 1], visits[i])
     (side, moved) = (here.cell.side_toward(next.cell), next.point - here.point)
     entry = legs.last().map(leg => opposite(leg.side))
+    edit skew = skews.get_or_insert(side_between(here.cell, next.cell), 0.0)
+    skew = max(skew, (moved - direction(side)).length())
     legs.push(Leg {
       side,
-      travel: Point { x: moved.dot(direction(side)), y: moved.cross(direction(side)) },
-      leaves_road: exits.has((here.cell, side)),
-      enters_road: exits.has((next.cell, opposite(side))),
+      advance: moved.dot(direction(side)),
+      skew,
+      road_behind: exits.get((here.cell, side)),
+      road_ahead: exits.get((next.cell, opposite(side))),
       keeps_to_road: entry is some(way_in) and exits.get((here.cell, way_in)) == side,
     })
 
@@ -78,19 +86,26 @@ fn is_followed(visits: [Visit], legs: [Leg], is_loop: Bool, from: Int, to: Int) 
   (is_start, is_end) = (not is_loop and from == 0, not is_loop and to == legs.size)
 
   // It comes and goes by the road's loose ends, so it cuts nothing.
-  if (is_start or not first.leaves_road) and (is_end or not last.enters_road) { return true }
-  if is_start and is_on_line(visits[from], first.side) { return true }
-  if is_end and is_on_line(visits[to], last.side) { return true }
-  if legs[from..to].chunks_by(leg => leg.side).size > telling_bends { return true }
+  if (is_start or first.road_behind is none) and (is_end or last.road_ahead is none) { return true }
+  bends = legs[from..to].chunks_by(leg => leg.side).size - 1
+  if is_start and (bends > 0 or is_on_line(visits[from], first.side)) { return true }
+  if is_end and (bends > 0 or is_on_line(visits[to], last.side)) { return true }
+  if bends >= telling_bends { return true }
+
+  // This is one tread of the road's own stairs, so it's the road that's on a slant.
+  is_tread = first.road_behind is some(side)
+    and last.road_ahead == opposite(side)
+    and side != opposite(first.side)
+  if is_tread and bends == 0 and to - from <= 2 { return false }
 
   // On a steady slant, the pointer drifts across the road all the way. One that follows it holds
   // much truer than that, for how steeply it turned on or off.
   (before, after) = (legs[(from - 1).floor_mod(legs.size)], legs[to % legs.size])
   var turns = List<F64>()
-  if not is_start and before.side != first.side { turns.push(before.travel.x) }
-  if not is_end and after.side != last.side { turns.push(after.travel.x) }
+  if not is_start and before.side != first.side { turns.push(before.advance) }
+  if not is_end and after.side != last.side { turns.push(after.advance) }
   steepness = turns.max_by(turn => turn.ordered_bits()) else 1.0
-  true_legs = legs[from..to].count(leg => (leg.travel - direction(:east)).length() < steepness / 3.0)
+  true_legs = legs[from..to].count(leg => leg.skew < steepness / 3.0)
   2 * true_legs >= to - from
 }
 

@@ -1,37 +1,144 @@
 // Fitting a freehand drag in among the roads. Two roads can share a cell, by crossing or by bending
 // apart, but not a side of one. So a road is only cut where a step *clashes* with it on a side.
-import ./board { Board, Cell, cells }
+import ./board { Board, Cell, cells, side_between }
+import ./geometry { middle_in_cells }
 import ./overlap { Visit, followed_steps }
 import ./tile { Side }
+
+// The road may be shifted this many cells from where the pointer passed.
+const most_drift = 1.6
+
+// In choosing between drafts, a clash weighs as much as a stop that's shifted this far, squared.
+const clash_cost = 2.0
+
+// The search for room at one place ends after it has tried shifting this many drafts.
+const most_tries = 40
 
 // A free step may be moved. A fixed one stays, and takes over the road that it lies on. A gap isn't
 // laid.
 pub type Link = free | fixed | gap
 
 // A cell of the road, and the step from there to the next.
-pub data Stop { cell: Cell, link: Link }
-
-// The sides between cells are numbered, with two numbers for each cell.
-fn side_between(a: Cell, b: Cell) -> Int {
-  2 * min(a.index(), b.index()) + if a.row == b.row { 0 } else { 1 }
+pub data Stop {
+  cell: Cell,
+  link: Link,
+  // Which of the drag's visits it stands for, and how far it is from where the pointer passed.
+  visit: Int = 0,
+  drift: F64 = 0.0,
 }
+
+// What stays the same while a road is fitted.
+type Site { visits: [Visit], is_loop: Bool, is_taken: List<Bool> }
+
+type Draft { stops: List<Stop>, clashes: List<Int>, cost: F64 }
 
 fn side_after(stops: [Stop], i: Int) -> Int { side_between(stops[i].cell, stops[i + 1].cell) }
 
 // The road to lay for a drag. No free step of it clashes. A loop's last stop is its first again.
 pub fn fitted(visits: [Visit], is_loop: Bool, land: Board) -> List<Stop> {
-  var stops = visits.map(visit => Stop { cell: visit.cell, link: :free })
-  var is_taken = sides_in_use(land), is_followed = List.filled(is_taken.size, false)
+  var site = Site { visits, is_loop, is_taken: sides_in_use(land) }
+  var stops = List.filled_by(visits.size, i => site.stop(visits[i].cell, i))
+  var is_followed = List.filled(site.is_taken.size, false)
 
   // Where the drag follows itself, the earlier pass has to stay put too.
   for i, follows in reverse followed_steps(visits, is_loop, land) {
     side = side_after(stops, i)
     if follows { is_followed[side] = true }
-    if is_followed[side] { (stops[i].link, is_taken[side]) = (:fixed, true) }
+    if is_followed[side] { (stops[i].link, site.is_taken[side]) = (:fixed, true) }
   }
 
-  for i in clashes(stops, is_taken) { stops[i].link = :gap }
-  stops
+  // Each turn leaves fewer clashes.
+  var draft = site.draft(stops)
+  while draft.clashes.first() is some(clash) {
+    draft = site.with_room(draft) else site.with_gap(draft, clash)
+  }
+
+  draft.stops
+}
+
+fn Site.stop(self, cell: Cell, visit: Int) -> Stop {
+  var drift = F64(board.columns)
+  for i in visit - 2..=visit + 2 {
+    near = @visits.get(if @is_loop { i.floor_mod(@visits.size - 1) } else { i }) else continue
+    drift = min(drift, (near.point - middle_in_cells(cell)).length())
+  }
+
+  Stop { cell, link: :free, visit, drift }
+}
+
+fn Site.draft(self, take stops: List<Stop>) -> Draft {
+  found = clashes(stops, @is_taken)
+  cost = clash_cost * F64(found.size) + stops.sum(stop => stop.drift * stop.drift)
+  Draft { stops, clashes: found, cost }
+}
+
+fn Site.with_gap(self, draft: Draft, clash: Int) -> Draft {
+  var stops = draft.stops
+  stops[clash].link = :gap
+  @draft(stops)
+}
+
+// Shifts the road around its first clash, cheapest first, until it has fewer. Two flights of stairs
+// both have to shift before they can cross, so a shift that only moves a clash is followed up too.
+fn Site.with_room(self, start: Draft) -> Draft? {
+  is_near = around_first_clash(start)
+  var drafts: List<Draft> = [start], seen = Set<List<Cell>>()
+  for _ in 0..most_tries {
+    best = drafts.swap_remove(try drafts.find_min_by(draft => draft.cost.ordered_bits()))
+    if best.clashes.size < start.clashes.size { return best }
+    for i, stop in best.stops[..best.stops.size - 1] {
+      if stop.link != :free or not is_near[stop.cell.index()] { continue }
+      for side in Side.all {
+        draft = @draft(@shifted(best.stops, i, side) else continue)
+        if draft.clashes.size > start.clashes.size { continue }
+        course = draft.stops.map(other => other.cell)
+        if not seen.has(course) { drafts.push(draft) }
+        seen.add(course)
+      }
+    }
+  }
+
+  none
+}
+
+// For each cell, whether it's in or beside the first unbroken row of steps that clash.
+fn around_first_clash(draft: Draft) -> List<Bool> {
+  from = draft.clashes[0]
+  var to = from
+  while draft.clashes.has(to) { to += 1 }
+  cells.map(cell => draft.stops[from..=to].any(stop => stop.cell.is_beside(cell)))
+}
+
+// Pushes one step a cell to its side. That adds a bulge, flips a corner or takes a bulge out.
+fn Site.shifted(self, stops: [Stop], i: Int, side: Side) -> List<Stop>? {
+  (here, next) = (stops[i], stops[i + 1])
+  if (side.dy == 0) == (here.cell.row == next.cell.row) { return none }
+  first = @stop(try here.cell.neighbor(side), here.visit)
+  second = @stop(try next.cell.neighbor(side), next.visit)
+  if max(first.drift, second.drift) > most_drift { return none }
+
+  var moved = stops[..=i] + [first, second] + stops[i + 1..]
+  for tip in [i + 3, i] {
+    if tip == 0 or tip == moved.size - 1 or moved[tip - 1].cell != moved[tip + 1].cell { continue }
+    if moved[tip - 1].link != :free or moved[tip].link != :free { return none }
+    moved.remove_range(tip - 1, tip + 1)
+  }
+
+  if @is_loop and moved[1].cell == moved[moved.size - 2].cell {
+    if moved[0].link != :free or moved[moved.size - 2].link != :free { return none }
+    moved = moved[1..moved.size - 1].list()
+  }
+
+  if turns_back(moved, @is_loop) { none } else { moved }
+}
+
+// A road can't leave a cell by the side that it came in by.
+fn turns_back(stops: [Stop], is_loop: Bool) -> Bool {
+  for i in 2..stops.size {
+    if stops[i].cell == stops[i - 2].cell { return true }
+  }
+
+  is_loop and stops[1].cell == stops[stops.size - 2].cell
 }
 
 fn sides_in_use(land: Board) -> List<Bool> {

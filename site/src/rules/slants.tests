@@ -72,9 +72,13 @@ test "however crowded the map is, a slanting line between free fields cuts no ro
   spot = Point { x: between(edit rng, 3.0, 9.0), y: between(edit rng, 2.0, 5.0) }
   angle = between(edit rng, 0.45, 1.1) + F64(rng.below(4)) * math.pi / 2.0
   line = clipped(line_through(spot, angle, 0.0, 14.0))
+  ends = [line[0], line[line.size - 1]]
+
+  // With these bends, there could be stairs that the line follows, and it would reroute those.
+  stair = if angle.tan() > 0.0 { Side.north } else { :south }
   for cell in cells {
-    ends = [line[0], line[line.size - 1]]
-    if ends.any(end => (middle_in_cells(cell) - end).length() < 2.0) { before.put(cell, :meadow) }
+    is_at_end = ends.any(end => (middle_in_cells(cell) - end).length() < 2.0)
+    if is_at_end or before.at(cell).exit(:east) == stair { before.put(cell, :meadow) }
   }
 
   expect is_whole(dragged(before, line), before)
@@ -112,6 +116,12 @@ test "a drag reroutes a road that it follows, even if it comes or goes on a slan
   expect leaving.at(Cell(4, 1)) == :across and leaving.at(Cell(5, 1)) == :south_west
   passing = dragged(ring, through([(2, 0), (3, 1), (6, 1), (7, 2)]))
   expect passing.at(Cell(3, 1)) == :across and passing.at(Cell(6, 1)) == :south_west
+}
+
+test "a drag that follows a slanting road and turns off it reroutes it" {
+  stairs = dragged(Board(), through([(2, 0), (8, 6)]))
+  after = dragged(stairs, through(each([(3, 1), (5, 3), (8, 3)], [(0, 1), (3, 1), (7, 5)])))
+  expect not is_whole(after, stairs) and loose_ends(after) == 4
 }
 
 test "where a road is all bends, there's no room to cross it, and the new one breaks off" {

@@ -102,21 +102,18 @@ pub fn Stroke.laid_on(self, before: Board, older: Board) -> Board {
   if @is_ruled() {
     lay_road(edit after, @cells.map(cell => Stop { cell, link: :fixed }), false)
   } else if lap_of(@cells) is some((from, to)) {
-    lay_road(edit after, fitted(@visits()[from..=to], true, before), true)
+    visits = List.filled_by(to - from + 1, i => @visit(from + i % (to - from)))
+    lay_road(edit after, fitted(visits, true, before), true)
   } else {
-    lay_road(edit after, fitted(@visits(), false, before), false)
+    var visits = List.filled_by(@cells.size, i => @visit(i))
+    (visits[0].point, visits[@cells.size - 1].point) = (@pressed, @pointer)
+    lay_road(edit after, fitted(visits, false, before), false)
   }
 
   woven(after, older)
 }
 
-// The first and last are where it was pressed and where it has got to.
-fn Stroke.visits(self) -> List<Visit> {
-  var visits = List.filled_by(@cells.size, i => Visit { cell: @cells[i], point: @passed[i] })
-  visits[0].point = @pressed
-  visits[@cells.size - 1].point = @pointer
-  visits
-}
+fn Stroke.visit(self, i: Int) -> Visit { Visit { cell: @cells[i], point: @passed[i] } }
 
 // If the cells come back to their start, this gives the first and last places of the loop in them.
 fn lap_of(cells: [Cell]) -> (Int, Int)? {
