@@ -16,6 +16,9 @@ const hop = 0.02
 // This close to a cell's middle counts as on it.
 const leeway = 0.1
 
+// A drag that runs on past its start may miss this many of its first cells.
+const lead_in = 2
+
 // The cells that a drag has been through. Each is next to the one before. Points are in cells.
 pub type Stroke {
   pub readonly cells: List<Cell>,
@@ -101,7 +104,7 @@ pub fn Stroke.laid_on(self, before: Board, older: Board) -> Board {
   var after = before
   if @is_ruled() {
     lay_road(edit after, @cells.map(cell => Stop { cell, link: :fixed }), false)
-  } else if lap_of(@cells) is some((from, to)) {
+  } else if @lap() is some((from, to)) {
     visits = List.filled_by(to - from + 1, i => @visit(from + i % (to - from)))
     lay_road(edit after, fitted(visits, true, before), true)
   } else {
@@ -115,14 +118,39 @@ pub fn Stroke.laid_on(self, before: Board, older: Board) -> Board {
 
 fn Stroke.visit(self, i: Int) -> Visit { Visit { cell: @cells[i], point: @passed[i] } }
 
-// If the cells come back to their start, this gives the first and last places of the loop in them.
-fn lap_of(cells: [Cell]) -> (Int, Int)? {
-  var from = 0, to = cells.size - 1
-  if cells[from] != cells[to] { return none }
+// If it comes back to its start, this gives the first and last places of the loop in its cells. It
+// leaves out any that run on round the loop, since they wouldn't be shifted with it.
+fn Stroke.lap(self) -> (Int, Int)? {
+  for first in 0..=lead_in {
+    for again in first + 1..@cells.size {
+      if not @goes_round_again(first, again) { continue }
 
-  // A press near a cell's edge may leave and come back by the same side.
-  while cells[from + 1] == cells[to - 1] { (from, to) = (from + 1, to - 1) }
-  (from, to)
+      // A press near a cell's edge may leave and come back by the same side.
+      var from = first, to = again
+      while @cells[from + 1] == @cells[to - 1] { (from, to) = (from + 1, to - 1) }
+      return (from, to)
+    }
+  }
+
+  none
+}
+
+// Whether it repeats from `again` to its end what it did from `first`, but for a wobble.
+fn Stroke.goes_round_again(self, first: Int, again: Int) -> Bool {
+  // A small trefoil goes round twice too, so only half a lap counts as running on.
+  extra = @cells.size - 1 - again
+  if @cells[again] != @cells[first] or 2 * extra > again - first { return false }
+
+  // One that just stops against its own side hasn't closed.
+  if extra == 0 { return first == 0 }
+  for i in 1..=extra {
+    if not @cells[again + i].is_beside(@cells[first + i]) { return false }
+  }
+
+  @head() == @cells[first + extra]
+    or @passed[first + extra - 1..=first + extra + 1].any(
+      point => (point - @pointer).length() < reach
+    )
 }
 
 // The cells at both ends of a gap are left as they are. A loop's last stop is its first again.
