@@ -5,7 +5,7 @@ import ./geometry { Point, middle_in_cells }
 import ./tile { Side, opposite }
 
 // An end of a drag that's this far to the side of a road isn't on it.
-const verge = 0.35
+const verge = 0.3
 
 // A drag that keeps to a road round this many bends is following it, even on a slant.
 const telling_bends = 4
@@ -46,6 +46,28 @@ pub fn followed_steps(visits: [Visit], is_loop: Bool, land: Board) -> List<Bool>
   }
 
   followed
+}
+
+// A drag that only passes across a road may begin or end in that road's cell, off to one side. This
+// takes such an end on to the next cell, where there's room for it.
+pub fn with_ends_clear(visits: [Visit], land: Board) -> List<Visit> {
+  (legs, followed) = (legs_of(visits, land), followed_steps(visits, false, land))
+  var cleared = visits.list()
+  for (leg, end, place) in [(legs.size - 1, legs.size, visits.size), (0, 0, 0)] {
+    if not legs[leg].is_on_road() or followed[leg] { continue }
+    if aside(visits[end], legs[leg].side) is some(visit) { cleared.insert(place, visit) }
+  }
+
+  cleared
+}
+
+// The visit moved into the cell that the pointer was nearer to, at right angles to a step.
+fn aside(visit: Visit, step: Side) -> Visit? {
+  offset = visit.point - middle_in_cells(visit.cell)
+  side = try Side.all.first_where(
+    other => other.dx != step.dx and other.dy != step.dy and offset.dot(direction(other)) > 0.0
+  )
+  Visit { ..visit, cell: try visit.cell.neighbor(side) }
 }
 
 fn legs_of(visits: [Visit], land: Board) -> List<Leg> {
@@ -102,9 +124,9 @@ fn is_followed(visits: [Visit], legs: [Leg], is_loop: Bool, from: Int, to: Int) 
   // much truer than that, for how steeply it turned on or off.
   (before, after) = (legs[(from - 1).floor_mod(legs.size)], legs[to % legs.size])
   var turns = List<F64>()
-  if not is_start and before.side != first.side { turns.push(before.advance) }
-  if not is_end and after.side != last.side { turns.push(after.advance) }
-  steepness = turns.max_by(turn => turn.ordered_bits()) else 1.0
+  if not is_start and before.side != first.side { turns.push(min(before.advance, first.advance)) }
+  if not is_end and after.side != last.side { turns.push(min(after.advance, last.advance)) }
+  steepness = turns.max_by(turn => turn.ordered_bits()) else 0.6
   true_legs = legs[from..to].count(leg => leg.skew < steepness / 3.0)
   2 * true_legs >= to - from
 }

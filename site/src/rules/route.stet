@@ -2,7 +2,7 @@
 // apart, but not a side of one. So a road is only cut where a step *clashes* with it on a side.
 import ./board { Board, Cell, cells, side_between }
 import ./geometry { middle_in_cells }
-import ./overlap { Visit, followed_steps }
+import ./overlap { Visit, followed_steps, with_ends_clear }
 import ./tile { Side }
 
 // The road may be shifted this many cells from where the pointer passed.
@@ -35,7 +35,8 @@ type Draft { stops: List<Stop>, clashes: List<Int>, cost: F64 }
 fn side_after(stops: [Stop], i: Int) -> Int { side_between(stops[i].cell, stops[i + 1].cell) }
 
 // The road to lay for a drag. No free step of it clashes. A loop's last stop is its first again.
-pub fn fitted(visits: [Visit], is_loop: Bool, land: Board) -> List<Stop> {
+pub fn fitted(drawn: [Visit], is_loop: Bool, land: Board) -> List<Stop> {
+  visits = if is_loop { drawn.list() } else { with_ends_clear(drawn, land) }
   var site = Site { visits, is_loop, is_taken: sides_in_use(land) }
   var stops = List.filled_by(visits.size, i => site.stop(visits[i].cell, i))
   var is_followed = List.filled(site.is_taken.size, false)
