@@ -11,8 +11,12 @@ const most_drift = 1.6
 // In choosing between drafts, a clash weighs as much as a stop that's shifted this far, squared.
 const clash_cost = 2.0
 
-// The search for room at one place ends after it has tried shifting this many drafts.
+// The search for room gives up on a clash once it has shifted this many drafts.
 const most_tries = 40
+
+// It runs at every move of the pointer, so on a long scribble it stops after copying this many
+// stops.
+const most_work = 300_000
 
 // A free step may be moved. A fixed one stays, and takes over the road that it lies on. A gap isn't
 // laid.
@@ -30,7 +34,8 @@ pub data Stop {
 // What stays the same while a road is fitted.
 type Site { visits: [Visit], is_loop: Bool, is_taken: List<Bool> }
 
-type Draft { stops: List<Stop>, clashes: List<Int>, cost: F64 }
+// Its clashes are the free steps on a side that's taken, or that an earlier one uses.
+type Draft { stops: List<Stop>, clashes: List<Int>, is_used: List<Bool>, cost: F64 }
 
 fn side_after(stops: [Stop], i: Int) -> Int { side_between(stops[i].cell, stops[i + 1].cell) }
 
@@ -48,13 +53,13 @@ pub fn fitted(drawn: [Visit], is_loop: Bool, land: Board) -> List<Stop> {
     if is_followed[side] { (stops[i].link, site.is_taken[side]) = (:fixed, true) }
   }
 
-  // Each turn leaves fewer clashes.
-  var draft = site.draft(stops)
-  while draft.clashes.first() is some(clash) {
-    draft = site.with_room(draft) else site.with_gap(draft, clash)
+  var draft = site.draft(stops), work = 0
+  while work < most_work and not draft.clashes.is_empty() {
+    draft =
+      site.with_room(draft, edit work) else site.draft(with_gaps(draft.stops, draft.clashes[..1]))
   }
 
-  draft.stops
+  with_gaps(draft.stops, draft.clashes)
 }
 
 fn Site.stop(self, cell: Cell, visit: Int) -> Stop {
@@ -68,29 +73,38 @@ fn Site.stop(self, cell: Cell, visit: Int) -> Stop {
 }
 
 fn Site.draft(self, take stops: List<Stop>) -> Draft {
-  found = clashes(stops, @is_taken)
-  cost = clash_cost * F64(found.size) + stops.sum(stop => stop.drift * stop.drift)
-  Draft { stops, clashes: found, cost }
+  var clashes = List<Int>(), is_used = @is_taken
+  for i in 0..stops.size - 1 {
+    if stops[i].link != :free { continue }
+    side = side_after(stops, i)
+    if is_used[side] { clashes.push(i) }
+    is_used[side] = true
+  }
+
+  cost = clash_cost * F64(clashes.size) + stops.sum(stop => stop.drift * stop.drift)
+  Draft { stops, clashes, is_used, cost }
 }
 
-fn Site.with_gap(self, draft: Draft, clash: Int) -> Draft {
-  var stops = draft.stops
-  stops[clash].link = :gap
-  @draft(stops)
+fn with_gaps(take stops: List<Stop>, steps: [Int]) -> List<Stop> {
+  for i in steps { stops[i].link = :gap }
+  stops
 }
 
 // Shifts the road around its first clash, cheapest first, until it has fewer. Two flights of stairs
 // both have to shift before they can cross, so a shift that only moves a clash is followed up too.
-fn Site.with_room(self, start: Draft) -> Draft? {
+fn Site.with_room(self, start: Draft, edit work: Int) -> Draft? {
   is_near = around_first_clash(start)
   var drafts: List<Draft> = [start], seen = Set<List<Cell>>()
   for _ in 0..most_tries {
     best = drafts.swap_remove(try drafts.find_min_by(draft => draft.cost.ordered_bits()))
     if best.clashes.size < start.clashes.size { return best }
+    if work >= most_work { return none }
+    work += best.stops.size
     for i, stop in best.stops[..best.stops.size - 1] {
       if stop.link != :free or not is_near[stop.cell.index()] { continue }
       for side in Side.all {
-        draft = @draft(@shifted(best.stops, i, side) else continue)
+        draft = @draft(@shifted(best, i, side) else continue)
+        work += draft.stops.size
         if draft.clashes.size > start.clashes.size { continue }
         course = draft.stops.map(other => other.cell)
         if not seen.has(course) { drafts.push(draft) }
@@ -110,12 +124,15 @@ fn around_first_clash(draft: Draft) -> List<Bool> {
   cells.map(cell => draft.stops[from..=to].any(stop => stop.cell.is_beside(cell)))
 }
 
-// Pushes one step a cell to its side. That adds a bulge, flips a corner or takes a bulge out.
-fn Site.shifted(self, stops: [Stop], i: Int, side: Side) -> List<Stop>? {
+// Pushes one step sideways, if there's no road there. That adds a bulge, flips a corner or takes a
+// bulge out.
+fn Site.shifted(self, draft: Draft, i: Int, side: Side) -> List<Stop>? {
+  stops = draft.stops
   (here, next) = (stops[i], stops[i + 1])
   if (side.dy == 0) == (here.cell.row == next.cell.row) { return none }
-  first = @stop(try here.cell.neighbor(side), here.visit)
-  second = @stop(try next.cell.neighbor(side), next.visit)
+  (from, to) = (try here.cell.neighbor(side), try next.cell.neighbor(side))
+  if draft.is_used[side_between(from, to)] { return none }
+  (first, second) = (@stop(from, here.visit), @stop(to, next.visit))
   if max(first.drift, second.drift) > most_drift { return none }
 
   var moved = stops[..=i] + [first, second] + stops[i + 1..]
@@ -152,17 +169,4 @@ fn sides_in_use(land: Board) -> List<Bool> {
   }
 
   is_used
-}
-
-// The free steps that use a side which is taken, or which an earlier one uses.
-fn clashes(stops: [Stop], take is_taken: List<Bool>) -> List<Int> {
-  var found = List<Int>()
-  for i in 0..stops.size - 1 {
-    if stops[i].link != :free { continue }
-    side = side_after(stops, i)
-    if is_taken[side] { found.push(i) }
-    is_taken[side] = true
-  }
-
-  found
 }
