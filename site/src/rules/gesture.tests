@@ -26,6 +26,14 @@ test "a loop closes on itself beside a loose end, and if it comes back by the si
   expect dragged(Board(), on_a_stem) == sketched(".╭╮\n.╰╯")
 }
 
+test "an oval that's carried less than a field past its start closes without a curl" {
+  var rng = random.new(1)
+  for _ in 0..300 {
+    lap = oval(edit rng)
+    expect sole_road(dragged(Board(), lap + lap[1..=rng.below(5)])) == (0, 1)
+  }
+}
+
 test "a drag that stops short of where it was pressed, in another field, stays open" {
   trail = points([(4.05, 3.5), (4.5, 1.5), (1.5, 1.5), (1.5, 3.5), (3.85, 3.5)])
   expect sole_road(dragged(Board(), trail)) is none

@@ -10,6 +10,9 @@ const verge = 0.3
 // A drag that keeps to a road round this many bends is following it, even on a slant.
 const telling_bends = 4
 
+// A drag that runs straight on where the road turns is held to about 11 degrees.
+const steepness_without_a_turn = 0.5
+
 // A cell that a drag went through, and where in it the pointer passed.
 pub data Visit { cell: Cell, point: Point }
 
@@ -18,8 +21,7 @@ type Leg {
   side: Side,
   // How far the pointer really moved that way. It's 1 along a row, and less on a slant.
   advance: F64,
-  // How far the pointer's move was from the step, on this pass or on an earlier one, if that's
-  // more.
+  // How far it moved sideways, or 1 if it hardly advanced. It's the worst of the passes so far.
   skew: F64,
   // If a road is already there, this is how it goes on from the step's first cell, and its second.
   road_behind: Side?,
@@ -39,9 +41,8 @@ pub fn followed_steps(visits: [Visit], is_loop: Bool, land: Board) -> List<Bool>
   var followed = List<Bool>()
   while followed.size < legs.size {
     from = followed.size
-    to = from
-      + 1
-      + (legs[from + 1..].find_where(leg => not leg.keeps_to_road) else legs.size - from - 1)
+    var to = from + 1
+    while to < legs.size and legs[to].keeps_to_road { to += 1 }
     followed.grow_to(to, legs[from].is_on_road() and is_followed(visits, legs, is_loop, from, to))
   }
 
@@ -64,9 +65,8 @@ pub fn with_ends_clear(visits: [Visit], land: Board) -> List<Visit> {
 // The visit moved into the cell that the pointer was nearer to, at right angles to a step.
 fn aside(visit: Visit, step: Side) -> Visit? {
   offset = visit.point - middle_in_cells(visit.cell)
-  side = try Side.all.first_where(
-    other => other.dx != step.dx and other.dy != step.dy and offset.dot(direction(other)) > 0.0
-  )
+  flanks = Side.all.filter(side => side != step and side != opposite(step))
+  side = try flanks.first_where(flank => offset.dot(direction(flank)) > 0.0)
   Visit { ..visit, cell: try visit.cell.neighbor(side) }
 }
 
@@ -81,10 +81,11 @@ fn legs_of(visits: [Visit], land: Board) -> List<Leg> {
     (side, moved) = (here.cell.side_toward(next.cell), next.point - here.point)
     entry = legs.last().map(leg => opposite(leg.side))
     edit skew = skews.get_or_insert(side_between(here.cell, next.cell), 0.0)
-    skew = max(skew, (moved - direction(side)).length())
+    advance = moved.dot(direction(side))
+    skew = max(skew, if advance > 0.5 { moved.cross(direction(side)).abs() } else { 1.0 })
     legs.push(Leg {
       side,
-      advance: moved.dot(direction(side)),
+      advance,
       skew,
       road_behind: exits.get((here.cell, side)),
       road_ahead: exits.get((next.cell, opposite(side))),
@@ -126,8 +127,8 @@ fn is_followed(visits: [Visit], legs: [Leg], is_loop: Bool, from: Int, to: Int) 
   var turns = List<F64>()
   if not is_start and before.side != first.side { turns.push(min(before.advance, first.advance)) }
   if not is_end and after.side != last.side { turns.push(min(after.advance, last.advance)) }
-  steepness = turns.max_by(turn => turn.ordered_bits()) else 0.6
-  true_legs = legs[from..to].count(leg => leg.skew < steepness / 3.0)
+  steepness = turns.max_by(turn => turn.ordered_bits()) else steepness_without_a_turn
+  true_legs = legs[from..to].count(leg => leg.skew < 0.4 * steepness)
   2 * true_legs >= to - from
 }
 

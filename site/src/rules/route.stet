@@ -8,15 +8,14 @@ import ./tile { Side }
 // The road may be shifted this many cells from where the pointer passed.
 const most_drift = 1.6
 
-// In choosing between drafts, a clash weighs as much as a stop that's shifted this far, squared.
+// A draft costs this much for each clash, and the square of each stop's drift.
 const clash_cost = 2.0
 
 // The search for room gives up on a clash once it has shifted this many drafts.
 const most_tries = 40
 
-// It runs at every move of the pointer, so on a long scribble it stops after copying this many
-// stops.
-const most_work = 300_000
+// It runs at every move of the pointer, so in a scribble it ends once it has read this many stops.
+const most_work = 150_000
 
 // A free step may be moved. A fixed one stays, and takes over the road that it lies on. A gap isn't
 // laid.
@@ -55,8 +54,8 @@ pub fn fitted(drawn: [Visit], is_loop: Bool, land: Board) -> List<Stop> {
 
   var draft = site.draft(stops), work = 0
   while work < most_work and not draft.clashes.is_empty() {
-    draft =
-      site.with_room(draft, edit work) else site.draft(with_gaps(draft.stops, draft.clashes[..1]))
+    roomier = site.with_room(draft, edit work)
+    draft = roomier else site.draft(with_gaps(draft.stops, draft.clashes[..1]))
   }
 
   with_gaps(draft.stops, draft.clashes)
@@ -136,6 +135,8 @@ fn Site.shifted(self, draft: Draft, i: Int, side: Side) -> List<Stop>? {
   if max(first.drift, second.drift) > most_drift { return none }
 
   var moved = stops[..=i] + [first, second] + stops[i + 1..]
+
+  // Where it now doubles back, that's taken out.
   for tip in [i + 3, i] {
     if tip == 0 or tip == moved.size - 1 or moved[tip - 1].cell != moved[tip + 1].cell { continue }
     if moved[tip - 1].link != :free or moved[tip].link != :free { return none }

@@ -2,7 +2,7 @@
 import math
 import random
 import ./board { Board, Cell, cells, sketched }
-import ./doodles { Doodle, between, dragged, line_through, polar, sole_road }
+import ./doodles { Doodle, between, dragged, line_through, oval, polar, sole_road }
 import ./geometry { Point, middle_in_cells }
 import ./tile { Side, Tile }
 
@@ -61,6 +61,24 @@ test "a drag across a straight road, on any slant, goes over it nearby and leave
   [crossing] = cells.filter(cell => after.at(cell).is_crossing()) else panic("not one crossing")
   expect (middle_in_cells(crossing) - spot).length() < 1.5
   expect after.at(crossing).level(if is_tall { :west } else { :north }) == :over
+}
+
+test "a drag that only just gets past a road crosses it too" {
+  for (from, to) in [
+    ((11.1, 2.4), (0.4, 4.06)), ((5.8, 0.8), (11.2, 4.1)), ((2.2, 3.1), (6.4, 5.0)),
+  ] {
+    after = dragged(long_road, [Point { x: from.0, y: from.1 }, Point { x: to.0, y: to.1 }])
+    expect is_whole(after, long_road) and loose_ends(after) == 4
+    expect cells.count(cell => after.at(cell).is_crossing()) == 1
+  }
+}
+
+test "an oval that's drawn over a straight road, or touches it, leaves both whole" {
+  var rng = random.new(1)
+  for _ in 0..200 {
+    after = dragged(long_road, oval(edit rng))
+    expect is_whole(after, long_road) and loose_ends(after) == 2
+  }
 }
 
 test "however crowded the map is, a slanting line between free fields cuts no road" (
@@ -128,4 +146,36 @@ test "where a road is all bends, there's no room to cross it, and the new one br
   stairs = dragged(Board(), through([(2, 0), (8, 6)]))
   after = dragged(stairs, through([(8, 0), (2, 6)]))
   expect is_whole(after, stairs) and loose_ends(after) == 6
+}
+
+fn scribble(edit rng: random.Rng, corners: Int) -> List<Point> {
+  List.filled_by(corners, _ => Point { x: rng.float() * 11.9, y: rng.float() * 6.9 })
+}
+
+test "a scribble on any map changes only the fields near it" (
+  placed: List<(Cell, Tile)>,
+  seed: u32,
+) {
+  var rng = random.new(seed), before = Board()
+  for (cell, tile) in placed { before.put(cell, tile) }
+  corners = scribble(edit rng, 2 + rng.below(5))
+  trail = if rng.chance(0.5) { corners + [corners[0]] } else { corners }
+  after = dragged(before, trail)
+  for cell in cells.filter(cell => after.at(cell) != before.at(cell)) {
+    spot = middle_in_cells(cell)
+    expect List
+      .filled_by(trail.size - 1, i => distance(spot, trail[i], trail[i + 1]))
+      .any(gap => gap < 1.7)
+  }
+}
+
+fn distance(point: Point, from: Point, to: Point) -> F64 {
+  fraction = (point - from).dot(to - from) / (to - from).length_squared()
+  (from.mix(to, fraction.clamp(0.0, 1.0)) - point).length()
+}
+
+// Without a bound on the search for room, this takes minutes.
+test "a scribble through thousands of fields is laid in good time" {
+  var rng = random.new(1)
+  expect not dragged(Board(), scribble(edit rng, 500)).is_empty()
 }

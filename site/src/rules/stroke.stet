@@ -44,14 +44,18 @@ pub fn Stroke.turns_back(self, side: Side) -> Bool {
 pub fn Stroke.step(edit self, side: Side, at: Point? = none) -> Bool {
   next = @head().neighbor(side) else return false
   if @turns_back(side) {
-    _ = @cells.pop()
-    _ = @passed.pop()
+    @back_up()
   } else {
     @cells.push(next)
     @passed.push(at else middle_in_cells(next))
   }
 
   true
+}
+
+fn Stroke.back_up(edit self) {
+  _ = @cells.pop()
+  _ = @passed.pop()
 }
 
 // Follows the pointer in a straight line. A quick one may be several cells ahead.
@@ -91,9 +95,16 @@ fn Stroke.is_ruled(self) -> Bool {
 
 // The stroke carried on to its first cell, if that makes a loop and doesn't just take it all up.
 pub fn Stroke.brought_home(self) -> Stroke {
+  // If it's just past its start already, a chase back could put a curl in the road.
+  if @lap() is not none { return self }
   var home = self
-  target = middle_in_cells(@cells[0])
-  home.chase(target.x, target.y)
+  if @cells.last_items(3).has(@cells[0]) {
+    while home.head() != @cells[0] { home.back_up() }
+  } else {
+    target = middle_in_cells(@cells[0])
+    home.chase(target.x, target.y)
+  }
+
   if home.has_moved() { home } else { self }
 }
 
@@ -141,16 +152,18 @@ fn Stroke.goes_round_again(self, first: Int, again: Int) -> Bool {
   extra = @cells.size - 1 - again
   if @cells[again] != @cells[first] or 2 * extra > again - first { return false }
 
-  // One that just stops against its own side hasn't closed.
-  if extra == 0 { return first == 0 }
+  // One that stops against its own side hasn't closed, unless it has just come by its start.
+  if extra == 0 { return first == 0 or @comes_near(@pressed, again - 1) }
   for i in 1..=extra {
     if not @cells[again + i].is_beside(@cells[first + i]) { return false }
   }
 
-  @head() == @cells[first + extra]
-    or @passed[first + extra - 1..=first + extra + 1].any(
-      point => (point - @pointer).length() < reach
-    )
+  @head() == @cells[first + extra] or @comes_near(@pointer, first + extra)
+}
+
+// Whether the pointer passed close to a point, in one of the cells or in those before and after it.
+fn Stroke.comes_near(self, point: Point, i: Int) -> Bool {
+  @passed[i - 1..=i + 1].any(other => (other - point).length() < reach)
 }
 
 // The cells at both ends of a gap are left as they are. A loop's last stop is its first again.
