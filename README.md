@@ -10,7 +10,7 @@ It's a page of HTML and SVG with no server, written in Stet. Stet's pages are ex
 
 ## How to play
 
-- **Drag** across the fields to lay a road, or pick a piece and tap to place it. A second tap turns it.
+- **Drag** across the fields, on any slant, to lay a road, or pick a piece and tap to place it. A second tap turns it.
 - **Tap a crossing** with Draw to swap which strand is on top. **Twist** adds a curl to a bend.
 - **Drag the knot** in the sky to turn it, or Tab to it and use the arrows. **Tap a badge** or its name to bring back the map that won it.
 - **Roads to finish** has five to start from. Impostor's Gorge is a true knot whose determinant is 1.
@@ -84,6 +84,12 @@ The proofs are about the rules, and not about the screen. Which road the signpos
 - Proved: a run remembers the map that it began on, and once anything else has been built, undone or redone, the next press begins a new run (run.stet, journal.stet).
 - Only tested: that weaving is told the right older map, for a drag and for a run, that the new crossings are woven, that a run which never turns straight back leaves the map that a drag would, that a road earns no badge until it's woven, and what else breaks a run (weaving.tests, run.tests).
 
+**A drag that passes across a straight stretch of road leaves it whole, and its crossings as they were.**
+- Only tested: lines, arcs and ovals are drawn across a straight road, and lines across generated maps. At least 196 of 200 large figures of eight and trefoils have to come out as drawn (slants.tests). An oval that's let go where it was pressed has to close (gesture.tests).
+
+**A drag from middle to middle of fields, along rows and columns, is laid on just those fields.**
+- Only tested: 600 such drags on generated maps lay what they did before any drag was shifted (gesture.tests).
+
 **The loop that a move closes is shown, ahead of any road that it only crosses.**
 - Proved: of the closed roads that a move changed, one is picked, and it's one that wasn't closed on those same fields before, if there is one (spotlight.stet).
 - Only tested: finding the roads that changed, and that the signpost and the cord follow the pick (drawing.tests).
@@ -104,6 +110,8 @@ The rest is only tested. That includes the cord, which is a simulation in floati
 - "Try it" takes up Draw, and lays one wrong crossing. Closing its gap may tie a simpler knot, which counts. The goal belongs to its tab, outlasts Undo, and goes when any tab finds its knot.
 - Each time that the page opens, the knots on the badges' maps and then on the map count as found, unannounced. Maps that are only in the history don't.
 - A drag that goes round closes if it's let go within 10 px of where it was pressed, or runs on from there by less than a field. But one from middle to middle of fields is laid field by field, so its start may join a loose end beside it instead.
+- Where a drag passes across a road on a slant, its own or an older one, it's shifted by up to 1.6 fields so that the two cross squarely. One that only grazes a road is kept clear of it. An older road is never moved.
+- A drag *follows* a road, and so reroutes it where it turns off, if it begins or ends along it, keeps to it round four bends, or runs level with it for a field or more. That's judged by the pointer's own path, so a steady slant across a road never counts, however shallow.
 - A new strand goes over an old one. If the stroke closes the road, the crossings that it made are woven over and under by turns, since otherwise no doodle would ever be knotted.
 - An unbroken run of Shift+arrow presses is laid and woven as one drag, though each press is a step of Undo. An arrow on the map without Shift breaks the run, and so does picking a tool, reloading, or any other change to the map, in any tab. Nothing else does, even a tap or a Redo that changes nothing.
 - Each of those presses leaves the map that the drag would if it ended there. So a loop may close on the way, and earn its badge, and the next press opens it again. A press that turns straight back lays nothing, and the next one begins a new drag, which is still woven with the run.
@@ -118,6 +126,7 @@ The rest is only tested. That includes the cord, which is a simulation in floati
 
 ## Known limits
 
+- A crossing needs a straight piece within a field or so, with room on both sides. Where there's none, the new road breaks off and leaves the other whole. So an older road that climbs in steps of one field, all bends, can't be crossed there. The search for room is bounded, and in a long scribble the later crossings may break off too.
 - Two tabs that edit the map within milliseconds can lose one move.
 - The cord of a very large road may be called taut while it could still shrink.
 

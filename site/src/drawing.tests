@@ -117,6 +117,12 @@ test "a drag on a slant goes over a ring, and leaves it whole" {
   expect crossing.row == 1 and land.at(crossing).level(:north) == :over
 }
 
+test "the Guidebook says what happens where there's no room for a crossing" {
+  tab = open_quiet_page()
+  tab.click("Guidebook")
+  expect tab.has_text(css("dialog"), "the new road breaks off and leaves the other whole")
+}
+
 test "a loop is shown when a drag, Undo or Redo closes it, whichever roads it crosses" {
   set_time_limit(120s)
   var rng = random.new(each(1, 2, 3))

@@ -35,6 +35,11 @@ view Building() {
     "bring it back to its start. If you close it in one stroke, its crossings are woven over and "
     "under for you. With Draw, tap a crossing to swap which strand is on top."
   </p>
+  <p>
+    "You can cross a road on any slant, and the new road shifts by a field or so to fit. A crossing "
+    "needs a straight piece nearby, with room on both sides. Where there's none, the new road "
+    "breaks off and leaves the other whole. To reroute a road, drag along it and turn off."
+  </p>
 }
 
 view Mathematics() {
