@@ -1,6 +1,6 @@
-// The cord on an upright phone, and the atlas in all three layouts.
-import test_tabs { css, wait }
-import ./player { close_gap, determinant, headline }
+// The cord on an upright phone, the atlas in each layout, and the windows between the layouts.
+import test_tabs { BoundingBox, BrowserTab, css, wait }
+import ./player { close_gap, determinant, headline, open_quiet_page }
 import ./sideways { is_inside, open_phone, sized, swipe_up, tap_within }
 import ./views/toolbox { Slot }
 
@@ -67,4 +67,40 @@ test "in each layout, a finger can open the atlas, read to its last card, close 
   for label in ["Atlas", "Try it: the knot 7₇"] { tab.tap(label) }
   for box in tab.bounding_boxes(css(".land, .goal h3")) { expect is_inside(box, window) }
   expect not tab.overflows_horizontally(css("html, .goal"))
+}
+
+fn expect_clear_of_toasts(tab: BrowserTab, parts: Str) {
+  boxes = tab.bounding_boxes(css(parts))
+  for toast in tab.bounding_boxes(css(".toast")) {
+    expect boxes.filter(box => box.overlaps(toast)) == []
+  }
+}
+
+fn open_window(window: BoundingBox) -> BrowserTab {
+  tab = open_quiet_page()
+  tab.resize(window.width.to_int_clamped(), window.height.to_int_clamped())
+  tab.set_reduced_motion(true)
+  tab
+}
+
+test "in half a laptop's screen, the cord, the map, the tools and the result are in view" {
+  set_time_limit(120s)
+  window = each(sized(960.0, 540.0), sized(800.0, 600.0), sized(768.0, 730.0), sized(683.0, 650.0))
+  tab = open_window(window)
+  close_gap(tab)
+  expect tab.count(css(".toast")) == 2
+  expect_clear_of_toasts(tab, ".toolbox button")
+  wait(20s)
+  expect tab.is_visible("Taut. Drag to turn it.")
+  expect determinant(tab) == "3" and headline(tab) == "You tied the trefoil!"
+  for box in tab.bounding_boxes(css(first_screen)) { expect is_inside(box, window) }
+  expect not tab.overflows_horizontally(css("html"))
+}
+
+test "at 375 × 553 the toasts are clear of the tools" {
+  tab = open_phone(sized(375.0, 553.0))
+  tab.set_reduced_motion(true)
+  close_gap(tab)
+  expect tab.count(css(".toast")) == 2
+  expect_clear_of_toasts(tab, ".toolbox button, .land")
 }
