@@ -1,6 +1,8 @@
 // The cord on an upright phone, the atlas in each layout, and the windows between the layouts.
 import test_tabs { BoundingBox, BrowserTab, css, wait }
-import ./player { close_gap, determinant, headline, open_quiet_page }
+import ./player { build, close_gap, determinant, headline, open_quiet_page }
+import ./rules/pictures { pictured }
+import ./rules/tangles { largest }
 import ./sideways { is_inside, open_phone, sized, swipe_up, tap_within }
 import ./views/toolbox { Slot }
 
@@ -103,4 +105,37 @@ test "at 375 × 553 the toasts are clear of the tools" {
   close_gap(tab)
   expect tab.count(css(".toast")) == 2
   expect_clear_of_toasts(tab, ".toolbox button, .land")
+}
+
+// These take in the corners of the range, and both sides of each width and shape where it changes.
+fn expect_a_fit_in_every_window(tab: BrowserTab) {
+  for width in [601, 720, 960] {
+    for height in [481, 600, 671, width, width + 1, 1100] {
+      tab.resize(width, height)
+      boxes = tab.bounding_boxes(css(".sky, .land, .toolbox button, .determinant, .signpost h2"))
+      for i, box in boxes {
+        expect is_inside(box, sized(F64(width), F64(height)))
+        expect boxes[..i].filter(other => other.overlaps(box)) == []
+      }
+
+      expect tab.bounding_box(css(".land")).width >= 12.0 * 27.0
+      expect not tab.overflows_horizontally(css("html, .toolbox button, .signpost, .determinant"))
+      expect_clear_of_toasts(tab, ".land, .toolbox button, .determinant, .signpost h2")
+    }
+  }
+}
+
+test "whatever the page has to say, it fits any window 601 to 960 px wide and over 480 px high" {
+  set_time_limit(120s)
+  tab = if each(false, true) { open_phone(sized(800.0, 600.0)) } else { open_quiet_page() }
+  tab.set_reduced_motion(true)
+
+  // These have the longest hint, and the longest name or the largest number.
+  tab.click("Bridge")
+  for sketch in ["╭╮\n╰╯", each(pictured(:trefoil_and_eight), largest).sketch()] {
+    build(tab, sketch)
+  }
+
+  expect tab.count(css(".toast")) >= 2
+  expect_a_fit_in_every_window(tab)
 }
