@@ -116,7 +116,8 @@ The rest is only tested. That includes the cord, which is a simulation in floati
 - An unbroken run of Shift+arrow presses is laid and woven as one drag, though each press is a step of Undo. An arrow on the map without Shift breaks the run, and so does picking a tool, reloading, or any other change to the map, in any tab. Nothing else does, even a tap or a Redo that changes nothing.
 - Each of those presses leaves the map that the drag would if it ended there. So a loop may close on the way, and earn its badge, and the next press opens it again. A press that turns straight back lays nothing, and the next one begins a new drag, which is still woven with the run.
 - A window that's 560 to 960 px wide and at most 480 px high counts as a sideways phone. The sky and the map fill its height and stay put, while the tools, the signpost and the rest scroll beside them. The line under the title is left out. The goal comes after the three buttons there, so that it pushes none of them out of view. The fit is tested from 667 × 375 to 844 × 390.
-- A window that's at most 600 px wide, and at least 5/3 as high, counts as an upright phone. Its sky is taller, and its toasts are at the top, clear of the signpost. The cord is twice its old size if the window is at least 780 px high and twice as high as wide, and otherwise nearly half as large again.
+- Any other window that's 601 to 960 px wide has that layout too, if it's at least 9/10 as wide as it's high. A taller one has the tools and the signpost under the map, which shrinks to leave them in view, and its toasts at the top.
+- A window that's at most 600 px wide, and at least 5/3 as high, counts as an upright phone. Its sky is taller, and its toasts are at the top, clear of the signpost. The cord is twice its old size if the window is at least 780 px high and twice as high as wide, and otherwise nearly half as large again. A shorter phone, up to 430 px wide and over 480 px high, has its toasts at the top too, and may need a swipe to reach the signpost.
 - On a sideways phone or a wide touch screen, there's some room after the badges, so that the first row's captions can be scrolled clear of the toasts. The last row's may be covered until the toasts go.
 - The map, its last 1,000 steps and the badges are saved in the browser, shared by its tabs, and kept if it's killed. A badge's map or a ready-made road replaces the player's without asking, and Undo brings that back, even after a reload. Undo takes back the latest step, whichever tab made it, but never a badge.
 - A saved map that can't be read is set aside by the next move, under `journal.unread`.

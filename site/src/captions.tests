@@ -158,7 +158,7 @@ test "every name fits under its badge, down to the narrowest window of each layo
 
     for words in captions(tab) { shown.add(words) }
     for (width, height) in [
-      (1280, 800), (961, 700), (390, 800), (320, 640), (667, 375), (560, 375),
+      (1280, 800), (961, 700), (390, 800), (320, 640), (667, 375), (560, 375), (601, 600),
     ] {
       tab.resize(width, height)
       expect_tidy_rows(tab)

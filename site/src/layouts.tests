@@ -110,7 +110,7 @@ test "at 375 × 553 the toasts are clear of the tools" {
 // These take in the corners of the range, and both sides of each width and shape where it changes.
 fn expect_a_fit_in_every_window(tab: BrowserTab) {
   for width in [601, 720, 960] {
-    for height in [481, 600, 671, width, width + 1, 1100] {
+    for height in [481, 600, 671, width * 10 / 9, width * 10 / 9 + 1, 1100] {
       tab.resize(width, height)
       boxes = tab.bounding_boxes(css(".sky, .land, .toolbox button, .determinant, .signpost h2"))
       for i, box in boxes {

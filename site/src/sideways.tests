@@ -132,7 +132,7 @@ test "the longest name fits with its toasts, and a goal moves nothing out of vie
 test "an upright phone has the tools under the map, and a desktop has them on its left" {
   tab = open_page()
   for (width, height, map_width) in [
-    (390, 800, 374.0), (900, 700, 704.0), (1280, 480, 512.0), (1280, 800, 788.0),
+    (390, 800, 374.0), (768, 1024, 704.0), (1280, 480, 512.0), (1280, 800, 788.0),
   ] {
     tab.resize(width, height)
     [tools, map, sign] =

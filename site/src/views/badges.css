@@ -36,8 +36,8 @@ text { font-weight: 700; text-anchor: middle; dominant-baseline: central }
   section { padding-bottom: 10rem }
 }
 
-/* On a sideways phone, these follow the goal. The padding lets the first row's captions scroll clear of
+/* Beside the stage, these follow the goal. The padding lets the first row's captions scroll clear of
    three toasts. With much more, a long swipe would carry the three buttons off the top. */
-@media (560px <= width <= 960px) and (height <= 480px) {
+@media (560px <= width <= 960px) and (height <= 480px), (600px < width <= 960px) and (aspect-ratio >= 9/10) {
   section { order: 2; padding-bottom: 2.25rem }
 }

@@ -54,8 +54,8 @@ h2 { font-size: 1.25rem; line-height: 1.15 }
   h2 { margin-top: 0 }
 }
 
-/* A sideways phone. */
-@media (560px <= width <= 960px) and (height <= 480px) {
+/* A sideways phone, or a squat window. */
+@media (560px <= width <= 960px) and (height <= 480px), (600px < width <= 960px) and (aspect-ratio >= 9/10) {
   .signpost { padding: 0.5rem; font-size: 0.78rem }
   .reading { flex-wrap: nowrap; gap: 0.6rem; align-items: start }
   h2 { font-size: 1rem }

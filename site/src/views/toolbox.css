@@ -31,8 +31,8 @@ button[aria-pressed="true"]:enabled { background: var(--pine); color: white }
   .hint { font-size: 0.78rem }
 }
 
-/* A sideways phone. */
-@media (560px <= width <= 960px) and (height <= 480px) {
+/* A sideways phone, or a squat window. */
+@media (560px <= width <= 960px) and (height <= 480px), (600px < width <= 960px) and (aspect-ratio >= 9/10) {
   .toolbox { grid-template-columns: repeat(4, 1fr) }
   hr { display: none }
   .hint { padding: 0.25rem; font-size: 0.72rem; line-height: 1rem }
