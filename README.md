@@ -128,6 +128,10 @@ The rest is only tested. That includes the cord, which is a simulation in floati
 ## Known limits
 
 - A crossing needs a straight piece within a field or so, with room on both sides. Where there's none, the new road breaks off and leaves the other whole. So an older road that climbs in steps of one field, all bends, can't be crossed there. The search for room is bounded, and in a long scribble the later crossings may break off too.
+- A badge whose saved map is damaged stays "Unnamed", even if its knot is tied again.
+- If the saved history can't be read, the page opens on the first map, without a warning.
+- Opening another map, from a badge, a card or Roads to finish, empties Redo.
+- A double click on "Try it" can lay a piece, since the second click reaches the map. Undo removes it.
 - Two tabs that edit the map within milliseconds can lose one move.
 - The cord of a very large road may be called taut while it could still shrink.
 

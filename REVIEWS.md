@@ -1,5 +1,7 @@
 # Reviews
 
+Both bugs below have been fixed, and the questions settled. README.md says what holds now.
+
 ## 2027-01-08, at 1da4333
 
 This looks where the review below didn't, and mostly at how a drag or a run of keys becomes a road. The code is the same, so that review's bug and questions still stand.
