@@ -84,7 +84,7 @@ The proofs are about the rules, and not about the screen. Which road the signpos
 - Proved: a run remembers the map that it began on, and once anything else has been built, undone or redone, the next press begins a new run (run.stet, journal.stet).
 - Only tested: that weaving is told the right older map, for a drag and for a run, that the new crossings are woven, that a run which never turns straight back leaves the map that a drag would, that a road earns no badge until it's woven, and what else breaks a run (weaving.tests, run.tests).
 
-**A drag that passes across a straight stretch of road leaves it whole, and its crossings as they were.**
+**A drag that passes across a straight stretch of road, with free fields around it, leaves it whole, and its crossings as they were.**
 - Only tested: lines, arcs and ovals are drawn across a straight road, and lines across generated maps. At least 196 of 200 large figures of eight and trefoils have to come out as drawn (slants.tests). An oval that's let go where it was pressed has to close (gesture.tests).
 
 **A drag from middle to middle of fields, along rows and columns, is laid on just those fields.**
@@ -109,9 +109,9 @@ The rest is only tested. That includes the cord, which is a simulation in floati
 - Undo and Redo are moves, so they can find a knot. All the knots that one move finds share one toast.
 - "Try it" takes up Draw, and lays one wrong crossing. Closing its gap may tie a simpler knot, which counts. The goal belongs to its tab, outlasts Undo, and goes when any tab finds its knot.
 - Each time that the page opens, the knots on the badges' maps and then on the map count as found, unannounced. Maps that are only in the history don't.
-- A drag that goes round closes if it's let go within 10 px of where it was pressed, or runs on from there by less than a field. But one from middle to middle of fields is laid field by field, so its start may join a loose end beside it instead.
-- Where a drag passes across a road on a slant, its own or an older one, it's shifted by up to 1.6 fields so that the two cross squarely. One that only grazes a road is kept clear of it. An older road is never moved.
-- A drag *follows* a road, and so reroutes it where it turns off, if it begins or ends along it, keeps to it round four bends, or runs level with it for a field or more. That's judged by the pointer's own path, so a steady slant across a road never counts, however shallow.
+- A drag that goes round closes if it's let go within 10 px of where it was pressed, or runs on from there by less than a field. But one from middle to middle of fields is laid field by field, so it stays open if its start joins a loose end beside it, or if it comes back by the side that it left.
+- Where a drag passes across a road on a slant, its own or an older one, it's shifted by up to 1.6 fields so that the two cross squarely. One that only curves past a road is kept clear of it. An older road is never moved.
+- A drag *follows* a road, and so reroutes it where it turns off, if it begins or ends along it, keeps to it round four bends, or runs level with it for a field or more. That's judged by the pointer's own path, so a steady slant from one side of a straight road to the other doesn't count, even if it's shallow.
 - A new strand goes over an old one. If the stroke closes the road, the crossings that it made are woven over and under by turns, since otherwise no doodle would ever be knotted.
 - An unbroken run of Shift+arrow presses is laid and woven as one drag, though each press is a step of Undo. An arrow on the map without Shift breaks the run, and so does picking a tool, reloading, or any other change to the map, in any tab. Nothing else does, even a tap or a Redo that changes nothing.
 - Each of those presses leaves the map that the drag would if it ended there. So a loop may close on the way, and earn its badge, and the next press opens it again. A press that turns straight back lays nothing, and the next one begins a new drag, which is still woven with the run.
@@ -137,6 +137,6 @@ The rest is only tested. That includes the cord, which is a simulation in floati
 
 ## The code
 
-In site/src, rules/ has plain functions and their claims, rules/proofs/ has the longer lemmas, state/ has what the page remembers, and views/ draws it.
+In site/src, rules/ has plain functions and their claims, rules/proofs/ has the longer lemmas, state/ has what the page remembers, and views/ draws it. A drag's fields are found in stroke.stet, overlap.stet decides where they follow a road, and route.stet shifts them where they don't.
 
 The page uses Stet's look, icons, dialog, menus, toasts and shortcuts. It leaves out extra/undo, whose history can't be saved, extra/zoomable, since a drag on the map has to lay road and not pan, and tooltips, since a finger can't hover. Each tool's hint is under the map instead. The buttons that choose a road aren't widgets/tabs, since they change the sky and the car as well as one panel.
