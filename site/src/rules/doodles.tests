@@ -16,7 +16,10 @@ pub fn polar(radius: F64, angle: F64) -> Point { Point { x: angle.cos(), y: angl
 pub fn dragged(land: Board, trail: [Point], pixels: F64 = 65.0) -> Board {
   start = Cell(trail[0].x.to_int_clamped(), trail[0].y.to_int_clamped())
   var drag = Gesture(0, start, origin: trail[0] * pixels, pressed: trail[0])
-  for point in trail[1..] { drag.chase(Position { in_cells: point, in_pixels: point * pixels }) }
+  for point in trail[1..] {
+    drag.chase(Position { in_cells: point, in_pixels: point * pixels })
+  }
+
   drag.outcome(land, :draw, land)
 }
 
@@ -55,8 +58,8 @@ fn Doodle.at(self, t: F64) -> Point {
   }
 }
 
-// Nearly as large as the map allows, turned any way, and begun anywhere. The hand goes round so many
-// laps, and sways by up to so many cells.
+// Nearly as large as the map allows, turned any way, and begun anywhere. The hand goes round so
+// many laps, and sways by up to so many cells.
 pub fn Doodle.trail(self, edit rng: random.Rng, laps: F64, sway: F64) -> List<Point> {
   (turn, phase) = (polar(1.0, rng.float() * math.tau), rng.float() * math.tau)
   way = if rng.chance(0.5) { 1.0 } else { -1.0 }
