@@ -111,7 +111,7 @@ The rest is only tested. That includes the cord, which is a simulation in floati
 - Each time that the page opens, the knots on the badges' maps and then on the map count as found, unannounced. Maps that are only in the history don't.
 - A drag that goes round closes if it's let go within 10 px of where it was pressed, or runs on from there by less than a field. But one from middle to middle of fields is laid field by field, so it stays open if its start joins a loose end beside it, or if it comes back by the side that it left.
 - Where a drag passes across a road on a slant, its own or an older one, it's shifted by up to 1.6 fields so that the two cross squarely. One that only curves past a road is kept clear of it. An older road is never moved.
-- A drag *follows* a road, and so reroutes it where it turns off, if it begins or ends along it, keeps to it round four bends, or runs level with it for a field or more. That's judged by the pointer's own path, so a steady slant from one side of a straight road to the other doesn't count, even if it's shallow.
+- A drag *follows* a road, and so reroutes it where it turns off, if it begins or ends along it, keeps to it round four bends, or runs level with it for a field or more. That's judged by the pointer's own path, so a steady slant from one side of a straight road to the other doesn't count, even if it's shallow. A nearly level drag along a road does.
 - A new strand goes over an old one. If the stroke closes the road, the crossings that it made are woven over and under by turns, since otherwise no doodle would ever be knotted.
 - An unbroken run of Shift+arrow presses is laid and woven as one drag, though each press is a step of Undo. An arrow on the map without Shift breaks the run, and so does picking a tool, reloading, or any other change to the map, in any tab. Nothing else does, even a tap or a Redo that changes nothing.
 - Each of those presses leaves the map that the drag would if it ended there. So a loop may close on the way, and earn its badge, and the next press opens it again. A press that turns straight back lays nothing, and the next one begins a new drag, which is still woven with the run.
@@ -128,6 +128,8 @@ The rest is only tested. That includes the cord, which is a simulation in floati
 ## Known limits
 
 - A crossing needs a straight piece within a field or so, with room on both sides. Where there's none, the new road breaks off and leaves the other whole. So an older road that climbs in steps of one field, all bends, can't be crossed there. The search for room is bounded, and in a long scribble the later crossings may break off too.
+- A very long scribble lags, since the whole drag is worked out again at each move of the pointer.
+- An oval that's carried well past its start can stay open.
 - A badge whose saved map is damaged stays "Unnamed", even if its knot is tied again.
 - If the saved history can't be read, the page opens on the first map, without a warning.
 - Opening another map, from a badge, a card or Roads to finish, empties Redo.
