@@ -2,7 +2,8 @@
 import random
 import test_tabs { BrowserTab, css }
 import ./player {
-  badges, close_gap, determinant, drag, figures, headline, open_quiet_page, point, saved_map,
+  badges, begin_drag, captions, close_gap, determinant, drag, figures, headline, open_quiet_page,
+  point, saved_map,
 }
 import ./rules/board { Cell, cells }
 import ./rules/geometry { middle }
@@ -101,6 +102,38 @@ test "a trefoil that's dragged on a slant is tied, in one step" {
   expect figures(tab).contains(" km, 3 crossings,") and badges(tab) == ["3"]
   tab.click("Undo")
   expect saved_map(tab).is_empty()
+}
+
+test "a star that's dragged in five lines is the cinquefoil, in one step" {
+  tab = open_empty_map()
+  draw(tab, [(6, 1), (9, 7), (1, 3), (11, 3), (3, 7), (6, 1)])
+  expect reading(tab) == "5: You tied the cinquefoil!"
+  expect figures(tab).starts_with("46 km, 5 crossings,")
+  expect badges(tab) == ["5"] and captions(tab) == ["Cinquefoil"]
+  tab.click("Undo")
+  expect saved_map(tab).is_empty()
+}
+
+test "a loop that's still held shows only on the map, and Escape leaves nothing of it" {
+  tab = open_empty_map()
+  begin_drag(tab, [(2, 1), (8, 5), (8, 1), (2, 5), (2, 1)])
+  expect tab.count(css(".land .lane.paved")) > 0 and tab.count(css(".land .lane:not(.paved)")) == 0
+  expect tab.count(css(".land .bridge, .land .tunnel")) == 1 and tab.count(css(".barrier")) == 0
+  expect headline(tab) == "No loop yet"
+  tab.press("escape")
+  tab.pointer_up()
+  expect saved_map(tab).is_empty() and tab.count(css(".land .lane")) == 0
+  expect badges(tab) == [] and tab.count(css(".toast")) == 0
+}
+
+test "a pointer that jumps with Erase clears the fields on the line between" {
+  tab = open_empty_map()
+  draw(tab, [(3, 2), (9, 2), (9, 6), (3, 6), (3, 2)])
+  var expected = saved_map(tab)
+  for cell in [Cell(2, 1), Cell(3, 1), Cell(8, 4)] { expected.put(cell, :meadow) }
+  tab.click("Erase")
+  draw(tab, [(1, 1), (11, 6)])
+  expect saved_map(tab) == expected
 }
 
 test "a drag on a slant goes over a ring, and leaves it whole" {

@@ -139,3 +139,60 @@ test "whatever the page has to say, it fits any window 601 to 960 px wide and ov
   expect tab.count(css(".toast")) >= 2
   expect_a_fit_in_every_window(tab)
 }
+
+fn place_of_tools(tab: BrowserTab) -> Text {
+  (tools, map) = (tab.bounding_box(css(".toolbox")), tab.bounding_box(css(".land")))
+  if tools.x + tools.width <= map.x { return "left" }
+  if map.x + map.width <= tools.x { return "right" }
+  if map.y + map.height <= tools.y { "under" } else { "elsewhere" }
+}
+
+test "the tools change sides just at each layout's boundary" {
+  tab = open_quiet_page()
+  for (width, height, place) in [
+    (559, 375, "under"), (600, 600, "under"), (720, 801, "under"),
+    (560, 375, "right"), (601, 600, "right"), (720, 800, "right"), (960, 700, "right"),
+    (961, 700, "left"),
+  ] {
+    tab.resize(width, height)
+    expect (width, height, place_of_tools(tab)) == (width, height, place)
+  }
+}
+
+test "the toasts go to the top just at the boundaries of a slim phone and a tall window" {
+  tab = open_window(sized(430.0, 600.0))
+  close_gap(tab)
+  for (width, height, is_at_top) in [
+    (430, 600, true), (720, 801, true), (431, 600, false), (720, 800, false),
+  ] {
+    tab.resize(width, height)
+    top = if is_at_top { 0.0 } else { F64(height) - 160.0 }
+    strip = BoundingBox { x: 0.0, y: top, width: F64(width), height: 160.0 }
+    expect tab.bounding_boxes(css(".toast")).map(toast => is_inside(toast, strip)) == [true, true]
+  }
+}
+
+// How far the page has scrolled is read from the title, which moves with it.
+fn scroll_for_granny(tab: BrowserTab) -> F64 {
+  before = tab.bounding_box(css("h1")).y
+  for label in ["Atlas", "Try it: the granny"] { tab.click(label) }
+  before - tab.bounding_box(css("h1")).y
+}
+
+test "in a squat window, a goal is in view with the tools and the map, without scrolling" {
+  window = sized(960.0, 540.0)
+  tab = open_window(window)
+  expect scroll_for_granny(tab) == 0.0
+  for box in tab.bounding_boxes(css(".toolbox, .land, .goal")) { expect is_inside(box, window) }
+}
+
+test "in a tall window, the page scrolls just far enough to show a goal, and keeps the map in view" {
+  window = sized(683.0, 900.0)
+  tab = open_window(window)
+  expect scroll_for_granny(tab) > 0.0
+  expect is_inside(tab.bounding_box(css(".land")), window)
+
+  // A page scrolls by whole pixels.
+  goal = tab.bounding_box(css(".goal"))
+  expect (goal.y + goal.height).round() == window.height
+}
