@@ -80,7 +80,7 @@ The proofs are about the rules, and not about the screen. Which road the signpos
 - Only tested: that the page passes on the right field and pixels, for a finger and a mouse, and that a press that has gone farther, into another field, is a drag even if it comes back (hand.tests). One that stays in its own field is still a tap. A pen runs the same code, but hasn't been tried.
 
 **Weaving never swaps a crossing that was there before the drag or the run of keys began.**
-- Proved: weaving leaves alone every crossing on the map that it's told is the older one (stroke.stet). Laying the road is another matter: a drag or a run that turns on a crossing replaces it with a bend.
+- Proved: weaving leaves alone every crossing on the map that it's told is the older one (weaving.stet). Laying the road is another matter: a drag or a run that turns on a crossing replaces it with a bend.
 - Proved: a run remembers the map that it began on, and once anything else has been built, undone or redone, the next press begins a new run (run.stet, journal.stet).
 - Only tested: that weaving is told the right older map, for a drag and for a run, that the new crossings are woven, that a run which never turns straight back leaves the map that a drag would, that a road earns no badge until it's woven, and what else breaks a run (weaving.tests, run.tests).
 

@@ -1,10 +1,11 @@
 // Laying a road by dragging across the country.
 import ./board { Board, Cell }
 import ./geometry { Point, middle_in_cells }
+import ./laying { lay_road }
 import ./overlap { Visit }
-import ./road { Road, closed_roads }
 import ./route { Stop, fitted }
-import ./tile { Piece, Side, Strand, Tile, opposite }
+import ./tile { Side }
+import ./weaving { woven }
 
 // The pointer has to get this far from a cell's middle to leave it. That's a little past the edge,
 // so an unsteady hand doesn't lay zigzags.
@@ -164,101 +165,4 @@ fn Stroke.goes_round_again(self, first: Int, again: Int) -> Bool {
 // Whether the pointer passed close to a point, in one of the cells or in those before and after it.
 fn Stroke.comes_near(self, point: Point, i: Int) -> Bool {
   @passed[i - 1..=i + 1].any(other => (other - point).length() < reach)
-}
-
-// The cells at both ends of a gap are left as they are. A loop's last stop is its first again.
-fn lay_road(edit land: Board, stops: [Stop], is_loop: Bool) {
-  last = stops.size - 1
-  if not is_loop and stops[0].link != :gap {
-    lay_end(edit land, stops[0].cell, stops[0].cell.side_toward(stops[1].cell))
-  }
-
-  for i in (if is_loop { 0 } else { 1 })..last {
-    (behind, here) = (stops[(i - 1).floor_mod(last)], stops[i])
-    if behind.link == :gap or here.link == :gap { continue }
-    cell = here.cell
-    lay(edit land, cell, Strand(cell.side_toward(behind.cell), cell.side_toward(stops[i + 1].cell)))
-  }
-
-  if not is_loop and stops[last - 1].link != :gap {
-    lay_end(edit land, stops[last].cell, stops[last].cell.side_toward(stops[last - 1].cell))
-  }
-}
-
-// Adds a strand to a cell, and keeps the one that's there if it's not in the way.
-fn lay(edit land: Board, cell: Cell, strand: Strand) {
-  present = land.at(cell)
-  if carries(present, strand) { return }
-
-  kept = present.strands()
-    .filter(other => not other.touches(strand.from) and not other.touches(strand.to))
-  strands = kept + [strand]
-  tile = Tile.all.first_where(tile => {
-    tile.piece == piece_for(strands, cell)
-      and strands.all(wanted => carries(tile, wanted))
-      and tile.level(strand.from) != :under
-  })
-
-  land.put(cell, tile else panic("no tile has these strands"))
-}
-
-fn carries(tile: Tile, strand: Strand) -> Bool { tile.exit(strand.from) == strand.to }
-
-fn piece_for(strands: [Strand], cell: Cell) -> Piece {
-  is_straight = strands[0].is_straight()
-  if strands.size == 1 {
-    return if is_straight { :straight } else { :bend }
-  }
-
-  if not is_straight { return :double_bend }
-
-  // A third of the crossings are tunnels, for variety.
-  if (cell.column + 2 * cell.row) % 3 == 0 { :tunnel } else { :bridge }
-}
-
-// A stroke only gives one side of its first and last cells, so the other has to be guessed.
-fn lay_end(edit land: Board, cell: Cell, side: Side) {
-  if land.at(cell).is_open(side) { return }
-  others = Side.all.filter(other => other != side)
-  best = others.max_by(other => (appeal(land, cell, other), other == opposite(side)))
-  lay(edit land, cell, Strand(side, best else panic("a tile has other sides")))
-}
-
-// A road's end would rather join a loose end than stop in a field, and never cuts a good road.
-fn appeal(land: Board, cell: Cell, side: Side) -> Int {
-  match land.at(cell).exit(side) {
-    some(exit) if land.is_met(cell, exit) => 0
-    _ if land.is_met(cell, side) => 3
-    some(_) => 2
-    none => 1
-  }
-}
-
-fn woven(take land: Board, older: Board) -> Board {
-  claim keeps_older_crossings(result, land, older)
-
-  for road in closed_roads(land) { weave(edit land, road, older) }
-  land
-}
-
-spec fn keeps_older_crossings(after: Board, before: Board, older: Board) -> Bool {
-  every cell: Cell {
-    if older.at(cell).is_crossing() { after.at(cell) == before.at(cell) }
-  }
-}
-
-// A road that always goes over its own earlier stretches is never knotted. So once it closes, the
-// crossings that this stroke made take turns at over and under, in time with the first older one.
-fn weave(edit land: Board, road: Road, older: Board) {
-  claim keeps_older_crossings(land, old land, older)
-
-  passes = road.steps.filter(step => road.crosses_itself(step))
-  first_over =
-    passes.find_where(step => older.at(step.cell).is_crossing() and step.level == :over) else 0
-  for i, step in passes {
-    should_be_over = (i + first_over) % 2 == 0
-    if should_be_over and step.level == :under and not older.at(step.cell).is_crossing() {
-      land.put(step.cell, land.at(step.cell).turned())
-    }
-  }
 }

@@ -1,4 +1,6 @@
 import ./board { cells, sketched }
+import ./road { closed_roads }
+import ./tile { Tile }
 
 // Drags from a cell, by a letter for each step.
 fn drawn(land: Board, start: Cell, letters: Str) -> Board {
