@@ -3,6 +3,7 @@ import random
 import test_tabs { BrowserTab, css, open_tab, wait }
 import ./player { badges, determinant, drag, headline, lanes, open_page, saved_map }
 import ./rules/board { Cell }
+import ./rules/laying { laid }
 import ./rules/road { closed_roads }
 import ./rules/stroke { Stroke }
 import ./rules/tangles { large_tangle }
@@ -92,7 +93,7 @@ test "wherever a run begins on a large road, it leaves the map that a drag from 
   var stroke = Stroke(lap[older].cell)
   for step in lap[older..] { _ = stroke.step(step.exit) }
   before = saved_map(tab)
-  dragged = stroke.laid_on(before, before)
+  dragged = laid(stroke, before, before)
   arrows(tab, letters[older..])
   expect saved_map(tab) == dragged
   expect badges(tab) == [closed_roads(dragged)[0].determinant().with_commas()]

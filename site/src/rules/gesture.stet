@@ -1,15 +1,11 @@
 // What a tap or a drag does to the map, with each tool.
 import ./board { Board, Cell }
+import ./closing
 import ./geometry { Point }
-import ./stroke { Stroke }
+import ./laying { laid }
+import ./stroke { Stroke, slip_pixels }
 import ./tile { Side }
 import ./tools { Tool, can_twist, is_twisted_at, tapped }
-
-// A press is a tap until it gets this many pixels from where it went down.
-const drag_pixels = 10.0
-
-// A drag that has come back to where it began still ends there if it runs on by less than a cell.
-const overrun = 0.9
 
 // Where a pointer is, on the map and on the screen.
 pub data Position { in_cells: Point, in_pixels: Point }
@@ -19,10 +15,10 @@ pub type Gesture {
   pub readonly stroke: Stroke,
   // This keeps the cells that the stroke has backed out of, too.
   touched: Set<Cell>,
-  // Where on the screen it went down, and whether it has ever been `drag_pixels` from there.
+  // Where on the screen it went down, and whether it has ever been `slip_pixels` from there.
   origin: Point,
   has_strayed: Bool = false,
-  // Whether it's back within `drag_pixels` of there, or has only just overrun.
+  // Whether it's back there now, as closing.stet judges.
   is_home: Bool = false,
 }
 
@@ -32,7 +28,7 @@ pub fn Gesture.new(
   origin: Point = Point.zero(),
   pressed: Point? = none,
 ) -> Gesture {
-  claim result.stroke.cells[0] == start and identical(result.origin, origin)
+  claim result.stroke.start() == start and identical(result.origin, origin)
   claim not result.has_strayed
 
   Gesture { pointer, stroke: Stroke(start, pressed), touched: Set.of([start]), origin }
@@ -42,21 +38,20 @@ pub fn Gesture.is_tap(self) -> Bool { not @has_strayed or @touched.size == 1 }
 
 // Where it leaves the cursor.
 pub fn Gesture.end(self) -> Cell {
-  claim if not @has_strayed { result == @stroke.cells[0] }
+  claim if not @has_strayed { result == @stroke.start() }
 
-  if @is_tap() { @stroke.cells[0] } else { @stroke.head() }
+  if @is_tap() { @stroke.start() } else { @stroke.head() }
 }
 
 pub fn Gesture.chase(edit self, to: Position) {
-  claim @stroke.cells[0] == old @stroke.cells[0] and identical(@origin, old @origin)
+  claim @stroke.start() == old @stroke.start() and identical(@origin, old @origin)
   claim @has_strayed == (old @has_strayed or (to.in_pixels - @origin).length() >= 10.0)
 
   pixels = (to.in_pixels - @origin).length()
-  if pixels >= drag_pixels { @has_strayed = true }
-  is_near = (to.in_cells - @stroke.pressed).length() < overrun
-  @is_home = pixels <= drag_pixels or (@is_home and is_near)
+  if pixels >= slip_pixels { @has_strayed = true }
+  @is_home = closing.is_home(@is_home, pixels, (to.in_cells - @stroke.pressed).length())
   @stroke.chase(to.in_cells.x, to.in_cells.y)
-  for cell in @stroke.cells { @touched.add(cell) }
+  for visit in @stroke.visits { @touched.add(visit.cell) }
 }
 
 // A key drags by a whole cell.
@@ -68,7 +63,7 @@ pub fn Gesture.step(edit self, side: Side) {
 // `older` is the map as it was before this drag, or before the run of keys that it's part of.
 pub fn Gesture.outcome(self, take land: Board, tool: Tool, older: Board) -> Board {
   // Wherever the pointer goes, Twist does nothing but twist the bend that was pressed.
-  spec start = @stroke.cells[0]
+  spec start = @stroke.start()
   claim if tool == :twist {
     if can_twist(land, start) { is_twisted_at(result, land, start) } else { result == land }
   }
@@ -76,11 +71,8 @@ pub fn Gesture.outcome(self, take land: Board, tool: Tool, older: Board) -> Boar
   // A press that has stayed close is a tap where it went down, whichever cells it has slipped into.
   claim if not @has_strayed { result == tapped(land, start, tool) }
 
-  if @is_tap() or tool == :twist { return tapped(land, @stroke.cells[0], tool) }
-  if tool != :erase {
-    return (if @is_home { @stroke.brought_home() } else { @stroke }).laid_on(land, older)
-  }
-
+  if @is_tap() or tool == :twist { return tapped(land, @stroke.start(), tool) }
+  if tool != :erase { return laid(@stroke, land, older, ends_at_home: @is_home) }
   for cell in @touched { land.put(cell, :meadow) }
   land
 }

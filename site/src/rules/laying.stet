@@ -1,10 +1,28 @@
-// Laying the tiles for a road whose cells have been chosen.
+// Laying a stroke on the map as tiles.
 import ./board { Board, Cell }
-import ./route { Stop }
+import ./closing { course_of }
+import ./route { Stop, fitted }
+import ./stroke { Stroke }
 import ./tile { Piece, Side, Strand, Tile, opposite }
+import ./weaving { woven }
+
+// The crossings on the `older` map aren't woven.
+pub fn laid(stroke: Stroke, take land: Board, older: Board, ends_at_home: Bool = false) -> Board {
+  if not stroke.has_moved() { return land }
+  course = course_of(stroke, ends_at_home)
+
+  // Fitting guesses which cells a freehand drag meant. A ruled one has said, so it isn't shifted.
+  stops = match course.shape {
+    :ruled => course.visits.map(visit => Stop { cell: visit.cell, link: :fixed })
+    :loop | :line => fitted(course.visits, course.is_loop(), land)
+  }
+
+  lay_road(edit land, stops, course.is_loop())
+  woven(land, older)
+}
 
 // The cells at both ends of a gap are left as they are. A loop's last stop is its first again.
-pub fn lay_road(edit land: Board, stops: [Stop], is_loop: Bool) {
+fn lay_road(edit land: Board, stops: [Stop], is_loop: Bool) {
   last = stops.size - 1
   if not is_loop and stops[0].link != :gap {
     lay_end(edit land, stops[0].cell, stops[0].cell.side_toward(stops[1].cell))

@@ -1,7 +1,8 @@
 // Where a drag's cells run along a road. The player may mean to follow that road, but a drag that
 // only passes across it on a slant does this too, since its cells form stairs.
 import ./board { Board, Cell, cells, side_between }
-import ./geometry { Point, middle_in_cells }
+import ./geometry { Point }
+import ./stroke { Visit }
 import ./tile { Side, opposite }
 
 // An end of a drag that's this far to the side of a road isn't on it.
@@ -12,9 +13,6 @@ const telling_bends = 4
 
 // A drag that runs straight on where the road turns is held to about 11 degrees.
 const steepness_without_a_turn = 0.5
-
-// A cell that a drag went through, and where in it the pointer passed.
-pub data Visit { cell: Cell, point: Point }
 
 // A step from one visit to the next.
 type Leg {
@@ -64,9 +62,8 @@ pub fn with_ends_clear(visits: [Visit], land: Board) -> List<Visit> {
 
 // The visit moved into the cell that the pointer was nearer to, at right angles to a step.
 fn aside(visit: Visit, step: Side) -> Visit? {
-  offset = visit.point - middle_in_cells(visit.cell)
   flanks = Side.all.filter(side => side != step and side != opposite(step))
-  side = try flanks.first_where(flank => offset.dot(direction(flank)) > 0.0)
+  side = try flanks.first_where(flank => visit.offset().dot(direction(flank)) > 0.0)
   Visit { ..visit, cell: try visit.cell.neighbor(side) }
 }
 
@@ -133,5 +130,5 @@ fn is_followed(visits: [Visit], legs: [Leg], is_loop: Bool, from: Int, to: Int) 
 }
 
 fn is_on_line(visit: Visit, side: Side) -> Bool {
-  (visit.point - middle_in_cells(visit.cell)).cross(direction(side)).abs() < verge
+  visit.offset().cross(direction(side)).abs() < verge
 }

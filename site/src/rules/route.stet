@@ -2,7 +2,8 @@
 // apart, but not a side of one. So a road is only cut where a step *clashes* with it on a side.
 import ./board { Board, Cell, cells, side_between }
 import ./geometry { middle_in_cells }
-import ./overlap { Visit, followed_steps, with_ends_clear }
+import ./overlap { followed_steps, with_ends_clear }
+import ./stroke { Visit }
 import ./tile { Side }
 
 // The road may be shifted this many cells from where the pointer passed.

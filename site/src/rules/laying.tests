@@ -1,6 +1,5 @@
 import ./board { cells, sketched }
 import ./road { closed_roads }
-import ./tile { Tile }
 
 // Drags from a cell, by a letter for each step.
 fn drawn(land: Board, start: Cell, letters: Str) -> Board {
@@ -9,7 +8,7 @@ fn drawn(land: Board, start: Cell, letters: Str) -> Board {
     _ = stroke.step(Side.all.first_where(side => side.name[0] == letter) else panic("not a side"))
   }
 
-  stroke.laid_on(land, land)
+  laid(stroke, land, land)
 }
 
 test "a stroke lays straights and bends" {
@@ -54,7 +53,7 @@ test "a stroke catches up with a quick pointer, and slides along the border" {
   stroke.chase(1.05, 0.5)
   expect not stroke.has_moved()
   stroke.chase(3.5, -40.0)
-  expect stroke.laid_on(Board(), Board()) == sketched("────")
+  expect laid(stroke, Board(), Board()) == sketched("────")
 }
 
 test "a stroke changes only the cells that it goes through" (
@@ -65,6 +64,7 @@ test "a stroke changes only the cells that it goes through" (
   var before = Board(), stroke = Stroke(start)
   for (cell, tile) in placed { before.put(cell, tile) }
   for side in sides { _ = stroke.step(side) }
-  after = stroke.laid_on(before, before)
-  expect cells.all(cell => stroke.cells.has(cell) or after.at(cell) == before.at(cell))
+  after = laid(stroke, before, before)
+  visited = stroke.visits.map(visit => visit.cell)
+  expect cells.all(cell => visited.has(cell) or after.at(cell) == before.at(cell))
 }
