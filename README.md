@@ -139,6 +139,6 @@ The rest is only tested. That includes the cord, which is a simulation in floati
 
 ## The code
 
-In site/src, rules/ has plain functions and their claims, rules/proofs/ has the longer lemmas, state/ has what the page remembers, and views/ draws it. A drag's fields are found in stroke.stet, overlap.stet decides where they follow a road, and route.stet shifts them where they don't.
+In site/src, rules/ has plain functions and their claims, rules/proofs/ has the longer lemmas, state/ has what the page remembers, and views/ draws it. A drag's fields are found in stroke.stet, following.stet decides where they follow a road, and fitting.stet shifts them where they don't.
 
 The page uses Stet's look, icons, dialog, menus, toasts and shortcuts. It leaves out extra/undo, whose history can't be saved, extra/zoomable, since a drag on the map has to lay road and not pan, and tooltips, since a finger can't hover. Each tool's hint is under the map instead. The buttons that choose a road aren't widgets/tabs, since they change the sky and the car as well as one panel.

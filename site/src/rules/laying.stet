@@ -1,7 +1,7 @@
 // Laying a stroke on the map as tiles.
 import ./board { Board, Cell }
 import ./closing { course_of }
-import ./route { Stop, fitted }
+import ./fitting { Stop, fitted }
 import ./stroke { Stroke }
 import ./tile { Piece, Side, Strand, Tile, opposite }
 import ./weaving { woven }
@@ -14,28 +14,29 @@ pub fn laid(stroke: Stroke, take land: Board, older: Board, ends_at_home: Bool =
   // Fitting guesses which cells a freehand drag meant. A ruled one has said, so it isn't shifted.
   stops = match course.shape {
     :ruled => course.visits.map(visit => Stop { cell: visit.cell, link: :fixed })
-    :loop | :line => fitted(course.visits, course.is_loop(), land)
+    :loop | :line => fitted(course, land)
   }
 
   lay_road(edit land, stops, course.is_loop())
   woven(land, older)
 }
 
-// The cells at both ends of a gap are left as they are. A loop's last stop is its first again.
+// The cells at both ends of a broken step are left as they are. A loop's last stop is its first
+// again.
 fn lay_road(edit land: Board, stops: [Stop], is_loop: Bool) {
   last = stops.size - 1
-  if not is_loop and stops[0].link != :gap {
+  if not is_loop and stops[0].link != :broken {
     lay_end(edit land, stops[0].cell, stops[0].cell.side_toward(stops[1].cell))
   }
 
   for i in (if is_loop { 0 } else { 1 })..last {
     (behind, here) = (stops[(i - 1).floor_mod(last)], stops[i])
-    if behind.link == :gap or here.link == :gap { continue }
+    if behind.link == :broken or here.link == :broken { continue }
     cell = here.cell
     lay(edit land, cell, Strand(cell.side_toward(behind.cell), cell.side_toward(stops[i + 1].cell)))
   }
 
-  if not is_loop and stops[last - 1].link != :gap {
+  if not is_loop and stops[last - 1].link != :broken {
     lay_end(edit land, stops[last].cell, stops[last].cell.side_toward(stops[last - 1].cell))
   }
 }

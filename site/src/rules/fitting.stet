@@ -1,8 +1,9 @@
 // Fitting a freehand drag in among the roads. Two roads can share a cell, by crossing or by bending
 // apart, but not a side of one. So a road is only cut where a step *clashes* with it on a side.
 import ./board { Board, Cell, cells, side_between }
+import ./closing { Course }
+import ./following { followed_steps, with_ends_clear }
 import ./geometry { middle_in_cells }
-import ./overlap { followed_steps, with_ends_clear }
 import ./stroke { Visit }
 import ./tile { Side }
 
@@ -18,9 +19,9 @@ const most_tries = 40
 // It runs at every move of the pointer, so in a scribble it ends once it has read this many stops.
 const most_work = 150_000
 
-// A free step may be moved. A fixed one stays, and takes over the road that it lies on. A gap isn't
-// laid.
-pub type Link = free | fixed | gap
+// A free step may be moved. A fixed one stays, and takes over the road that it lies on. A broken
+// one found no room, and isn't laid.
+pub type Link = free | fixed | broken
 
 // A cell of the road, and the step from there to the next.
 pub data Stop {
@@ -40,26 +41,27 @@ type Draft { stops: List<Stop>, clashes: List<Int>, is_used: List<Bool>, cost: F
 fn side_after(stops: [Stop], i: Int) -> Int { side_between(stops[i].cell, stops[i + 1].cell) }
 
 // The road to lay for a drag. No free step of it clashes. A loop's last stop is its first again.
-pub fn fitted(drawn: [Visit], is_loop: Bool, land: Board) -> List<Stop> {
-  visits = if is_loop { drawn.list() } else { with_ends_clear(drawn, land) }
-  var site = Site { visits, is_loop, is_taken: sides_in_use(land) }
+pub fn fitted(drawn: Course, land: Board) -> List<Stop> {
+  course = with_ends_clear(drawn, land)
+  visits = course.visits
+  var site = Site { visits, is_loop: course.is_loop(), is_taken: sides_in_use(land) }
   var stops = List.filled_by(visits.size, i => site.stop(visits[i].cell, i))
-  var is_followed = List.filled(site.is_taken.size, false)
+  var stays_put = List.filled(site.is_taken.size, false)
 
   // Where the drag follows itself, the earlier pass has to stay put too.
-  for i, follows in reverse followed_steps(visits, is_loop, land) {
+  for i, follows in reverse followed_steps(course, land) {
     side = side_after(stops, i)
-    if follows { is_followed[side] = true }
-    if is_followed[side] { (stops[i].link, site.is_taken[side]) = (:fixed, true) }
+    if follows { stays_put[side] = true }
+    if stays_put[side] { (stops[i].link, site.is_taken[side]) = (:fixed, true) }
   }
 
   var draft = site.draft(stops), work = 0
   while work < most_work and not draft.clashes.is_empty() {
     roomier = site.with_room(draft, edit work)
-    draft = roomier else site.draft(with_gaps(draft.stops, draft.clashes[..1]))
+    draft = roomier else site.draft(broken_at(draft.stops, draft.clashes[..1]))
   }
 
-  with_gaps(draft.stops, draft.clashes)
+  broken_at(draft.stops, draft.clashes)
 }
 
 fn Site.stop(self, cell: Cell, visit: Int) -> Stop {
@@ -85,8 +87,8 @@ fn Site.draft(self, take stops: List<Stop>) -> Draft {
   Draft { stops, clashes, is_used, cost }
 }
 
-fn with_gaps(take stops: List<Stop>, steps: [Int]) -> List<Stop> {
-  for i in steps { stops[i].link = :gap }
+fn broken_at(take stops: List<Stop>, steps: [Int]) -> List<Stop> {
+  for i in steps { stops[i].link = :broken }
   stops
 }
 
@@ -106,9 +108,9 @@ fn Site.with_room(self, start: Draft, edit work: Int) -> Draft? {
         draft = @draft(@shifted(best, i, side) else continue)
         work += draft.stops.size
         if draft.clashes.size > start.clashes.size { continue }
-        course = draft.stops.map(other => other.cell)
-        if not seen.has(course) { drafts.push(draft) }
-        seen.add(course)
+        path = draft.stops.map(other => other.cell)
+        if not seen.has(path) { drafts.push(draft) }
+        seen.add(path)
       }
     }
   }
@@ -149,11 +151,11 @@ fn Site.shifted(self, draft: Draft, i: Int, side: Side) -> List<Stop>? {
     moved = moved[1..moved.size - 1].list()
   }
 
-  if turns_back(moved, @is_loop) { none } else { moved }
+  if has_hairpin(moved, @is_loop) { none } else { moved }
 }
 
 // A road can't leave a cell by the side that it came in by.
-fn turns_back(stops: [Stop], is_loop: Bool) -> Bool {
+fn has_hairpin(stops: [Stop], is_loop: Bool) -> Bool {
   for i in 2..stops.size {
     if stops[i].cell == stops[i - 2].cell { return true }
   }

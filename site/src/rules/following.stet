@@ -1,6 +1,7 @@
 // Where a drag's cells run along a road. The player may mean to follow that road, but a drag that
 // only passes across it on a slant does this too, since its cells form stairs.
 import ./board { Board, Cell, cells, side_between }
+import ./closing { Course }
 import ./geometry { Point }
 import ./stroke { Visit }
 import ./tile { Side, opposite }
@@ -11,8 +12,12 @@ const verge = 0.3
 // A drag that keeps to a road round this many bends is following it, even on a slant.
 const telling_bends = 4
 
-// A drag that runs straight on where the road turns is held to about 11 degrees.
-const steepness_without_a_turn = 0.5
+// A leg is level if its skew is under this share of how steeply the drag turned onto the road or
+// off it. On a steady slant the two are alike, since the pointer drifts sideways all the way.
+const level_share = 0.4
+
+// With no turn to go by, a level leg is held to this skew, which is about 11 degrees.
+const level_skew = 0.2
 
 // A step from one visit to the next.
 type Leg {
@@ -28,20 +33,26 @@ type Leg {
   keeps_to_road: Bool,
 }
 
+// Some legs in a row that keep to one road. They follow it or pass across it all together.
+type Stretch { legs: [Leg], bends: Int, first: End, last: End }
+
+// An end of a stretch has its leg, the way that the road goes on, and what the drag does past it.
+type End { leg: Leg, road: Side?, beyond: Beyond }
+type Beyond = stops(Visit) | goes_on(Leg)
+
 fn Leg.is_on_road(self) -> Bool { @road_behind is not none or @road_ahead is not none }
 
 fn direction(side: Side) -> Point { Point { x: F64(side.dx), y: F64(side.dy) } }
 
-// For each step, whether it follows an older road or an earlier part of the drag. A loop's last
-// visit is its first again.
-pub fn followed_steps(visits: [Visit], is_loop: Bool, land: Board) -> List<Bool> {
-  legs = legs_of(visits, land)
+// For each step, whether it follows an older road or an earlier part of the drag.
+pub fn followed_steps(course: Course, land: Board) -> List<Bool> {
+  legs = legs_of(course.visits, land)
   var followed = List<Bool>()
   while followed.size < legs.size {
     from = followed.size
     var to = from + 1
     while to < legs.size and legs[to].keeps_to_road { to += 1 }
-    followed.grow_to(to, legs[from].is_on_road() and is_followed(visits, legs, is_loop, from, to))
+    followed.grow_to(to, legs[from].is_on_road() and stretch(course, legs, from, to).follows_road())
   }
 
   followed
@@ -49,12 +60,14 @@ pub fn followed_steps(visits: [Visit], is_loop: Bool, land: Board) -> List<Bool>
 
 // A drag that only passes across a road may begin or end in that road's cell, off to one side. This
 // takes such an end on to the next cell, where there's room for it.
-pub fn with_ends_clear(visits: [Visit], land: Board) -> List<Visit> {
-  (legs, followed) = (legs_of(visits, land), followed_steps(visits, false, land))
-  var cleared = visits.list()
+pub fn with_ends_clear(course: Course, land: Board) -> Course {
+  if course.is_loop() { return course }
+  visits = course.visits
+  (legs, followed) = (legs_of(visits, land), followed_steps(course, land))
+  var cleared = course
   for (leg, end, place) in [(legs.size - 1, legs.size, visits.size), (0, 0, 0)] {
     if not legs[leg].is_on_road() or followed[leg] { continue }
-    if aside(visits[end], legs[leg].side) is some(visit) { cleared.insert(place, visit) }
+    if aside(visits[end], legs[leg].side) is some(visit) { cleared.visits.insert(place, visit) }
   }
 
   cleared
@@ -100,35 +113,60 @@ fn join(edit exits: Map<(Cell, Side), Side>, cell: Cell, one: Side, other: Side)
   exits[(cell, other)] = one
 }
 
-// Judges the legs in from..to, which all keep to one road.
-fn is_followed(visits: [Visit], legs: [Leg], is_loop: Bool, from: Int, to: Int) -> Bool {
-  (first, last) = (legs[from], legs[to - 1])
-  (is_start, is_end) = (not is_loop and from == 0, not is_loop and to == legs.size)
+fn stretch(course: Course, legs: [Leg], from: Int, to: Int) -> Stretch {
+  var before = Beyond.goes_on(legs[(from - 1).floor_mod(legs.size)])
+  var after = Beyond.goes_on(legs[to % legs.size])
+  if not course.is_loop() and from == 0 { before = :stops(course.visits[from]) }
+  if not course.is_loop() and to == legs.size { after = :stops(course.visits[to]) }
+  Stretch {
+    legs: legs[from..to],
+    bends: legs[from..to].chunks_by(leg => leg.side).size - 1,
+    first: End { leg: legs[from], road: legs[from].road_behind, beyond: before },
+    last: End { leg: legs[to - 1], road: legs[to - 1].road_ahead, beyond: after },
+  }
+}
 
-  // It comes and goes by the road's loose ends, so it cuts nothing.
-  if (is_start or first.road_behind is none) and (is_end or last.road_ahead is none) { return true }
-  bends = legs[from..to].chunks_by(leg => leg.side).size - 1
-  if is_start and (bends > 0 or is_on_line(visits[from], first.side)) { return true }
-  if is_end and (bends > 0 or is_on_line(visits[to], last.side)) { return true }
-  if bends >= telling_bends { return true }
+fn Stretch.follows_road(self) -> Bool {
+  @cuts_nothing()
+    or @begins_or_ends_along_road()
+    or @bends >= telling_bends
+    or (@runs_level() and not @is_tread())
+}
 
-  // This is one tread of the road's own stairs, so it's the road that's on a slant.
-  is_tread = first.road_behind is some(side)
-    and last.road_ahead == opposite(side)
-    and side != opposite(first.side)
-  if is_tread and bends == 0 and to - from <= 2 { return false }
+// It comes and goes by the road's loose ends, or else goes no farther.
+fn Stretch.cuts_nothing(self) -> Bool {
+  [@first, @last].all(end => end.beyond is :stops(_) or end.road is none)
+}
 
-  // On a steady slant, the pointer drifts across the road all the way. One that follows it holds
-  // much truer than that, for how steeply it turned on or off.
-  (before, after) = (legs[(from - 1).floor_mod(legs.size)], legs[to % legs.size])
-  var turns = List<F64>()
-  if not is_start and before.side != first.side { turns.push(min(before.advance, first.advance)) }
-  if not is_end and after.side != last.side { turns.push(min(after.advance, last.advance)) }
-  steepness = turns.max_by(turn => turn.ordered_bits()) else steepness_without_a_turn
-  true_legs = legs[from..to].count(leg => leg.skew < 0.4 * steepness)
-  2 * true_legs >= to - from
+fn Stretch.begins_or_ends_along_road(self) -> Bool {
+  [@first, @last].any(end => {
+    end.beyond is :stops(visit) and (@bends > 0 or is_on_line(visit, end.leg.side))
+  })
 }
 
 fn is_on_line(visit: Visit, side: Side) -> Bool {
   visit.offset().cross(direction(side)).abs() < verge
+}
+
+// At least half of its legs are level.
+fn Stretch.runs_level(self) -> Bool {
+  steepest = [@first, @last].filter_map(end => end.turn()).max_by(turn => turn.ordered_bits())
+  most_skew = if steepest is some(turn) { level_share * turn } else { level_skew }
+  2 * @legs.count(leg => leg.skew < most_skew) >= @legs.size
+}
+
+// How steeply the drag turns here, if it does. It's 1 for a square corner, and less on a slant.
+fn End.turn(self) -> F64? {
+  :goes_on(other) = @beyond else return none
+  if other.side == @leg.side { none } else { min(other.advance, @leg.advance) }
+}
+
+// It's one tread of the road's own stairs. Then it's the road that's on a slant, and a level drag
+// passes across it.
+fn Stretch.is_tread(self) -> Bool {
+  side = @first.road else return false
+  @bends == 0
+    and @legs.size <= 2
+    and @last.road == opposite(side)
+    and side != opposite(@first.leg.side)
 }
