@@ -1,13 +1,24 @@
 // The knots that the player has found, for the atlas.
 import json { Json }
 import ./board { Board }
+import ./keepsakes { Album, Keepsake }
 import ./knot_table { Knot }
 import ./road { Road }
-import ./souvenirs { saved_entries }
 
 // A find remembers the map that first tied its knot, as a sketch.
 pub data Find { key knot: Knot, sketch: Text }
 pub Find is Json
+
+// A find needs only its knot to count.
+data Remnant is Json { knot: Knot }
+
+pub Find is Keepsake {
+  fn id(self) -> Text { @knot.name }
+
+  fn without_map(entry: Str) -> Find? {
+    Find { knot: (try json.try_decode<Remnant>(entry)).knot, sketch: "" }
+  }
+}
 
 // The finds are in the order that they were made, and no knot has two.
 pub type Finds { pub readonly finds: List<Find> = [] }
@@ -39,14 +50,20 @@ pub fn Finds.add(edit self, offered: [Find]) -> List<Find> {
   added
 }
 
-pub fn Finds.joined(take self, others: [Find]) -> Finds {
-  claim result.finds.size >= @finds.size and result.finds[..@finds.size] == @finds
-  claim every find in others { result.has(find.knot) }
-  claim every find in result.finds { @finds.has(find) or others.has(find) }
+pub Finds is Album {
+  Item = Find
 
-  var all = self
-  _ = all.add(others)
-  all
+  fn empty() -> Finds { Finds() }
+
+  fn joined(take self, others: [Find]) -> Finds {
+    claim result.finds.size >= @finds.size and result.finds[..@finds.size] == @finds
+    claim every find in others { result.has(find.knot) }
+    claim every find in result.finds { @finds.has(find) or others.has(find) }
+
+    var all = self
+    _ = all.add(others)
+    all
+  }
 }
 
 // What these roads of a map have to offer.
@@ -60,20 +77,4 @@ pub fn tied_by(roads: [Road], land: Board) -> List<Find> {
   }
 
   roads.filter_map(road => Find { knot: try road.knot(), sketch: land.sketch() })
-}
-
-// A find needs only its knot to count.
-data Remnant is Json { knot: Knot }
-
-// Reads the saved finds. If they're damaged, this keeps each that can still be made out, since one
-// that was dropped would be announced again. It gives none if there's no such find.
-pub fn Finds.recover(text: Str) -> Finds? {
-  legible = saved_entries(text).filter_map(entry => {
-    json.try_decode<Find>(entry)
-      else Find { knot: (try json.try_decode<Remnant>(entry)).knot, sketch: "" }
-  })
-
-  decoded = json.try_decode<Finds>(text)
-  if decoded is none and legible.is_empty() { return none }
-  (decoded else Finds()).joined(legible)
 }

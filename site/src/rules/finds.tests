@@ -1,4 +1,5 @@
 import ./board { sketched }
+import ./keepsakes { recovered }
 import ./road { closed_roads }
 import ./tangles { sketch_d, sketch_e }
 
@@ -19,12 +20,12 @@ test "a ring, a road that gives 1 and a large knot are no finds" {
 
 test "saved finds read back whole" (knots: List<Knot>) {
   found = Finds().joined(numbered(knots))
-  expect Finds.recover(json.encode(found)) == found
+  expect recovered<Finds>(json.encode(found)) == found
 }
 
 test "a find whose map is damaged still counts, and one with no knot is dropped" {
-  recovered = Finds.recover(`[{"knot":"reef","sketch":0},{"knot":"bowline","sketch":""}]`)
-  expect recovered?.finds == [Find { knot: :reef, sketch: "" }]
+  kept = recovered<Finds>(`[{"knot":"reef","sketch":0},{"knot":"bowline","sketch":""}]`)
+  expect kept?.finds == [Find { knot: :reef, sketch: "" }]
 }
 
 test "wherever saved finds are damaged, those that weren't touched are kept" {
@@ -35,7 +36,7 @@ test "wherever saved finds are damaged, those that weren't touched are kept" {
     damaged = text[..at] + smudge + text[at + 1..]
     for find in found.finds {
       if damaged.contains(json.encode(find)) {
-        expect Finds.recover(damaged) is some(kept) and kept.finds.has(find)
+        expect recovered<Finds>(damaged) is some(kept) and kept.finds.has(find)
       }
     }
   }

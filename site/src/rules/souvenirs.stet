@@ -1,9 +1,21 @@
 // The collection of souvenir badges.
 import json { Json }
+import ./keepsakes { Album, Keepsake, legible, recovered }
 
 // A badge remembers the map on which it was won, as a sketch.
 pub data Badge { key determinant: Int, sketch: Text }
 pub Badge is Json
+
+// A badge needs only its number to count as won.
+data Remnant is Json { determinant: Int }
+
+pub Badge is Keepsake {
+  fn id(self) -> Text { "{@determinant}" }
+
+  fn without_map(entry: Str) -> Badge? {
+    Badge { determinant: (try json.try_decode<Remnant>(entry)).determinant, sketch: "" }
+  }
+}
 
 // The badges are in the order that they were won, and no number has two.
 pub type Collection { pub readonly badges: List<Badge> = [] }
@@ -36,12 +48,18 @@ pub fn Collection.award(edit self, badge: Badge) -> Bool {
   true
 }
 
-pub fn Collection.joined(take self, others: [Badge]) -> Collection {
-  claim result.is_union(self, others)
+pub Collection is Album {
+  Item = Badge
 
-  var collection = self
-  for badge in others { _ = collection.award(badge) }
-  collection
+  fn empty() -> Collection { Collection() }
+
+  fn joined(take self, others: [Badge]) -> Collection {
+    claim result.is_union(self, others)
+
+    var collection = self
+    for badge in others { _ = collection.award(badge) }
+    collection
+  }
 }
 
 // The earlier badges stand as they were, no number is lost, and no badge is made up.
@@ -52,36 +70,14 @@ spec fn Collection.is_union(self, earlier: Collection, others: [Badge]) -> Bool 
     and (every i in earlier.badges.size..@badges.size { others.has(@badges[i]) })
 }
 
-// Reads a saved collection. If it's damaged, this keeps each badge that can still be made out,
-// since one that was dropped would be awarded again. It gives none if there's no such badge.
+// Even in a damaged save, each number that can be made out keeps a badge.
 pub fn Collection.recover(text: Str) -> Collection? {
-  claim every badge in legible_badges(text) { result is some(kept) and kept.has(badge.determinant) }
+  claim every badge in legible<Badge>(text) { result is some(kept) and kept.has(badge.determinant) }
   claim if json.try_decode<Collection>(text) is some(whole) {
-    result is some(kept) and kept.is_union(whole, legible_badges(text))
+    result is some(kept) and kept.is_union(whole, legible<Badge>(text))
   }
 
-  // Damaged text may still decode, since an unknown field is skipped.
-  (decoded, found) = (json.try_decode<Collection>(text), legible_badges(text))
-  if decoded is none and found.is_empty() { return none }
-  (decoded else Collection()).joined(found)
-}
-
-// A badge needs only its number to count as won.
-data Remnant is Json { determinant: Int }
-
-// Saved text as a whole may not be JSON, so this gives what's between each pair of braces.
-pub fn saved_entries(text: Str) -> List<Text> {
-  text.split('{').list().filter_map(piece => {
-    (members, some(_)) = piece.cut('}') else return none
-    "\{{members}}"
-  })
-}
-
-fn legible_badges(text: Str) -> List<Badge> {
-  saved_entries(text).filter_map(entry => {
-    json.try_decode<Badge>(entry)
-      else Badge { determinant: (try json.try_decode<Remnant>(entry)).determinant, sketch: "" }
-  })
+  recovered<Collection>(text)
 }
 
 // The smallest numbers that are still to be found. A knot's determinant is always odd.

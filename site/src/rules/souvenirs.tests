@@ -36,8 +36,8 @@ test "of two saved badges for one number, the first is recovered" {
 }
 
 test "a badge whose map is damaged keeps its number, and one with no number is dropped" {
-  recovered = Collection.recover(`[{"determinant":7,"sketch":0},{"determinant":"x","sketch":""}]`)
-  expect recovered?.badges == [Badge { determinant: 7, sketch: "" }]
+  kept = Collection.recover(`[{"determinant":7,"sketch":0},{"determinant":"x","sketch":""}]`)
+  expect kept?.badges == [Badge { determinant: 7, sketch: "" }]
 }
 
 // A cut in the middle of 153 mustn't leave a badge for 1 or 15.

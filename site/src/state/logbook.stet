@@ -3,9 +3,10 @@ import storage
 import widgets/toasts
 import ../rules/board { Board }
 import ../rules/finds { Find, Finds, tied_by }
+import ../rules/keepsakes { recovered }
 import ../rules/road { Road, closed_roads }
 
-live saved = storage.slot("atlas", Finds(), from_text: Finds.recover)
+live saved = storage.slot("atlas", Finds(), from_text: recovered<Finds>)
 live copies = storage.records<Find>("tied", shows_notice: false)
 
 pub live found = @saved.value.joined(@copies.all.values())
