@@ -4,7 +4,7 @@ import json { Json }
 // A badge or a find. It's won once, and remembers the map that won it.
 pub trait Keepsake: Json + Copy + Owned {
   // No two in one album have the same id. Records are saved under it, so it mustn't change.
-  id(self) -> Text
+  id(self) -> Text uses nothing
 
   // Reads a saved entry whose map is damaged. The keepsake still counts, with an empty sketch.
   without_map(entry: Str) -> Self?
@@ -16,7 +16,7 @@ pub trait Album: Json + Copy + Owned {
   empty() -> Self
 
   // Adds those that are new, and leaves the rest as they were.
-  joined(take self, others: [Self.Item]) -> Self
+  joined(take self, others: [Self.Item]) -> Self uses nothing
 }
 
 // Reads a saved album. If it's damaged, this keeps each keepsake that can still be made out, since
