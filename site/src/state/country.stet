@@ -49,6 +49,13 @@ pub fn start_from(next: Board, aim: Knot? = none) {
   build(_ => next)
 }
 
+// Brings back the map that won a badge or a card, and features its road. One from a damaged save
+// may have lost its map, and then the player's own stays.
+pub fn revisit(sketch: Str, road_among: pure fn([Road]) -> Road?) {
+  if Board.from_sketch(sketch) is some(won_on) and not won_on.is_empty() { start_from(won_on) }
+  if road_among(@roads) is some(road) { feature(road) }
+}
+
 // The plan is given the newest saved map, which this tab may not have heard of yet.
 pub fn build(plan: pure fn(Board) -> Board) { change(journal => journal.build(plan(journal.land))) }
 

@@ -1,7 +1,6 @@
 // A card for each of the knots that can be named.
 import icons { Icon }
 import widgets/dialog
-import ../rules/board { Board }
 import ../rules/finds { Find }
 import ../rules/knot_table { Knot }
 import ../rules/pictures { exercise }
@@ -96,12 +95,5 @@ fn try_tying(knot: Knot) {
 }
 
 fn revisit(find: Find) {
-  // A find from a damaged save may have no map.
-  if Board.from_sketch(find.sketch) is some(land) and not land.is_empty() {
-    country.start_from(land)
-  }
-
-  if country.roads.first_where(road => road.knot() == find.knot) is some(road) {
-    country.feature(road)
-  }
+  country.revisit(find.sketch, roads => roads.first_where(road => road.knot() == find.knot))
 }

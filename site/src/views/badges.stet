@@ -1,5 +1,4 @@
 // The souvenirs, which look like the enamel badges on an old car's grille.
-import ../rules/board { Board }
 import ../rules/captions { caption, winning_road }
 import ../rules/souvenirs { Badge }
 import ../state/country
@@ -58,12 +57,7 @@ view Souvenir(badge: Badge) {
 }
 
 fn revisit(badge: Badge) {
-  // A badge from a damaged collection may have no map.
-  if Board.from_sketch(badge.sketch) is some(land) and not land.is_empty() {
-    country.start_from(land)
-  }
-
-  if winning_road(country.roads, badge) is some(road) { country.feature(road) }
+  country.revisit(badge.sketch, roads => winning_road(roads, badge))
 }
 
 // The odd numbers take the choices in turn.
