@@ -50,7 +50,7 @@ The proofs are about the rules, and not about the screen. Which road the signpos
 - Proved: a collection never has a number twice, an award adds a badge exactly when its number is new, and it never loses or replaces one (souvenirs.stet). A souvenir is only announced after some collection has taken it as new (app.stet).
 - Proved: every number that's picked out of a damaged save keeps a badge, though the badge may lose its map (souvenirs.stet).
 - Checked at run time: a saved collection has no number twice.
-- Only tested: that each closed road's number is compared with all of the player's badges, and that a new one is announced just once. So are saving, sharing between tabs, and picking numbers out of a damaged save (glovebox.tests, souvenirs.tests).
+- Only tested: that each closed road's number is compared with all of the player's badges, and that a new one is announced just once. So are saving, sharing between tabs, and picking numbers out of a damaged save (saved_badges.tests, souvenirs.tests).
 
 **A result of one is never claimed as proof that the road is unknotted.**
 - Proved: a road is called "A plain ring" exactly when no crossing is left, whatever its number. Any other road that gives 1 gets "Knotted? It could go either way", and words that say that some true knots give 1 too (verdict.stet).
@@ -73,7 +73,7 @@ The proofs are about the rules, and not about the screen. Which road the signpos
 
 **A knot is marked as found only once the player has had a road that ties it, and then it's never lost or announced again.**
 - Proved: a road counts as a find of just the knot that it's named as. A list of finds never has a knot twice, and adding to it loses, replaces and makes up none (finds.stet). A knot is only announced after some such list has taken it as new (app.stet).
-- Only tested: that only the player's roads are counted, that they're compared with all of the player's finds, and that a knot is announced just once. So are saving the finds, recovering damaged ones, sharing them between tabs, and filling them in from an old save (logbook.tests, finds.tests). The pictures, "Try it" and the goal are tested for each of the seventeen (pictures.tests, goal.tests).
+- Only tested: that only the player's roads are counted, that they're compared with all of the player's finds, and that a knot is announced just once. So are saving the finds, recovering damaged ones, sharing them between tabs, and filling them in from an old save (saved_finds.tests, finds.tests). The pictures, "Try it" and the goal are tested for each of the seventeen (pictures.tests, goal.tests).
 
 **A press that stays less than 10 px from where it went down does exactly what a still tap there does.**
 - Proved: until a press has been 10 px away, it leaves the map and the cursor as a tap on its first field does, with any tool (gesture.stet).
@@ -81,7 +81,7 @@ The proofs are about the rules, and not about the screen. Which road the signpos
 
 **Weaving never swaps a crossing that was there before the drag or the run of keys began.**
 - Proved: weaving leaves alone every crossing on the map that it's told is the older one (weaving.stet). Laying the road is another matter: a drag or a run that turns on a crossing replaces it with a bend.
-- Proved: a run remembers the map that it began on, and once anything else has been built, undone or redone, the next press begins a new run (run.stet, journal.stet).
+- Proved: a run remembers the map that it began on, and once anything else has been built, undone or redone, the next press begins a new run (run.stet, map_history.stet).
 - Only tested: that weaving is told the right older map, for a drag and for a run, that the new crossings are woven, that a run which never turns straight back leaves the map that a drag would, that a road earns no badge until it's woven, and what else breaks a run (weaving.tests, run.tests).
 
 **A drag that passes across a straight stretch of road, with free fields around it, leaves it whole, and its crossings as they were.**
@@ -94,7 +94,7 @@ The proofs are about the rules, and not about the screen. Which road the signpos
 - Proved: of the closed roads that a move changed, one is picked, and it's one that wasn't closed on those same fields before, if there is one (spotlight.stet).
 - Only tested: finding the roads that changed, and that the signpost and the cord follow the pick (drawing.tests).
 
-It's also proved that no tile's road forks (tile.stet), and that Undo and Redo lose no step. Any other change keeps the old map for Undo, but empties Redo, and only the last 1,000 steps are kept (journal.stet).
+It's also proved that no tile's road forks (tile.stet), and that Undo and Redo lose no step. Any other change keeps the old map for Undo, but empties Redo, and only the last 1,000 steps are kept (map_history.stet).
 
 The rest is only tested. That includes the cord, which is a simulation in floating point: tests read the crossings off the tightened cord, and check that they give the road's determinant. A cord could snag, so one that stays tangled is no proof of a knot.
 

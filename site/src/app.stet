@@ -3,8 +3,8 @@ import ./views/tour_menu { TourMenu }
 import ./rules/finds { Finds }
 import ./rules/souvenirs { Collection }
 import ./state/country
-import ./state/glovebox
-import ./state/logbook
+import ./state/saved_badges
+import ./state/saved_finds
 import ./views/atlas { Atlas, Goal }
 import ./views/badges { Souvenirs }
 import ./views/flight { Flight }
@@ -16,10 +16,10 @@ import ./views/sky { Sky }
 import ./views/toolbox { Hint, Toolbox }
 
 // Whatever the player does, a souvenir is only announced once the collection has taken it as new.
-claim before glovebox.announce(badge) { Collection.award(badge: badge) returned true }
+claim before saved_badges.announce(badge) { Collection.award(badge: badge) returned true }
 
 // The same goes for the knots in the atlas.
-claim before logbook.announce(added) { Finds.add returned added }
+claim before saved_finds.announce(added) { Finds.add returned added }
 
 view Page() {
   <main class="light" on.keydown={keys.press_anywhere(event)}>

@@ -13,7 +13,7 @@ import ./rules/tangles { sketch_a, sketch_d, three_roads }
 import ./rules/tools { tapped }
 import ./rules/tours { Tour }
 import ./sideways { is_inside, open_phone, sized }
-import ./state/logbook { old_badges }
+import ./state/saved_finds { old_badges }
 
 with test_tabs
 

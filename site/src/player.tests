@@ -2,7 +2,7 @@
 import json
 import test_tabs { BrowserTab, css, open_tab }
 import ./rules/board { Board }
-import ./rules/journal { Journal }
+import ./rules/map_history { MapHistory }
 
 pub fn open_page() -> BrowserTab { open_tab("/") }
 
@@ -36,7 +36,7 @@ pub fn store_map(tab: BrowserTab, sketch: Str, is_heard: Bool = true) {
 }
 
 pub fn saved_map(tab: BrowserTab) -> Board {
-  json.decode<Journal>(tab.stored(:unsent, "journal") else panic("no map is saved")).land
+  json.decode<MapHistory>(tab.stored(:unsent, "journal") else panic("no map is saved")).land
 }
 
 // Undo brings the map back as if the player had just built it.

@@ -1,10 +1,10 @@
 // The map as it stands, its history, and the road on it that's being looked at.
 import storage
 import ../rules/tours { Tour }
-import ./glovebox
-import ./logbook
+import ./saved_badges
+import ./saved_finds
 import ../rules/board { Board }
-import ../rules/journal { Journal }
+import ../rules/map_history { MapHistory }
 import ../rules/knot_table { Knot }
 import ../rules/road { Road, closed_roads }
 import ../rules/spotlight { to_show }
@@ -12,11 +12,11 @@ import ../rules/spotlight { to_show }
 var chosen: Road? = none
 var wanted: Knot? = none
 
-// Earlier versions saved the map by itself. It's only read, to start a journal from.
+// Earlier versions saved the map by itself. It's only read, to start a history from.
 live first_map = storage.slot("map", Tour.clover.map())
 
-// This area outlasts a killed browser.
-live saved = storage.slot("journal", Journal(@first_map.value), area: :unsent)
+// This area outlasts a killed browser. Players' maps are saved under this name, so it stays.
+live saved = storage.slot("journal", MapHistory(@first_map.value), area: :unsent)
 
 pub live land = @saved.value.land
 pub live roads = closed_roads(@land)
@@ -25,7 +25,7 @@ pub live can_undo = @saved.value.can_undo()
 pub live can_redo = @saved.value.can_redo()
 
 // The knot that the player is trying for, until any tab finds it.
-pub live goal: Knot? = if @wanted is some(knot) and not logbook.found.has(knot) {
+pub live goal: Knot? = if @wanted is some(knot) and not saved_finds.found.has(knot) {
   knot
 } else {
   none
@@ -35,9 +35,9 @@ pub live goal: Knot? = if @wanted is some(knot) and not logbook.found.has(knot) 
 // crash took from the collection, and finds whose first maps mustn't be replaced.
 task fill_in_atlas {
   at_opening = copy @land
-  await until not glovebox.is_loading and not logbook.is_loading
-  won_on = glovebox.collection.badges.filter_map(badge => Board.from_sketch(badge.sketch))
-  logbook.inherit(won_on + [at_opening, @land])
+  await until not saved_badges.is_loading and not saved_finds.is_loading
+  won_on = saved_badges.collection.badges.filter_map(badge => Board.from_sketch(badge.sketch))
+  saved_finds.inherit(won_on + [at_opening, @land])
 }
 
 pub fn feature(road: Road) { @chosen = road }
@@ -57,20 +57,20 @@ pub fn revisit(sketch: Str, road_among: pure fn([Road]) -> Road?) {
 }
 
 // The plan is given the newest saved map, which this tab may not have heard of yet.
-pub fn build(plan: pure fn(Board) -> Board) { change(journal => journal.build(plan(journal.land))) }
+pub fn build(plan: pure fn(Board) -> Board) { change(history => history.build(plan(history.land))) }
 
-pub fn go_back() { change(journal => journal.undo()) }
-pub fn go_forward() { change(journal => journal.redo()) }
+pub fn go_back() { change(history => history.undo()) }
+pub fn go_forward() { change(history => history.redo()) }
 
 // A road that has just closed or changed may earn a badge or a card, and may be featured.
-pub fn change<R: Owned>(step: pure fn(edit Journal) -> R) -> R {
+pub fn change<R: Owned>(step: pure fn(edit MapHistory) -> R) -> R {
   (before, known) = (copy @land, copy @roads)
   answer = @saved.change(step)
   fresh = @roads.filter(road => not known.has(road))
-  glovebox.retry_failed_saves()
-  logbook.retry_failed_saves()
-  for road in fresh { glovebox.collect(road, @land) }
-  logbook.collect(fresh, @land)
+  saved_badges.retry_failed_saves()
+  saved_finds.retry_failed_saves()
+  for road in fresh { saved_badges.collect(road, @land) }
+  saved_finds.collect(fresh, @land)
   if to_show(fresh, before) is some(road) { feature(road) }
   answer
 }

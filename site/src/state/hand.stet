@@ -67,5 +67,5 @@ pub fn drag_cursor(side: Side) {
   if @gesture is not none { return }
   (so_far, from, used) = (@key_run, copy @cursor, @tool)
   @cursor = from.neighbor(side) else return
-  @key_run = country.change(journal => carry_on(edit journal, so_far, from, side, used))
+  @key_run = country.change(history => carry_on(edit history, so_far, from, side, used))
 }

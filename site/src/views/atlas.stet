@@ -6,7 +6,7 @@ import ../rules/knot_table { Knot }
 import ../rules/pictures { exercise }
 import ../state/country
 import ../state/hand
-import ../state/logbook
+import ../state/saved_finds
 import ./picture { Picture }
 
 pub view Atlas() {
@@ -17,7 +17,7 @@ pub view Atlas() {
     <dialog.Dialog class="atlas" aria-label="The atlas of knots" on.close={@is_open = false}>
       <header class="row">
         <h2>"The atlas of knots"</h2>
-        <b class="tally end">"{logbook.found.finds.size} of {Knot.all.size}"</b>
+        <b class="tally end">"{saved_finds.found.finds.size} of {Knot.all.size}"</b>
         <button class="ghost icon" aria-label="Close" on.click={@is_open = false}>
           <Icon name={icons.x}/>
         </button>
@@ -30,10 +30,10 @@ pub view Atlas() {
 }
 
 view Card(knot: Knot, on.choose) {
-  <li class="knot" class.found={logbook.found.has(knot)}>
+  <li class="knot" class.found={saved_finds.found.has(knot)}>
     <Picture knot={knot}/>
     <Facts knot={knot}/>
-    if logbook.found.get(knot) is some(find) {
+    if saved_finds.found.get(knot) is some(find) {
       <p class="state"><Icon name={icons.circle_check}/>"Found"</p>
       <button
         aria-label="Revisit the {knot.title}"

@@ -2,7 +2,7 @@
 import ../rules/captions { caption, winning_road }
 import ../rules/souvenirs { Badge }
 import ../state/country
-import ../state/glovebox
+import ../state/saved_badges
 
 const badges_in_row = 4
 
@@ -19,7 +19,7 @@ const enamels: List<Literal> = [
 ]
 
 pub view Souvenirs() {
-  held = glovebox.collection.badges
+  held = saved_badges.collection.badges
 
   // The empty places fill out the last row, and there are at least two rows.
   places = max(2, held.size / badges_in_row + 1) * badges_in_row
@@ -36,7 +36,7 @@ pub view Souvenirs() {
       for badge in held.sorted_by(each_badge => each_badge.determinant) {
         <li><Souvenir badge={badge}/></li>
       }
-      for number in glovebox.collection.wanted(places - held.size) {
+      for number in saved_badges.collection.wanted(places - held.size) {
         <li><EmptyPlace number={number}/></li>
       }
     </ul>

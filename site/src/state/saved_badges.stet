@@ -1,4 +1,4 @@
-// Where the badges are kept.
+// The badges that the player has won.
 import storage
 import widgets/toasts
 import ../rules/board { Board }

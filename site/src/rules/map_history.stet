@@ -6,7 +6,7 @@ import ./board { Board }
 const most_steps = 1000
 
 // Undo and Redo each take the last of their list.
-pub type Journal {
+pub type MapHistory {
   pub readonly land: Board,
   earlier: List<Board> = [],
   later: List<Board> = [],
@@ -14,13 +14,13 @@ pub type Journal {
   pub readonly changes: Int = 0,
 }
 
-pub Journal is Json
+pub MapHistory is Json
 
-pub fn Journal.new(land: Board) -> Journal { Journal { land } }
-pub fn Journal.can_undo(self) -> Bool { not @earlier.is_empty() }
-pub fn Journal.can_redo(self) -> Bool { not @later.is_empty() }
+pub fn MapHistory.new(land: Board) -> MapHistory { MapHistory { land } }
+pub fn MapHistory.can_undo(self) -> Bool { not @earlier.is_empty() }
+pub fn MapHistory.can_redo(self) -> Bool { not @later.is_empty() }
 
-pub fn Journal.build(edit self, next: Board) {
+pub fn MapHistory.build(edit self, next: Board) {
   // The map that's replaced becomes the latest step, and a thousand steps are kept.
   spec steps = old @earlier + [old @land]
   claim @land == next
@@ -39,7 +39,7 @@ pub fn Journal.build(edit self, next: Board) {
   @changes += 1
 }
 
-pub fn Journal.undo(edit self) {
+pub fn MapHistory.undo(edit self) {
   claim if (old @earlier).is_empty() {
     identical(self, old self)
   } else {
@@ -51,7 +51,7 @@ pub fn Journal.undo(edit self) {
   @changes += 1
 }
 
-pub fn Journal.redo(edit self) {
+pub fn MapHistory.redo(edit self) {
   claim if (old @later).is_empty() {
     identical(self, old self)
   } else {
@@ -64,6 +64,6 @@ pub fn Journal.redo(edit self) {
 }
 
 // Both have the same maps in the same order, so moving between them loses none.
-spec fn is_a_step_behind(first: Journal, second: Journal) -> Bool {
+spec fn is_a_step_behind(first: MapHistory, second: MapHistory) -> Bool {
   second.earlier == first.earlier + [first.land] and first.later == second.later + [second.land]
 }

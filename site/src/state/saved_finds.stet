@@ -1,4 +1,4 @@
-// Where the atlas's finds are kept.
+// The knots that the player has found, for the atlas.
 import storage
 import widgets/toasts
 import ../rules/board { Board }
