@@ -1,3 +1,4 @@
+/* layouts.stet lists the media queries of every sheet, by the names that they're given here. */
 main {
   display: grid;
   grid-template:
@@ -47,7 +48,7 @@ main {
 h1 { font-size: 1.9rem; line-height: 1.05; color: var(--pine) }
 header p { margin-top: 0.4rem }
 
-@media (max-width: 960px) {
+@media /* narrow */ (max-width: 960px) {
   main {
     grid-template: "title" "stage" "tools" / minmax(0, 44rem);
     align-content: start;
@@ -61,27 +62,28 @@ header p { margin-top: 0.4rem }
 }
 
 /* An upright phone has a taller sky, so the rest is packed closer. */
-@media (width <= 600px) and (aspect-ratio <= 3/5) {
+@media /* upright_phone */ (width <= 600px) and (aspect-ratio <= 3/5) {
   main { gap: 0.5rem; padding-top: 0.5rem }
   h1, header p { margin: 0 }
 }
 
 /* In a tall window, the stage leaves room under it for the tools and the signpost's number. */
-@media (600px < width <= 960px) and (aspect-ratio < 9/10) {
+@media /* tall_window */ (600px < width <= 960px) and (aspect-ratio < 9/10) {
   .stage { justify-self: center; width: min(100%, (100svh - 23rem) * 12 / 11) }
 }
 
 /* Two toasts fit over the title. At the bottom, they'd cover the tools or the signpost's number. */
-@media (width <= 600px) and (aspect-ratio <= 3/5),
-  (width <= 430px) and (height > 480px),
-  (600px < width <= 960px) and (aspect-ratio < 9/10) {
+@media /* upright_phone */ (width <= 600px) and (aspect-ratio <= 3/5),
+  /* slim_phone */ (width <= 430px) and (height > 480px),
+  /* tall_window */ (600px < width <= 960px) and (aspect-ratio < 9/10) {
   main:not(:has(:global(dialog))) :global(.toasts) { --toasts-inset: 0 0.5rem auto; width: auto }
   main :global(.toast) { min-height: 0; margin: 0.15rem 0 0; padding: 0 0 0 0.5rem; font-size: 0.8rem }
   main :global(.toast button) { min-height: 0; height: 1.6rem; margin: 0 }
 }
 
 /* On a sideways phone or in a squat window, the stage stays put, while the rest scrolls beside it. */
-@media (560px <= width <= 960px) and (height <= 480px), (600px < width <= 960px) and (aspect-ratio >= 9/10) {
+@media /* sideways_phone */ (560px <= width <= 960px) and (height <= 480px),
+  /* squat_window */ (600px < width <= 960px) and (aspect-ratio >= 9/10) {
   main {
     --stage-width: min((100svh - 2.25rem) * 12 / 11, 100vw - 17rem);
 

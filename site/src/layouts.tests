@@ -1,4 +1,4 @@
-// The cord on an upright phone, the atlas in each layout, and the windows between the layouts.
+// The stylesheets' queries, and what's in view in each layout. A sideways phone has sideways.tests.
 import test_tabs { BoundingBox, BrowserTab, css, wait }
 import ./player { build, close_gap, determinant, headline, open_quiet_page }
 import ./rules/pictures { pictured }
@@ -7,6 +7,33 @@ import ./sideways { is_inside, open_phone, sized, swipe_up, tap_within }
 import ./views/toolbox { Slot }
 
 with test_tabs
+
+const app_sheet: Str = embed "app.css"
+const view_files: [(Str, Str)] = embed "views/"
+
+// Each query in a stylesheet about the window, as "/* name */ query".
+fn window_queries(sheet: Str) -> List<Text> {
+  preludes = sheet.split_text("@media").list()[1..].map(rest => "{rest.cut('{').0}")
+  queries = preludes.flat_map(prelude => prelude.split(',').list().map(query => "{query.trim()}"))
+  queries.filter(query => not query.starts_with("(prefers-reduced-motion"))
+}
+
+test "each stylesheet repeats just the layouts that list it, word for word" {
+  var repeated = List<(Text, Text)>(), listed = List<(Text, Text)>()
+  for (path, text) in view_files + [("app.css", app_sheet)] {
+    sheet = path.strip_suffix(".css") else continue
+    for query in window_queries(text) { repeated.push((sheet, query)) }
+  }
+
+  for layout in Layout.all {
+    for sheet in layout.repeated_in.words() {
+      listed.push((sheet, "/* {layout.name} */ {layout.query}"))
+    }
+  }
+
+  expect repeated.filter(pair => not listed.has(pair)) == []
+  expect listed.filter(pair => not repeated.has(pair)) == []
+}
 
 const first_screen = ".land, .rope, .toolbox button, .determinant, .signpost h2"
 

@@ -50,13 +50,14 @@ p { margin: 0; font-size: 0.85rem; line-height: 1.3 }
 .goal h3, .advice { margin-block: 0.15rem }
 
 /* On a sideways phone, a whole card fits under the heading. */
-@media (560px <= width <= 960px) and (height <= 480px) {
+@media /* sideways_phone */ (560px <= width <= 960px) and (height <= 480px) {
   header { padding-block: 0.25rem }
   .knot :global(svg.diagram) { height: 6rem }
 }
 
 /* There and in a squat window, the goal doesn't push the buttons out of view. */
-@media (560px <= width <= 960px) and (height <= 480px), (600px < width <= 960px) and (aspect-ratio >= 9/10) {
+@media /* sideways_phone */ (560px <= width <= 960px) and (height <= 480px),
+  /* squat_window */ (600px < width <= 960px) and (aspect-ratio >= 9/10) {
   .goal { order: 1; grid-template-columns: 5.5rem 1fr auto; column-gap: 0.5rem; padding-block: 0.3rem }
   .goal p { font-size: 0.72rem }
   .goal h3 { font-size: 0.9rem }

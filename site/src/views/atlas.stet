@@ -1,6 +1,7 @@
 // A card for each of the knots that can be named.
 import icons { Icon }
 import widgets/dialog
+import ../layouts { Layout }
 import ../rules/finds { Find }
 import ../rules/knot_table { Knot }
 import ../rules/pictures { exercise }
@@ -91,7 +92,7 @@ fn try_tying(knot: Knot) {
   country.start_from(exercise(knot), aim: knot)
 
   // On a sideways phone, this would scroll the tools away.
-  if Window.matches_media("(height > 480px)") { Window.scroll_into_view("goal") }
+  if Layout.room_to_scroll.applies() { Window.scroll_into_view("goal") }
 }
 
 fn revisit(find: Find) {

@@ -32,12 +32,13 @@ text { font-weight: 700; text-anchor: middle; dominant-baseline: central }
 @keyframes pin-on { from { transform: scale(0) rotate(-60deg) } }
 
 /* A tablet's larger buttons push the captions down to the toasts, so there's room to scroll them clear. */
-@media (width > 960px) and (pointer: coarse) {
+@media /* wide_touch_screen */ (width > 960px) and (pointer: coarse) {
   section { padding-bottom: 10rem }
 }
 
 /* Beside the stage, these follow the goal. The padding lets the first row's captions scroll clear of
    three toasts. With much more, a long swipe would carry the three buttons off the top. */
-@media (560px <= width <= 960px) and (height <= 480px), (600px < width <= 960px) and (aspect-ratio >= 9/10) {
+@media /* sideways_phone */ (560px <= width <= 960px) and (height <= 480px),
+  /* squat_window */ (600px < width <= 960px) and (aspect-ratio >= 9/10) {
   section { order: 2; padding-bottom: 2.25rem }
 }

@@ -10,13 +10,16 @@
 .caption { left: 0.9rem; color: #1d3f52; font-weight: 600; line-height: 1.8rem; pointer-events: none }
 button { right: 0.6rem }
 
-@media (max-width: 600px), (width <= 960px) and (480px < height < 800px) {
+/* Over a small sky, the caption wraps and both shrink, to leave the middle to the cord. */
+@media /* phone_width */ (max-width: 600px),
+  /* middling_height */ (width <= 960px) and (480px < height < 800px) {
   .caption { max-width: 4.5rem; font-size: 0.7rem; line-height: 1.2 }
   button { font-size: 0.7rem }
 }
 
 /* On a sideways phone or in a squat window, these keep to the corners, where the cord never reaches. */
-@media (560px <= width <= 960px) and (height <= 480px), (600px < width <= 960px) and (aspect-ratio >= 9/10) {
+@media /* sideways_phone */ (560px <= width <= 960px) and (height <= 480px),
+  /* squat_window */ (600px < width <= 960px) and (aspect-ratio >= 9/10) {
   .caption { top: 0.4rem; left: 0.5rem; max-width: 4.5rem; font-size: 0.7rem; line-height: 1.2 }
   button { top: 0.25rem; right: 0.25rem; gap: 0.15rem; padding: 0 0.25rem; font-size: 0.65rem }
 }

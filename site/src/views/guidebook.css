@@ -6,7 +6,7 @@ p { margin: 0.4rem 0 0 }
 .keys > :global(*) { break-inside: avoid }
 
 /* On a sideways phone, it's several screens long, so Close stays in view. */
-@media (560px <= width <= 960px) and (height <= 480px) {
+@media /* sideways_phone */ (560px <= width <= 960px) and (height <= 480px) {
   .guidebook { padding-top: 0 }
   header { position: sticky; top: 0; padding-top: 0.5rem; background: var(--cream) }
 }

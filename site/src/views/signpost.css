@@ -46,16 +46,15 @@ h2 { font-size: 1.25rem; line-height: 1.15 }
 
 @keyframes flip-up { from { transform: rotateY(90deg) } }
 
-/* An upright phone. */
-@media (width <= 600px) and (aspect-ratio <= 3/5) {
+@media /* upright_phone */ (width <= 600px) and (aspect-ratio <= 3/5) {
   .signpost { padding: 0.6rem 0.75rem }
   .reading { align-items: start }
   .determinant { min-width: 4.5rem; height: 4.5rem; border-width: 0.5rem; font-size: 1.8rem }
   h2 { margin-top: 0 }
 }
 
-/* A sideways phone, or a squat window. */
-@media (560px <= width <= 960px) and (height <= 480px), (600px < width <= 960px) and (aspect-ratio >= 9/10) {
+@media /* sideways_phone */ (560px <= width <= 960px) and (height <= 480px),
+  /* squat_window */ (600px < width <= 960px) and (aspect-ratio >= 9/10) {
   .signpost { padding: 0.5rem; font-size: 0.78rem }
   .reading { flex-wrap: nowrap; gap: 0.6rem; align-items: start }
   h2 { font-size: 1rem }

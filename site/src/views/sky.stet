@@ -1,4 +1,5 @@
 // The backdrop above the map.
+import ../layouts { Layout }
 import ../rules/geometry { land_width, sky_height }
 
 // How much taller the sky is on an upright phone, so that the cord can be larger.
@@ -6,11 +7,8 @@ pub var headroom = spare_headroom()
 
 // The signpost's number has to stay on the first screen, so a short phone has less to spare.
 fn spare_headroom() -> F64 {
-  if Window.matches_media("(width <= 600px) and (aspect-ratio <= 1/2) and (height >= 780px)") {
-    return 380.0
-  }
-
-  if Window.matches_media("(width <= 600px) and (aspect-ratio <= 3/5)") { 160.0 } else { 0.0 }
+  if Layout.tall_phone.applies() { return 380.0 }
+  if Layout.upright_phone.applies() { 160.0 } else { 0.0 }
 }
 
 task follow_window {

@@ -20,19 +20,20 @@ button[aria-pressed="true"]:enabled { background: var(--pine); color: white }
 
 .hint { margin: 0; padding: 0.4rem 0.5rem; background: var(--pine); color: white; text-align: center }
 
-@media (max-height: 670px) {
+/* All eleven buttons have to fit down the side of the stage. */
+@media /* low_window */ (max-height: 670px) {
   .picture { width: 1.5rem; height: 1.5rem }
   button { padding: 0.15rem 0 }
 }
 
-@media (max-width: 960px) {
+@media /* narrow */ (max-width: 960px) {
   .toolbox { display: grid; grid-template-columns: repeat(auto-fit, minmax(3.6rem, 1fr)) }
   button { font-size: 0.68rem }
   .hint { font-size: 0.78rem }
 }
 
-/* A sideways phone, or a squat window. */
-@media (560px <= width <= 960px) and (height <= 480px), (600px < width <= 960px) and (aspect-ratio >= 9/10) {
+@media /* sideways_phone */ (560px <= width <= 960px) and (height <= 480px),
+  /* squat_window */ (600px < width <= 960px) and (aspect-ratio >= 9/10) {
   .toolbox { grid-template-columns: repeat(4, 1fr) }
   hr { display: none }
   .hint { padding: 0.25rem; font-size: 0.72rem; line-height: 1rem }
