@@ -1,8 +1,8 @@
 import test_tabs { css }
 import ./rules/tangles { largest }
 import ./player {
-  begin_drag, close_gap, determinant, drag, draw_ring, figures, headline, lanes, open_page,
-  store_map, tap,
+  begin_drag, close_gap, determinant, drag, drag_on, draw_ring, figures, headline, lanes, open_page,
+  open_quiet_page, store_map, tap,
 }
 
 with test_tabs
@@ -84,7 +84,7 @@ test "a drag that backs up to its start isn't a tap" {
   tab = open_page()
   begin_drag(tab, [(0, 0), (2, 0)])
   expect lanes(tab) == 27
-  player.point(tab, 0, 0)
+  drag_on(tab, 0, 0)
   tab.pointer_up()
   expect lanes(tab) == 24
 }
@@ -129,8 +129,7 @@ test "the largest number fits a phone, and so does its badge" {
 
 test "random clicks and reloads don't break the page" {
   set_time_limit(120s)
-  tab = open_page()
-  tab.set_frame_rate(2)
+  tab = open_quiet_page()
   close_gap(tab)
   tab.run_random_steps(40)
 }

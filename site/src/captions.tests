@@ -3,7 +3,7 @@ import json
 import test_tabs { BrowserTab, css, open_blank_tab }
 import ./player {
   badges, build, captions, close_gap, close_tour, determinant, headline, lanes, open_quiet_page,
-  saved_map, tap,
+  saved_map, tap, try_it,
 }
 import ./rules/board { Cell }
 import ./rules/knot_table { Knot }
@@ -125,7 +125,7 @@ test "in each layout, a long caption is level with a short one, and can be read 
   tab = if has_touch_screen { open_phone(window) } else { open_quiet_page() }
   tab.resize(window.width.to_int_clamped(), window.height.to_int_clamped())
   tab.set_reduced_motion(true)
-  for label in ["Atlas", "Try it: the Miller Institute knot"] { tab.click(label) }
+  try_it(tab, :miller_institute)
   tap(tab, 7, 5)
   tap(tab, 4, 2)
   expect badges(tab) == ["5", "11"] and captions(tab) == ["Figure-eight", "Miller Institute knot"]

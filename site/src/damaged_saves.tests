@@ -1,6 +1,6 @@
 // The page opens with badges or finds that can't be read in full.
 import test_tabs { BrowserTab, css, open_blank_tab }
-import ./player { badges, close_gap, close_tour, found_knots, knot_toasts, saved_map }
+import ./player { badges, close_gap, close_tour, found_knots, knot_toasts, saved_map, try_it }
 import ./rules/pictures { exercise }
 import ./rules/tours { Tour }
 
@@ -43,7 +43,7 @@ test "a badge or a card that has lost its map leaves the map, the goal and Undo 
     ("atlas", `{"finds":[{"knot":"reef"}]}`),
   ])
 
-  for label in ["Atlas", "Try it: the granny"] { tab.click(label) }
+  try_it(tab, :granny)
   ways: List<List<Text>> = [["Revisit badge 5, Unnamed"], ["Atlas", "Revisit the reef knot"]]
   for labels in ways {
     for label in labels { tab.click(label) }

@@ -1,27 +1,15 @@
-// What becomes of a road that's drawn on the page. Points are (column, row), from 1.
+// What becomes of a road that's drawn on the page.
 import random
 import test_tabs { BrowserTab, css }
 import ./player {
-  badges, begin_drag, captions, close_gap, determinant, drag, figures, headline, open_quiet_page,
-  point, saved_map,
+  Pointer, badges, begin_drag, captions, close_gap, drag, drag_through, figures, headline, middles,
+  open_empty_map, open_quiet_page, reading, saved_map,
 }
 import ./rules/board { Cell, cells }
-import ./rules/geometry { middle }
+import ./rules/geometry { Point }
 import ./rules/road { closed_roads }
 
 with test_tabs
-
-fn open_empty_map() -> BrowserTab {
-  tab = open_quiet_page()
-  tab.click("Clear")
-  tab
-}
-
-fn draw(tab: BrowserTab, corners: [(Int, Int)]) {
-  drag(tab, corners.map(((column, row)) => (column - 1, row - 1)))
-}
-
-fn reading(tab: BrowserTab) -> Text { "{determinant(tab)}: {headline(tab)}" }
 
 fn is_one_road(tab: BrowserTab) -> Bool {
   closed_roads(saved_map(tab)).size == 1 and tab.count(css(".barrier")) == 0
@@ -36,59 +24,30 @@ fn is_pulling(tab: BrowserTab, kilometers: Int) -> Bool {
 
 test "a trefoil that's closed across a longer ring is shown and pulled tight" {
   tab = open_empty_map()
-  draw(tab, [(1, 1), (12, 1), (12, 4), (1, 4), (1, 1)])
-  draw(tab, [(7, 7), (8, 7), (8, 5), (3, 5), (3, 6), (6, 6), (6, 3), (4, 3), (4, 7), (7, 7)])
+  drag(tab, [(0, 0), (11, 0), (11, 3), (0, 3), (0, 0)])
+  drag(tab, [(6, 6), (7, 6), (7, 4), (2, 4), (2, 5), (5, 5), (5, 2), (3, 2), (3, 6), (6, 6)])
   expect reading(tab) == "3: You tied the trefoil!" and is_pulling(tab, 24)
 }
 
 test "a ring that's closed across a longer trefoil is shown and pulled tight" {
   tab = open_quiet_page()
   close_gap(tab)
-  draw(tab, [(10, 4), (10, 5), (8, 5), (8, 4), (10, 4)])
+  drag(tab, [(9, 3), (9, 4), (7, 4), (7, 3), (9, 3)])
   expect reading(tab) == "1: A plain ring" and is_pulling(tab, 6)
 }
 
 test "a drag that's let go where it was pressed closes, even at the edge of its field" {
   tab = open_empty_map()
-  tab.point_at(css(".land"), 405.0, 350.0)
-  tab.pointer_down()
-  for (column, row) in [(5, 2), (2, 2), (2, 4)] { point(tab, column - 1, row - 1) }
-  tab.point_at(css(".land"), 405.0, 350.0)
-  tab.pointer_up()
+  edge: List<Point> = [Point { x: 405.0, y: 350.0 }]
+  drag_through(tab, :mouse, edge + middles([(4, 1), (1, 1), (1, 3)]) + edge)
   expect reading(tab) == "1: A plain ring" and is_one_road(tab)
-}
-
-type Pointer = mouse | finger
-
-// Drags in straight lines between the corners, with so many moves to each.
-fn sweep(tab: BrowserTab, pointer: Pointer, moves: Int, corners: [(Int, Int)]) {
-  places = corners.map(((column, row)) => middle(Cell(column - 1, row - 1)))
-  land = css(".land")
-  if pointer == :finger {
-    tab.finger_down(land, places[0].x, places[0].y)
-  } else {
-    tab.point_at(land, places[0].x, places[0].y)
-    tab.pointer_down()
-  }
-
-  for i in 1..places.size {
-    for move in 1..=moves {
-      to = places[i - 1].mix(places[i], F64(move) / F64(moves))
-      if pointer == :finger {
-        tab.finger_move(land, to.x, to.y)
-      } else {
-        tab.point_at(land, to.x, to.y)
-      }
-    }
-  }
-
-  if pointer == :finger { tab.finger_up() } else { tab.pointer_up() }
 }
 
 test "a figure of eight that's dragged on a slant has one crossing" {
   set_time_limit(120s)
   tab = open_empty_map()
-  sweep(tab, each(Pointer.mouse, :finger), each(1, 11), [(3, 2), (9, 6), (9, 2), (3, 6), (3, 2)])
+  corners = [(2, 1), (8, 5), (8, 1), (2, 5), (2, 1)]
+  drag(tab, corners, pointer: each(Pointer.mouse, :finger), moves: each(1, 11))
   expect reading(tab) == "1: A plain ring" and is_one_road(tab)
   expect figures(tab).contains(" km, 1 crossing,")
 }
@@ -96,8 +55,8 @@ test "a figure of eight that's dragged on a slant has one crossing" {
 test "a trefoil that's dragged on a slant is tied, in one step" {
   set_time_limit(120s)
   tab = open_empty_map()
-  corners = [(4, 7), (1, 5), (4, 1), (11, 5), (11, 7), (8, 7), (4, 4), (8, 1), (11, 3), (4, 7)]
-  sweep(tab, each(Pointer.mouse, :finger), each(1, 11), corners)
+  corners = [(3, 6), (0, 4), (3, 0), (10, 4), (10, 6), (7, 6), (3, 3), (7, 0), (10, 2), (3, 6)]
+  drag(tab, corners, pointer: each(Pointer.mouse, :finger), moves: each(1, 11))
   expect reading(tab) == "3: You tied the trefoil!" and is_one_road(tab)
   expect figures(tab).contains(" km, 3 crossings,") and badges(tab) == ["3"]
   tab.click("Undo")
@@ -106,7 +65,7 @@ test "a trefoil that's dragged on a slant is tied, in one step" {
 
 test "a star that's dragged in five lines is the cinquefoil, in one step" {
   tab = open_empty_map()
-  draw(tab, [(6, 1), (9, 7), (1, 3), (11, 3), (3, 7), (6, 1)])
+  drag(tab, [(5, 0), (8, 6), (0, 2), (10, 2), (2, 6), (5, 0)])
   expect reading(tab) == "5: You tied the cinquefoil!"
   expect figures(tab).starts_with("46 km, 5 crossings,")
   expect badges(tab) == ["5"] and captions(tab) == ["Cinquefoil"]
@@ -128,11 +87,11 @@ test "a loop that's still held shows only on the map, and Escape leaves nothing 
 
 test "a pointer that jumps with Erase clears the fields on the line between" {
   tab = open_empty_map()
-  draw(tab, [(3, 2), (9, 2), (9, 6), (3, 6), (3, 2)])
+  drag(tab, [(2, 1), (8, 1), (8, 5), (2, 5), (2, 1)])
   var expected = saved_map(tab)
   for cell in [Cell(2, 1), Cell(3, 1), Cell(8, 4)] { expected.put(cell, :meadow) }
   tab.click("Erase")
-  draw(tab, [(1, 1), (11, 6)])
+  drag(tab, [(0, 0), (10, 5)])
   expect saved_map(tab) == expected
 }
 
@@ -140,9 +99,9 @@ test "a drag on a slant goes over a ring, and leaves it whole" {
   set_time_limit(120s)
   (pointer, moves) = (each(Pointer.mouse, :finger), each(1, 11))
   tab = open_empty_map()
-  sweep(tab, pointer, 1, [(3, 2), (9, 2), (9, 6), (3, 6), (3, 2)])
+  drag(tab, [(2, 1), (8, 1), (8, 5), (2, 5), (2, 1)], pointer: pointer)
   ring = closed_roads(saved_map(tab))[0].steps.map(step => step.cell)
-  sweep(tab, pointer, moves, [(4, 1), (7, 4)])
+  drag(tab, [(3, 0), (6, 3)], pointer: pointer, moves: moves)
   land = saved_map(tab)
   expect reading(tab) == "1: A plain ring" and tab.count(css(".barrier")) == 2
   expect closed_roads(land).map(road => road.steps.map(step => step.cell)) == [ring]
@@ -160,20 +119,20 @@ test "a loop is shown when a drag, Undo or Redo closes it, whichever roads it cr
   set_time_limit(120s)
   var rng = random.new(each(1, 2, 3))
   tab = open_empty_map()
-  draw(tab, [(2, 2), (11, 2), (11, 6), (2, 6), (2, 2)])
-  draw(tab, [(4, 1), (9, 1), (9, 4), (4, 4), (4, 1)])
+  drag(tab, [(1, 1), (10, 1), (10, 5), (1, 5), (1, 1)])
+  drag(tab, [(3, 0), (8, 0), (8, 3), (3, 3), (3, 0)])
   for _ in 0..4 {
     // No side of this lies along an older road.
-    columns = rng.sample([1, 3, 5, 6, 7, 8, 10, 12], 2).sorted()
-    rows = rng.sample([3, 5, 7], 2).sorted()
+    columns = rng.sample([0, 2, 4, 5, 6, 7, 9, 11], 2).sorted()
+    rows = rng.sample([2, 4, 6], 2).sorted()
     (left, right, top, bottom) = (columns[0], columns[1], rows[0], rows[1])
     kilometers = 2 * (right - left + bottom - top)
-    draw(tab, [(left, top), (right, top), (right, bottom), (left, bottom), (left, top)])
+    drag(tab, [(left, top), (right, top), (right, bottom), (left, bottom), (left, top)])
     expect is_pulling(tab, kilometers)
     for label in ["Undo", "Redo"] { tab.click(label) }
     expect is_pulling(tab, kilometers)
     tab.click("Erase")
-    draw(tab, [(left, top)])
+    drag(tab, [(left, top)])
     for label in ["Draw", "Undo"] { tab.click(label) }
     expect is_pulling(tab, kilometers)
     tab.click("Undo")

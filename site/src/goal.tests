@@ -2,7 +2,7 @@
 import test_tabs { BrowserTab, css }
 import ./player {
   badges, build, close_gap, determinant, drag, found_knots, headline, knot_toasts, open_quiet_page,
-  saved_map, tap,
+  saved_map, tap, try_it,
 }
 import ./rules/board { cells }
 import ./rules/knot_table { Knot }
@@ -10,10 +10,6 @@ import ./rules/pictures { exercise, pictured }
 import ./rules/tangles { sketch_a, sketch_b }
 
 with test_tabs
-
-fn try_it(tab: BrowserTab, knot: Knot) {
-  for label in ["Atlas", "Try it: the {knot.title}"] { tab.click(label) }
-}
 
 fn close_gap_of(tab: BrowserTab, knot: Knot) {
   for cell in cells.filter(place => exercise(knot).is_gap(place)) {

@@ -1,6 +1,6 @@
 // The stylesheets' queries, and what's in view in each layout. A sideways phone has sideways.tests.
 import test_tabs { BoundingBox, BrowserTab, css, wait }
-import ./player { build, close_gap, determinant, headline, open_quiet_page }
+import ./player { build, close_gap, determinant, headline, open_quiet_page, try_it }
 import ./rules/pictures { pictured }
 import ./rules/tangles { largest }
 import ./sideways { is_inside, open_phone, sized, swipe_up, tap_within }
@@ -202,7 +202,7 @@ test "the toasts go to the top just at the boundaries of a slim phone and a tall
 // How far the page has scrolled is read from the title, which moves with it.
 fn scroll_for_granny(tab: BrowserTab) -> F64 {
   before = tab.bounding_box(css("h1")).y
-  for label in ["Atlas", "Try it: the granny"] { tab.click(label) }
+  try_it(tab, :granny)
   before - tab.bounding_box(css("h1")).y
 }
 

@@ -1,29 +1,82 @@
-// What a player does and sees, for the page's tests.
+// What a player does and sees, for the page's tests. A field is (column, row), counted from 0 as a
+// Cell is, though the page and the tickets count from 1.
 import json
 import test_tabs { BrowserTab, css, open_tab }
-import ./rules/board { Board }
+import ./rules/board { Board, Cell }
+import ./rules/geometry { Point, middle }
+import ./rules/knot_table { Knot }
 import ./rules/map_history { MapHistory }
 
 pub fn open_page() -> BrowserTab { open_tab("/") }
 
-pub fn point(tab: BrowserTab, column: Int, row: Int) {
-  tab.point_at(css(".land"), F64(column) * 100.0 + 50.0, F64(row) * 100.0 + 50.0)
+// Few frames make a test quicker, if it doesn't watch the cord or the car.
+pub fn open_quiet_page() -> BrowserTab {
+  tab = open_page()
+  tab.set_frame_rate(2)
+  tab
 }
 
-// Presses on the first cell, and moves through the others without letting go.
-pub fn begin_drag(tab: BrowserTab, path: [(Int, Int)]) {
-  for i, (column, row) in path {
-    point(tab, column, row)
-    if i == 0 { tab.pointer_down() }
+pub fn open_empty_map() -> BrowserTab {
+  tab = open_quiet_page()
+  tab.click("Clear")
+  tab
+}
+
+pub type Pointer = mouse | finger
+
+// A point is in the map's own units, of which a field has 100.
+fn move_to(tab: BrowserTab, pointer: Pointer, point: Point) {
+  match pointer {
+    :mouse => tab.point_at(css(".land"), point.x, point.y)
+    :finger => tab.finger_move(css(".land"), point.x, point.y)
   }
 }
 
-pub fn drag(tab: BrowserTab, path: [(Int, Int)]) {
-  begin_drag(tab, path)
-  tab.pointer_up()
+// Presses on the first point, and moves through the others without letting go.
+fn hold_through(tab: BrowserTab, pointer: Pointer, points: [Point]) {
+  match pointer {
+    :mouse => {
+      move_to(tab, pointer, points[0])
+      tab.pointer_down()
+    }
+    :finger => tab.finger_down(css(".land"), points[0].x, points[0].y)
+  }
+
+  for point in points[1..] { move_to(tab, pointer, point) }
+}
+
+pub fn drag_through(tab: BrowserTab, pointer: Pointer, points: [Point]) {
+  hold_through(tab, pointer, points)
+  if pointer == :mouse { tab.pointer_up() } else { tab.finger_up() }
+}
+
+pub fn middles(fields: [(Int, Int)]) -> List<Point> {
+  fields.map(((column, row)) => middle(Cell(column, row)))
+}
+
+// Goes in straight lines between the middles of the fields, with so many moves to each.
+pub fn drag(tab: BrowserTab, fields: [(Int, Int)], pointer: Pointer = :mouse, moves: Int = 1) {
+  corners = middles(fields)
+  var points: List<Point> = [corners[0]]
+  for i in 1..corners.size {
+    for move in 1..=moves {
+      points.push(corners[i - 1].mix(corners[i], F64(move) / F64(moves)))
+    }
+  }
+
+  drag_through(tab, pointer, points)
 }
 
 pub fn tap(tab: BrowserTab, column: Int, row: Int) { drag(tab, [(column, row)]) }
+
+// These two leave the mouse's button down.
+pub fn begin_drag(tab: BrowserTab, fields: [(Int, Int)]) {
+  hold_through(tab, :mouse, middles(fields))
+}
+
+pub fn drag_on(tab: BrowserTab, column: Int, row: Int) {
+  move_to(tab, :mouse, middle(Cell(column, row)))
+}
 
 // The first map is a trefoil with a gap. Its crossings are at (4, 2), (6, 2) and (4, 4).
 pub fn close_gap(tab: BrowserTab) { drag(tab, [(5, 5), (8, 5)]) }
@@ -48,6 +101,7 @@ pub fn build(tab: BrowserTab, sketch: Str) {
 
 pub fn determinant(tab: BrowserTab) -> Text { tab.texts(css(".determinant")).join(" ") }
 pub fn headline(tab: BrowserTab) -> Text { tab.texts(css(".signpost h2")).join(" ") }
+pub fn reading(tab: BrowserTab) -> Text { "{determinant(tab)}: {headline(tab)}" }
 pub fn explanation(tab: BrowserTab) -> Text { tab.texts(css(".explanation")).join(" ") }
 pub fn figures(tab: BrowserTab) -> Text { tab.texts(css(".figures li")).join(", ") }
 pub fn lanes(tab: BrowserTab) -> Int { tab.count(css(".land .lane")) }
@@ -70,6 +124,10 @@ pub fn close_tour(tab: BrowserTab, title: Str, column: Int, row: Int) {
   tap(tab, column, row)
 }
 
+pub fn try_it(tab: BrowserTab, knot: Knot) {
+  for label in ["Atlas", "Try it: the {knot.title}"] { tab.click(label) }
+}
+
 // Opens the atlas, reads the names on its found cards, and closes it.
 pub fn found_knots(tab: BrowserTab) -> List<Text> {
   tab.click("Atlas")
@@ -77,11 +135,4 @@ pub fn found_knots(tab: BrowserTab) -> List<Text> {
   expect tab.texts(css(".atlas .tally")) == ["{titles.size} of 17"]
   tab.click("Close")
   titles
-}
-
-// Few frames make a test quicker, if it doesn't watch the cord or the car.
-pub fn open_quiet_page() -> BrowserTab {
-  tab = open_page()
-  tab.set_frame_rate(2)
-  tab
 }

@@ -1,7 +1,7 @@
 // Roads that are drawn with Shift and the arrows.
 import random
 import test_tabs { BrowserTab, css, open_tab, wait }
-import ./player { badges, determinant, drag, headline, lanes, open_page, saved_map }
+import ./player { badges, determinant, drag, headline, lanes, open_empty_map, open_page, saved_map }
 import ./rules/board { Cell }
 import ./rules/laying { laid }
 import ./rules/road { closed_roads }
@@ -24,9 +24,7 @@ fn arrows(tab: BrowserTab, letters: Str) {
 const open_trefoil = "RRUUULLLLLDDRRRUUULLDDDD"
 
 fn begin_trefoil() -> BrowserTab {
-  tab = open_page()
-  tab.set_frame_rate(2)
-  tab.click("Clear")
+  tab = open_empty_map()
   arrows(tab, "dd" + open_trefoil)
   tab
 }
@@ -43,9 +41,7 @@ test "a trefoil that's drawn by keyboard is woven, and only that earns a badge" 
 }
 
 test "a run that passes through its first field ties the trefoil that a drag does" {
-  tab = open_page()
-  tab.set_frame_rate(2)
-  tab.click("Clear")
+  tab = open_empty_map()
   arrows(tab, "u" + "LLLDDRRRUUULLDDDDRRRRUUULL")
   expect determinant(tab) == "3" and headline(tab) == "You tied the trefoil!"
   walked = saved_map(tab)
@@ -85,9 +81,7 @@ test "wherever a run begins on a large road, it leaves the map that a drag from 
   letters = lap.map(step => "{"URDL"[Int(step.exit)..Int(step.exit) + 1]}").join("")
   older = if seed == 1 { 0 } else { rng.below(lap.size - 20) }
 
-  tab = open_page()
-  tab.set_frame_rate(2)
-  tab.click("Clear")
+  tab = open_empty_map()
   arrows(tab, "uuullll" + letters[..older])
   tab.click("Draw")
   var stroke = Stroke(lap[older].cell)
@@ -158,9 +152,7 @@ test "a run goes on until a tool is picked, the page reloads or something else c
 }
 
 test "a run goes on past a press against the border, with any tool that lays road" {
-  tab = open_page()
-  tab.set_frame_rate(2)
-  tab.click("Clear")
+  tab = open_empty_map()
   tab.click(each("Draw", "Bend"))
   arrows(tab, "d" + "RRUUULLLLLDDRRRUUU" + "UU" + "LLDDDDRR")
   expect determinant(tab) == "3"

@@ -1,9 +1,10 @@
 import test_tabs { BrowserTab, css }
 import ../player {
-  begin_drag, close_gap, determinant, lanes, open_page, point, saved_map, store_map,
+  Pointer, begin_drag, close_gap, determinant, drag, drag_on, drag_through, lanes, open_page,
+  saved_map, store_map,
 }
 import ../rules/board { cells, sketched }
-import ../rules/geometry { middle }
+import ../rules/geometry { Point, middle }
 import ../views/toolbox { Slot }
 
 with test_tabs
@@ -32,7 +33,7 @@ test "whatever a second pointer does, and whenever, the first lays just its own 
     :is_canceled => tab.cancel_touch()
   }
 
-  point(tab, 3, 0)
+  drag_on(tab, 3, 0)
   tab.pointer_up()
   expect lanes(tab) == 28 and tab.is_enabled("Undo")
 }
@@ -51,9 +52,8 @@ fn pixel(tab: BrowserTab) -> F64 { 1200.0 / tab.bounding_box(css(".land")).width
 fn slip(tab: BrowserTab, cell: Cell) -> List<Cell> {
   before = saved_map(tab)
   edge = middle(cell).x + 50.0
-  tab.finger_down(css(".land"), edge - 2.0 * pixel(tab), middle(cell).y)
-  tab.finger_move(css(".land"), edge + 4.0 * pixel(tab), middle(cell).y)
-  tab.finger_up()
+  points = [-2.0, 4.0].map(pixels => Point { x: edge + pixels * pixel(tab), y: middle(cell).y })
+  drag_through(tab, :finger, points)
   after = saved_map(tab)
   cells.filter(other => after.at(other) != before.at(other))
 }
@@ -77,13 +77,9 @@ test "a tap that slips erases one field, or places one bend" {
 test "a finger that slides to the middle of the next field lays two straights" {
   tab = open_phone()
   tab.click("Clear")
-  tab.finger_down(css(".land"), 50.0, 50.0)
-  tab.finger_move(css(".land"), 150.0, 50.0)
-  tab.finger_up()
+  drag(tab, [(0, 0), (1, 0)], pointer: :finger)
   expect saved_map(tab) == sketched("──")
 }
-
-type Pointer = finger | mouse
 
 const lone_bend = ".\n.╭"
 
@@ -97,20 +93,12 @@ fn wander(
 ) -> (Board, Text) {
   store_map(tab, lone_bend)
   scale = pixel(tab)
-  for i, (dx, dy) in [(0.0, 0.0)] + path {
-    x = 150.0 + corner.0 * (50.0 + (dx - 1.0) * scale)
-    y = 150.0 + corner.1 * (50.0 + (dy - 1.0) * scale)
-    match pointer {
-      :finger if i == 0 => tab.finger_down(css(".land"), x, y)
-      :finger => tab.finger_move(css(".land"), x, y)
-      :mouse => {
-        tab.point_at(css(".land"), x, y)
-        if i == 0 { tab.pointer_down() }
-      }
-    }
-  }
+  points = ([(0.0, 0.0)] + path).map(((dx, dy)) => Point {
+    x: 150.0 + corner.0 * (50.0 + (dx - 1.0) * scale),
+    y: 150.0 + corner.1 * (50.0 + (dy - 1.0) * scale),
+  })
 
-  if pointer == :finger { tab.finger_up() } else { tab.pointer_up() }
+  drag_through(tab, pointer, points)
   (saved_map(tab), tab.texts(css(".whereabouts")).join(""))
 }
 
