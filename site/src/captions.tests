@@ -1,19 +1,17 @@
 // The names under the badges.
-import json
 import test_tabs { BrowserTab, css, open_blank_tab }
 import ./player {
   badges, build, captions, close_gap, close_tour, determinant, headline, lanes, open_quiet_page,
   saved_map, tap, try_it,
 }
-import ./rules/board { Cell }
 import ./rules/knot_table { Knot }
 import ./rules/pictures { pictured }
 import ./rules/souvenirs { Badge }
-import ./rules/tangles { sketch_a, sketch_d, three_roads }
-import ./rules/tools { tapped }
-import ./rules/tours { Tour }
-import ./sideways { is_inside, open_phone, sized }
-import ./state/saved_finds { old_badges }
+import ./rules/tangles {
+  cinquefoil_sketch, closed_climber, ring_sketch, three_roads_sketch, undecided_sketch,
+}
+import ./saves { old_badges, store_badges }
+import ./windows { is_inside, open_phone, open_window, sized }
 
 with test_tabs
 
@@ -50,13 +48,9 @@ test "a screen reader hears the caption after the number, and a tap on it revisi
   tab.click("Clear")
   expect tab.name_of(css("button:has(.enamel)")) == "Revisit badge 5, Figure-eight"
   tab.tap(css(".knot-name", text: "Figure-eight"))
-  expect saved_map(tab) == tapped(Tour.climber.map(), Cell(3, 5), :draw) and determinant(tab) == "5"
+  expect saved_map(tab) == closed_climber and determinant(tab) == "5"
   tab.click("Undo")
   expect saved_map(tab).is_empty() and lanes(tab) == 0
-}
-
-fn store_badges(tab: BrowserTab, won: [Badge]) {
-  tab.store(:local, "badges", "\{\"badges\":{json.encode(won)}}")
 }
 
 test "badges from before the captions get theirs, unannounced, and their save is left alone" {
@@ -71,7 +65,7 @@ test "badges from before the captions get theirs, unannounced, and their save is
 test "a later road with the same number leaves a caption alone" {
   set_time_limit(120s)
   tab = open_quiet_page()
-  for sketch in [sketch_d, sketch_a, "╭╮\n╰╯"] { build(tab, sketch) }
+  for sketch in [undecided_sketch, cinquefoil_sketch, ring_sketch] { build(tab, sketch) }
   expect headline(tab) == "A plain ring"
   close_tour(tab, "Climber's Circuit", 3, 5)
   expect badges(tab) == ["1", "5"] and captions(tab) == ["Unnamed", "Cinquefoil"]
@@ -79,7 +73,7 @@ test "a later road with the same number leaves a caption alone" {
 
 test "on a map with several roads, each caption names the road that a tap on it shows" {
   tab = open_quiet_page()
-  build(tab, three_roads)
+  build(tab, three_roads_sketch)
   expect badges(tab) == ["1", "5"] and captions(tab) == ["Plain ring", "Cinquefoil"]
   tab.click("Revisit badge 1, Plain ring")
   expect headline(tab) == "A plain ring"
@@ -90,7 +84,7 @@ test "on a map with several roads, each caption names the road that a tap on it 
 test "a caption follows its badge's map, if another tab's save replaces that" {
   tab = open_quiet_page()
   close_tour(tab, "Climber's Circuit", 3, 5)
-  store_badges(tab, [Badge { determinant: 5, sketch: sketch_a }])
+  store_badges(tab, [Badge { determinant: 5, sketch: cinquefoil_sketch }])
   expect captions(tab) == ["Cinquefoil"]
   tab.click("Revisit badge 5, Cinquefoil")
   expect headline(tab) == "You tied the cinquefoil!"
@@ -122,8 +116,7 @@ test "in each layout, a long caption is level with a short one, and can be read 
   set_time_limit(120s)
   window = each(sized(1280.0, 800.0), sized(390.0, 800.0), sized(667.0, 375.0))
   has_touch_screen = each(false, true)
-  tab = if has_touch_screen { open_phone(window) } else { open_quiet_page() }
-  tab.resize(window.width.to_int_clamped(), window.height.to_int_clamped())
+  tab = if has_touch_screen { open_phone(window) } else { open_window(window) }
   tab.set_reduced_motion(true)
   try_it(tab, :miller_institute)
   tap(tab, 7, 5)
@@ -152,8 +145,10 @@ test "every name fits under its badge, down to the narrowest window of each layo
 
     store_badges(
       tab,
-      won.map(knot => Badge { determinant: knot.determinant, sketch: pictured(knot).sketch() })
-        + [Badge { determinant: 1, sketch: three_roads }, Badge { determinant: 459, sketch: "" }],
+      won.map(knot => Badge { determinant: knot.determinant, sketch: pictured(knot).sketch() }) + [
+        Badge { determinant: 1, sketch: three_roads_sketch },
+        Badge { determinant: 459, sketch: "" },
+      ],
     )
 
     for words in captions(tab) { shown.add(words) }

@@ -1,18 +1,11 @@
 // The page opens with badges or finds that can't be read in full.
-import test_tabs { BrowserTab, css, open_blank_tab }
+import test_tabs { css }
 import ./player { badges, close_gap, close_tour, found_knots, knot_toasts, saved_map, try_it }
 import ./rules/pictures { exercise }
 import ./rules/tours { Tour }
+import ./saves { open_with_saved }
 
 with test_tabs
-
-fn open_with_saved(texts: [(Str, Str)]) -> BrowserTab {
-  tab = open_blank_tab()
-  for (name, text) in texts { tab.store(:local, name, text) }
-  tab.visit("/")
-  tab.set_frame_rate(2)
-  tab
-}
 
 test "badges and finds that can't be read at all are set aside, and both begin again" {
   tab = open_with_saved([("badges", "scribble"), ("atlas", "scribble")])

@@ -7,7 +7,7 @@ import ./player {
 import ./rules/board { cells }
 import ./rules/knot_table { Knot }
 import ./rules/pictures { exercise, pictured }
-import ./rules/tangles { sketch_a, sketch_b }
+import ./rules/tangles { cinquefoil_sketch, reef_sketch }
 
 with test_tabs
 
@@ -42,7 +42,7 @@ test "each knot can be tied from its card, by closing the gap and then matching 
 test "trying is one step of Undo, takes up Draw, and a drag over the gap doesn't weave the knot" {
   set_time_limit(120s)
   tab = open_quiet_page()
-  build(tab, sketch_b)
+  build(tab, reef_sketch)
   before = saved_map(tab)
   tab.click("Erase")
   try_it(tab, :trefoil)
@@ -86,7 +86,7 @@ test "the goal outlasts another knot, and goes when any tab finds its own" {
   expect headline(here) == "You tied the trefoil!"
     and goal(here) == "cinquefoil"
     and goal(there) == ""
-  build(there, sketch_a)
+  build(there, cinquefoil_sketch)
   expect goal(here) == ""
 }
 

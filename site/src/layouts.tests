@@ -2,9 +2,12 @@
 import test_tabs { BoundingBox, BrowserTab, css, wait }
 import ./player { build, close_gap, determinant, headline, open_quiet_page, try_it }
 import ./rules/pictures { pictured }
-import ./rules/tangles { largest }
-import ./sideways { is_inside, open_phone, sized, swipe_up, tap_within }
+import ./rules/tangles { largest, ring_sketch }
 import ./views/toolbox { Slot }
+import ./windows {
+  essentials, expect_a_fit, expect_clear_of_toasts, expect_in_view, is_inside, open_phone,
+  open_window, sized, swipe_up, tap_within,
+}
 
 with test_tabs
 
@@ -44,10 +47,7 @@ test "at 390 × 800 the trefoil is 140 px across, with the map, the tools and th
   tab.set_reduced_motion(each(false, true))
   close_gap(tab)
   wait(1s)
-  for toast in tab.bounding_boxes(css(".toast")) {
-    expect tab.bounding_boxes(css(first_screen)).filter(box => box.overlaps(toast)) == []
-  }
-
+  expect_clear_of_toasts(tab, first_screen)
   wait(10s)
   expect tab.is_visible("Taut. Drag to turn it.")
   expect determinant(tab) == "3" and headline(tab) == "You tied the trefoil!"
@@ -56,7 +56,7 @@ test "at 390 × 800 the trefoil is 140 px across, with the map, the tools and th
   expect is_inside(rope, tab.bounding_box(css(".grip")))
   for slot in Slot.all {
     tab.tap(slot.label)
-    for box in tab.bounding_boxes(css(first_screen)) { expect is_inside(box, window) }
+    expect_in_view(tab, first_screen, window)
   }
 }
 
@@ -73,9 +73,7 @@ test "the cord follows a phone that's turned, and a shorter phone keeps its head
     wait(500ms)
     rope = tab.bounding_box(css(".rope"))
     expect rope.width >= least and is_inside(rope, tab.bounding_box(css(".sky")))
-    for box in tab.bounding_boxes(css(first_screen)) {
-      expect is_inside(box, sized(F64(width), F64(height)))
-    }
+    expect_in_view(tab, first_screen, sized(F64(width), F64(height)))
   }
 }
 
@@ -94,35 +92,22 @@ test "in each layout, a finger can open the atlas, read to its last card, close 
   expect not tab.overflows_horizontally(css("html, dialog, .knot"))
   tap_within(tab, "Close", window)
   for label in ["Atlas", "Try it: the knot 7₇"] { tab.tap(label) }
-  for box in tab.bounding_boxes(css(".land, .goal h3")) { expect is_inside(box, window) }
+  expect_in_view(tab, ".land, .goal h3", window)
   expect not tab.overflows_horizontally(css("html, .goal"))
-}
-
-fn expect_clear_of_toasts(tab: BrowserTab, parts: Str) {
-  boxes = tab.bounding_boxes(css(parts))
-  for toast in tab.bounding_boxes(css(".toast")) {
-    expect boxes.filter(box => box.overlaps(toast)) == []
-  }
-}
-
-fn open_window(window: BoundingBox) -> BrowserTab {
-  tab = open_quiet_page()
-  tab.resize(window.width.to_int_clamped(), window.height.to_int_clamped())
-  tab.set_reduced_motion(true)
-  tab
 }
 
 test "in half a laptop's screen, the cord, the map, the tools and the result are in view" {
   set_time_limit(120s)
   window = each(sized(960.0, 540.0), sized(800.0, 600.0), sized(768.0, 730.0), sized(683.0, 650.0))
   tab = open_window(window)
+  tab.set_reduced_motion(true)
   close_gap(tab)
   expect tab.count(css(".toast")) == 2
   expect_clear_of_toasts(tab, ".toolbox button")
   wait(20s)
   expect tab.is_visible("Taut. Drag to turn it.")
   expect determinant(tab) == "3" and headline(tab) == "You tied the trefoil!"
-  for box in tab.bounding_boxes(css(first_screen)) { expect is_inside(box, window) }
+  expect_in_view(tab, first_screen, window)
   expect not tab.overflows_horizontally(css("html"))
 }
 
@@ -134,24 +119,6 @@ test "at 375 × 553 the toasts are clear of the tools" {
   expect_clear_of_toasts(tab, ".toolbox button, .land")
 }
 
-// These take in the corners of the range, and both sides of each width and shape where it changes.
-fn expect_a_fit_in_every_window(tab: BrowserTab) {
-  for width in [601, 720, 960] {
-    for height in [481, 600, 671, width * 10 / 9, width * 10 / 9 + 1, 1100] {
-      tab.resize(width, height)
-      boxes = tab.bounding_boxes(css(".sky, .land, .toolbox button, .determinant, .signpost h2"))
-      for i, box in boxes {
-        expect is_inside(box, sized(F64(width), F64(height)))
-        expect boxes[..i].filter(other => other.overlaps(box)) == []
-      }
-
-      expect tab.bounding_box(css(".land")).width >= 12.0 * 27.0
-      expect not tab.overflows_horizontally(css("html, .toolbox button, .signpost, .determinant"))
-      expect_clear_of_toasts(tab, ".land, .toolbox button, .determinant, .signpost h2")
-    }
-  }
-}
-
 test "whatever the page has to say, it fits any window 601 to 960 px wide and over 480 px high" {
   set_time_limit(120s)
   tab = if each(false, true) { open_phone(sized(800.0, 600.0)) } else { open_quiet_page() }
@@ -159,12 +126,36 @@ test "whatever the page has to say, it fits any window 601 to 960 px wide and ov
 
   // These have the longest hint, and the longest name or the largest number.
   tab.click("Bridge")
-  for sketch in ["╭╮\n╰╯", each(pictured(:trefoil_and_eight), largest).sketch()] {
+  for sketch in [ring_sketch, each(pictured(:trefoil_and_eight), largest).sketch()] {
     build(tab, sketch)
   }
 
   expect tab.count(css(".toast")) >= 2
-  expect_a_fit_in_every_window(tab)
+
+  // These take in the corners of the range, and both sides of each width and shape that matters.
+  for width in [601, 720, 960] {
+    for height in [481, 600, 671, width * 10 / 9, width * 10 / 9 + 1, 1100] {
+      expect_a_fit(tab, sized(F64(width), F64(height)), ".sky", 27.0)
+      expect_clear_of_toasts(tab, essentials)
+    }
+  }
+}
+
+test "an upright phone has the tools under the map, and a desktop has them on its left" {
+  tab = open_quiet_page()
+  for (width, height, map_width) in [
+    (390, 800, 374.0), (768, 1024, 704.0), (1280, 480, 512.0), (1280, 800, 788.0),
+  ] {
+    tab.resize(width, height)
+    [tools, map, sign] =
+      tab.bounding_boxes(css(".toolbox, .land, .signpost")) else panic("a part is missing")
+    expect map.width == map_width
+    if width < 1000 {
+      expect map.y + map.height < tools.y and tools.y + tools.height < sign.y
+    } else {
+      expect tools.x + tools.width < map.x and map.x + map.width < sign.x
+    }
+  }
 }
 
 fn place_of_tools(tab: BrowserTab) -> Text {
@@ -188,6 +179,7 @@ test "the tools change sides just at each layout's boundary" {
 
 test "the toasts go to the top just at the boundaries of a slim phone and a tall window" {
   tab = open_window(sized(430.0, 600.0))
+  tab.set_reduced_motion(true)
   close_gap(tab)
   for (width, height, is_at_top) in [
     (430, 600, true), (720, 801, true), (431, 600, false), (720, 800, false),
@@ -209,13 +201,15 @@ fn scroll_for_granny(tab: BrowserTab) -> F64 {
 test "in a squat window, a goal is in view with the tools and the map, without scrolling" {
   window = sized(960.0, 540.0)
   tab = open_window(window)
+  tab.set_reduced_motion(true)
   expect scroll_for_granny(tab) == 0.0
-  for box in tab.bounding_boxes(css(".toolbox, .land, .goal")) { expect is_inside(box, window) }
+  expect_in_view(tab, ".toolbox, .land, .goal", window)
 }
 
 test "in a tall window, the page scrolls just far enough to show a goal, and keeps the map in view" {
   window = sized(683.0, 900.0)
   tab = open_window(window)
+  tab.set_reduced_motion(true)
   expect scroll_for_granny(tab) > 0.0
   expect is_inside(tab.bounding_box(css(".land")), window)
 

@@ -2,7 +2,9 @@
 // could be said in any words, so these tests list the words that the page may show instead.
 import test_tabs { BrowserTab, css, wait }
 import ./player { build, determinant, headline, open_page }
-import ./rules/tangles { sketch_d }
+import ./rules/tangles {
+  linked_rings_sketch, ring_sketch, twisted_ring_sketch, undecided_sketch, undone_trefoil_sketch,
+}
 
 with test_tabs
 
@@ -48,10 +50,6 @@ fn other_words(tab: BrowserTab, also_allowed: [Text] = []) -> List<Text> {
     .map(word => "{word}")
 }
 
-const ring = "╭╮\n╰╯"
-const twisted_ring = "╭╮\n╰═╮\n.╰╯"
-const linked_rings = "╭─╮\n│╭═╮\n╰═╯│\n.╰─╯"
-const undone_trefoil = ".╭╮\n╭══╮\n╰═╯│\n.╰─╯"
 const seven_crossings = ".╭╮╭╮\n╭║║║╯\n╰║║║╮\n╭║║║╯\n╰╯╰╯"
 const impostor = ".....╭─╮\n...╭─═─┃╮\n..╭▞─━─║║╮\n..╰║─║─━═╯\n...╰─▚─═╯\n.....╰─╯"
 
@@ -59,7 +57,7 @@ test "from the closing of the road until its cord is taut, a 1 is only ever call
   set_time_limit(120s)
   tab = open_page()
   tab.set_frame_rate(10)
-  build(tab, each(sketch_d, impostor))
+  build(tab, each(undecided_sketch, impostor))
   expect determinant(tab) == "1" and tab.is_visible("A new souvenir, for the number 1!")
   for _ in 0..40 {
     expect other_words(tab) == [] and tab.is_visible(warning)
@@ -73,7 +71,12 @@ test "a road that slides out is a plain ring, and the page never puts that down 
   set_time_limit(120s)
   tab = open_page()
   tab.set_frame_rate(10)
-  build(tab, each(ring, twisted_ring, linked_rings, undone_trefoil, seven_crossings))
+  build(
+    tab,
+    each(
+      ring_sketch, twisted_ring_sketch, linked_rings_sketch, undone_trefoil_sketch, seven_crossings,
+    ),
+  )
   expect determinant(tab) == "1" and headline(tab) == "A plain ring"
   expect tab.is_visible("A new souvenir, for the number 1!")
   for _ in 0..40 {
@@ -87,7 +90,7 @@ test "a road that slides out is a plain ring, and the page never puts that down 
 test "a 1 is undecided with reduced motion too" {
   tab = open_page()
   tab.set_reduced_motion(true)
-  build(tab, each(sketch_d, impostor))
+  build(tab, each(undecided_sketch, impostor))
   wait(3s)
   expect tab.is_visible("Taut. Drag to turn it.") and tab.is_visible(warning)
   expect other_words(tab) == []

@@ -1,7 +1,10 @@
 import ./board { Cell, sketched }
 import ./pictures { pictured }
 import ./souvenirs { Collection }
-import ./tangles { Junction, largest, sketch_a, sketch_c, sketch_d, sketch_e, tangle, three_roads }
+import ./tangles {
+  Junction, cinquefoil_sketch, false_trefoil_sketch, largest, ring_sketch, slack_trefoil_sketch,
+  tangle, three_roads_sketch, twisted_ring_sketch, undecided_sketch,
+}
 import ./tools { tapped }
 import ./tours { Tour }
 
@@ -18,23 +21,26 @@ test "each of the seventeen knots gives its badge its own name" {
 }
 
 test "a 1 is only a plain ring if its road slides out" {
-  expect words_for(1, each("╭╮\n╰╯", "╭╮\n╰═╮\n.╰╯")) == "Plain ring"
+  expect words_for(1, each(ring_sketch, twisted_ring_sketch)) == "Plain ring"
   impostor = tapped(Tour.impostor.map(), Cell(4, 4), :draw)
-  expect words_for(1, sketch_d) == "Unnamed" and words_for(1, impostor.sketch()) == "Unnamed"
+  expect words_for(1, undecided_sketch) == "Unnamed"
+    and words_for(1, impostor.sketch()) == "Unnamed"
 }
 
 test "a road with more than seven crossings left is unnamed, even with a small knot's number" {
-  expect words_for(3, sketch_c) == "Trefoil" and words_for(3, sketch_e) == "Unnamed"
+  expect words_for(3, slack_trefoil_sketch) == "Trefoil"
+    and words_for(3, false_trefoil_sketch) == "Unnamed"
   expect words_for(1606806171, largest.sketch()) == "Unnamed"
 }
 
 test "a badge is unnamed if its map is lost, or has no road with its number" {
-  expect words_for(each(-3, 0, 1, 3, 21), each("", "scribble", "─", sketch_a)) == "Unnamed"
+  expect words_for(each(-3, 0, 1, 3, 21), each("", "scribble", "─", cinquefoil_sketch)) == "Unnamed"
 }
 
 test "of several roads on a map, the first that has the badge's number is named" {
-  expect words_for(1, three_roads) == "Plain ring" and words_for(5, three_roads) == "Cinquefoil"
-  expect closed_roads(sketched(three_roads)).map(road => road.knot())
+  expect words_for(1, three_roads_sketch) == "Plain ring"
+    and words_for(5, three_roads_sketch) == "Cinquefoil"
+  expect closed_roads(sketched(three_roads_sketch)).map(road => road.knot())
     == [none, some(Knot.cinquefoil), some(Knot.figure_eight)]
 }
 

@@ -1,6 +1,9 @@
 import ./board { Board, sketched }
 import ./road { closed_roads }
-import ./tangles { Junction, largest, seen_determinant, tangle, trefoil }
+import ./tangles {
+  Junction, largest, ring_sketch, seen_determinant, tangle, trefoil, twisted_ring_sketch,
+  undone_trefoil_sketch,
+}
 
 fn tightened(road: Road) -> Cord {
   var cord = Cord(road)
@@ -19,8 +22,9 @@ test "a trefoil is pulled about as tight as a trefoil can be" {
 }
 
 test "a twisted loop opens into a flat, round ring" {
-  cord =
-    tightened(closed_roads(sketched(each("╭╮\n╰╯", "╭╮\n╰═╮\n.╰╯", ".╭╮\n╭══╮\n╰═╯│\n.╰─╯")))[0])
+  cord = tightened(
+    closed_roads(sketched(each(ring_sketch, twisted_ring_sketch, undone_trefoil_sketch)))[0]
+  )
   radius = length(cord.beads) / (2.0 * math.pi)
   for point in cord.points() {
     offset = point - cord.center()

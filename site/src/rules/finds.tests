@@ -1,7 +1,7 @@
 import ./board { sketched }
 import ./keepsakes { recovered }
 import ./road { closed_roads }
-import ./tangles { sketch_d, sketch_e }
+import ./tangles { false_trefoil_sketch, ring_sketch, undecided_sketch }
 
 fn numbered(knots: [Knot]) -> List<Find> {
   List.filled_by(knots.size, i => Find { knot: knots[i], sketch: "map {i}" })
@@ -14,7 +14,7 @@ test "a knot that's found again keeps its first map" {
 }
 
 test "a ring, a road that gives 1 and a large knot are no finds" {
-  land = sketched(each("╭╮\n╰╯", sketch_d, sketch_e))
+  land = sketched(each(ring_sketch, undecided_sketch, false_trefoil_sketch))
   expect tied_by(closed_roads(land), land) == []
 }
 

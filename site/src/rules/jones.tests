@@ -1,7 +1,7 @@
 import ./board { sketched }
 import ./road { Road, closed_roads }
 import ./slack { tightened }
-import ./tangles { Junction, sketch_b, tangle }
+import ./tangles { Junction, reef_sketch, ring_sketch, tangle, twisted_ring_sketch }
 
 fn polynomial(road: Road, drive: [Pass]) -> List<Int> { jones(signed(drive, road.right_handed())) }
 
@@ -11,7 +11,7 @@ fn polynomial_of(sketch: Str) -> List<Int> {
 }
 
 test "a ring gives 1, with a twist either way or with none" {
-  expect polynomial_of(each("╭╮\n╰╯", "╭╮\n╰═╮\n.╰╯", "╭╮\n╰║╮\n.╰╯")) == [1]
+  expect polynomial_of(each(ring_sketch, twisted_ring_sketch, "╭╮\n╰║╮\n.╰╯")) == [1]
 }
 
 test "a trefoil and its mirror image have the same coefficients in reverse" {
@@ -21,7 +21,7 @@ test "a trefoil and its mirror image have the same coefficients in reverse" {
 
 // Joining two knots multiplies their polynomials.
 test "a reef has a trefoil of each hand, and a granny has two of one" {
-  expect polynomial_of(sketch_b) == [-1, 1, -1, 3, -1, 1, -1]
+  expect polynomial_of(reef_sketch) == [-1, 1, -1, 3, -1, 1, -1]
   expect polynomial_of(".╭╮╭╮\n╭═║═║╮\n╰║╯╰═╯\n.╰──╯") == [1, -2, 1, -2, 2, 0, 1]
 }
 

@@ -4,9 +4,9 @@ import ./slack { tightened }
 import ./twists { Pass, untwist }
 import ./verdict { judge }
 
-// Reads a Dowker code. The passes are numbered from 1, and the code lists the even pass that shares
+// The passes are numbered from 1, and the code lists the even pass that shares
 // a crossing with each odd one. The odd pass is on top, unless the number is negative.
-fn drive_of(code: [Int]) -> List<Pass> {
+fn from_dowker_code(code: [Int]) -> List<Pass> {
   var drive = List.filled(2 * code.size, Pass { crossing: 0, is_over: true })
   for crossing, even in code {
     drive[2 * crossing] = Pass { crossing, is_over: even > 0 }
@@ -44,7 +44,7 @@ fn dowker_code(title: Str) -> List<Int> {
 test "each row has the crossings and the determinant of the knot that it names" {
   for knot in Knot.all {
     code = dowker_code(knot.title)
-    drive = drive_of(code)
+    drive = from_dowker_code(code)
     expect is_reduced(drive) and can_be_drawn(drive)
     expect (knot, knot.crossings, knot.determinant) == (knot, code.size, determinant(drive))
     expect Knot.all.count(other => other.title == knot.title) == 1
@@ -55,7 +55,7 @@ test "each row has the crossings and the determinant of the knot that it names" 
 // crossings that it can if it's reduced. So this finds them all, with no table to go by.
 test "the table has just the numbers that turn up when every small knot is drawn" {
   size = each(1..=most_crossings_listed)
-  drives = orders(List.filled_by(size, i => 2 * i + 2)).map(code => drive_of(code))
+  drives = orders(List.filled_by(size, i => 2 * i + 2)).map(code => from_dowker_code(code))
   drawn = drives.filter(drive => is_reduced(drive) and can_be_drawn(drive))
   listed = Knot.all.filter(knot => knot.crossings == size)
   expect Set.of(drawn.map(drive => determinant(drive)))
@@ -74,7 +74,7 @@ fn tied_by(drive: [Pass]) -> List<Knot> {
 
 test "each row has the polynomial of the knot that it names, and no other row has" {
   knot = each(Knot.all)
-  tied = Set.of(tied_by(drive_of(dowker_code(knot.title))))
+  tied = Set.of(tied_by(from_dowker_code(dowker_code(knot.title))))
 
   // Mirroring one half of either of these keeps its drive, and makes it the other.
   expect tied
@@ -87,7 +87,7 @@ test "every drawing of up to seven crossings is named, unless it gives 1" {
   size = each(3..=most_crossings_listed)
   var named = Set<Knot>()
   for code in orders(List.filled_by(size, i => 2 * i + 2)) {
-    woven = drive_of(code)
+    woven = from_dowker_code(code)
     if untwist(woven).size < woven.size { continue }
     for right_handed in drawings(woven) {
       for swaps in 0..(1 << (size - 1)) {

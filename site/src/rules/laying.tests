@@ -1,5 +1,6 @@
 import ./board { cells, sketched }
 import ./road { closed_roads }
+import ./tangles { ring_sketch }
 
 // Drags from a cell, by a letter for each step.
 fn drawn(land: Board, start: Cell, letters: Str) -> Board {
@@ -16,7 +17,7 @@ test "a stroke lays straights and bends" {
 }
 
 test "coming back to the start closes a loop, and going past it does no harm" {
-  expect drawn(Board(), Cell(0, 0), each("eswn", "eswne", "eswnes")) == sketched("╭╮\n╰╯")
+  expect drawn(Board(), Cell(0, 0), each("eswn", "eswne", "eswnes")) == sketched(ring_sketch)
 }
 
 test "backing up takes the road up again" {

@@ -1,7 +1,9 @@
 import random
 import ./board { sketched }
 import ./tile { Tile }
-import ./tangles { Junction, largest, tangle, trefoil }
+import ./tangles {
+  Junction, largest, linked_rings_sketch, ring_sketch, tangle, trefoil, twisted_ring_sketch,
+}
 
 fn determinants(board: Board) -> List<Int> { closed_roads(board).map(road => road.determinant()) }
 
@@ -10,19 +12,19 @@ test "a road isn't closed if it has a gap, or runs over the border" {
 }
 
 test "a ring and a trefoil are found, and measured" {
-  expect determinants(sketched("╭╮\n╰╯")) == [1]
+  expect determinants(sketched(ring_sketch)) == [1]
   expect determinants(trefoil) == [3]
   expect closed_roads(trefoil)[0].steps.size == 16
 }
 
 test "a figure of eight has one crossing, which is a twist" {
-  road = closed_roads(sketched("╭╮\n╰═╮\n.╰╯"))[0]
+  road = closed_roads(sketched(twisted_ring_sketch))[0]
   expect (road.crossing_count(), road.twist_count(), road.determinant()) == (1, 1, 1)
   expect not road.crosses_another()
 }
 
 test "crossings with another road don't count" {
-  roads = closed_roads(sketched("╭─╮\n│╭═╮\n╰═╯│\n.╰─╯"))
+  roads = closed_roads(sketched(linked_rings_sketch))
   expect roads.map(road => (road.crossing_count(), road.crosses_another()))
     == [(0, true), (0, true)]
 }

@@ -4,7 +4,7 @@ import ./board { Cell, cells, sketched }
 import ./geometry { middle, middle_in_cells }
 import ./gesture { Position }
 import ./road { closed_roads }
-import ./tangles { large_tangle }
+import ./tangles { large_tangle, undone_trefoil_sketch }
 import ./tile { Side, Tile, opposite }
 
 test "a wandering run keeps the older crossings, weaves only as it closes, and undoes by presses" {
@@ -81,5 +81,5 @@ test "a history from a version that kept no count opens with its steps, and brea
   history = json.decode<MapHistory>(`{"land":".╭╮\n╭══╮\n╰═╯\n.╰─╯","earlier":["──"],"later":[]}`)
   expect history.can_undo() and history.changes == so_far.changes
   _ = carry_on(edit history, so_far, Cell(3, 1), :south, :draw)
-  expect history.land == sketched(".╭╮\n╭══╮\n╰═╯│\n.╰─╯")
+  expect history.land == sketched(undone_trefoil_sketch)
 }

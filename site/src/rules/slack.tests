@@ -1,25 +1,25 @@
 import random
 import ./determinant { determinant }
 import ./road { closed_roads }
-import ./tangles { drive_of, slack_tangle }
+import ./tangles { from_gauss_code, slack_tangle }
 
-const trefoil = drive_of([1, -2, 3, -1, 2, -3])
+const trefoil = from_gauss_code([1, -2, 3, -1, 2, -3])
 
 test "an overlap comes out in either order, wherever the lap starts" {
-  under = drive_of(each([-8, -9], [-9, -8]))
-  drive = trefoil[..2] + drive_of([8, 9]) + trefoil[2..] + under
+  under = from_gauss_code(each([-8, -9], [-9, -8]))
+  drive = trefoil[..2] + from_gauss_code([8, 9]) + trefoil[2..] + under
   start = each(0..10)
   expect tightened(drive[start..] + drive[..start]).size == 6
 }
 
 test "a clasp isn't slack, and nor are two bridges whose underpasses are apart" {
-  drive = drive_of(each([1, -2, 3, -1, 2, -3], [1, 2, -3, -1, 4, 3, -2, -4]))
+  drive = from_gauss_code(each([1, -2, 3, -1, 2, -3], [1, 2, -3, -1, 4, 3, -2, -4]))
   expect tightened(drive) == drive
 }
 
 test "a twist can hide an overlap, which can hide another twist" {
-  hidden = drive_of([7, 8, 6, -6, 9, -7])
-  expect tightened(hidden + trefoil[..4] + drive_of([-8, -9]) + trefoil[4..]) == trefoil
+  hidden = from_gauss_code([7, 8, 6, -6, 9, -7])
+  expect tightened(hidden + trefoil[..4] + from_gauss_code([-8, -9]) + trefoil[4..]) == trefoil
 }
 
 // The crossings that could go next, found by measuring round the lap.

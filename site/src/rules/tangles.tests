@@ -5,6 +5,8 @@ import ./cord { Vector }
 import ./determinant { determinant }
 import ./road { closed_roads }
 import ./tile { Tile }
+import ./tools { tapped }
+import ./tours { Tour }
 import ./twists { Pass }
 
 pub type Junction = Tile where it.second is not none
@@ -22,6 +24,10 @@ pub const trefoil = sketched("""
   ╰║╯│
   .╰─╯
   """)
+
+// Clover Pass and Climber's Circuit, with their gaps closed.
+pub const closed_clover = sketched(Tour.clover.sketch.replace("╰──", "╰───╯"))
+pub const closed_climber = tapped(Tour.climber.map(), Cell(3, 5), :draw)
 
 // One road that fills the country, and crosses itself 48 times.
 pub const largest = sketched("""
@@ -63,16 +69,81 @@ pub fn slack_tangle(seed: u32) -> Board {
   board
 }
 
-// The ticket's sketches. A is a cinquefoil, B a reef knot and C a trefoil. D gives 1, and E gives 3
-// but isn't a trefoil.
-pub const sketch_a = "..╭╮\n╭─║═╮\n│╭═║╯\n╰║═╯\n.╰╯"
-pub const sketch_b = ".╭╮╭╮\n╭║══║╮\n╰═╯╰═╯\n.╰──╯"
-pub const sketch_c = "...╭────╮\n...│..╭─═╮\n...│.╭═─═╯\n╭──═─═║─╯\n╰──═─║╯\n...│.│\n...╰─╯"
-pub const sketch_d = "..╭╮\n╭─║═╮\n│╭║║╯\n╰═║╯\n.╰╯"
-pub const sketch_e = "╭────╮╭╮\n│╭───║╯│╭╮\n│╰╮╭─═╮│││\n╰─║═─║║═║╯\n..╰║─║═║╯\n..╭═─╯│╰╮\n..╰╯..╰─╯"
+pub const ring_sketch = """
+  ╭╮
+  ╰╯
+  """
+
+pub const twisted_ring_sketch = """
+  ╭╮
+  ╰═╮
+  .╰╯
+  """
+
+// One crossing is swapped, so all three slide out.
+pub const undone_trefoil_sketch = """
+  .╭╮
+  ╭══╮
+  ╰═╯│
+  .╰─╯
+  """
+
+pub const linked_rings_sketch = """
+  ╭─╮
+  │╭═╮
+  ╰═╯│
+  .╰─╯
+  """
+
+// It has six crossings, and none of them is slack.
+pub const cinquefoil_sketch = """
+  ..╭╮
+  ╭─║═╮
+  │╭═║╯
+  ╰║═╯
+  .╰╯
+  """
+
+pub const reef_sketch = """
+  .╭╮╭╮
+  ╭║══║╮
+  ╰═╯╰═╯
+  .╰──╯
+  """
+
+// Five of its eight crossings are slack.
+pub const slack_trefoil_sketch = """
+  ...╭────╮
+  ...│..╭─═╮
+  ...│.╭═─═╯
+  ╭──═─═║─╯
+  ╰──═─║╯
+  ...│.│
+  ...╰─╯
+  """
+
+// It gives 1, and none of its six crossings is slack.
+pub const undecided_sketch = """
+  ..╭╮
+  ╭─║═╮
+  │╭║║╯
+  ╰═║╯
+  .╰╯
+  """
+
+// It gives 3, but it's a larger knot, with nine crossings left.
+pub const false_trefoil_sketch = """
+  ╭────╮╭╮
+  │╭───║╯│╭╮
+  │╰╮╭─═╮│││
+  ╰─║═─║║═║╯
+  ..╰║─║═║╯
+  ..╭═─╯│╰╮
+  ..╰╯..╰─╯
+  """
 
 // In reading order, these are a ring, a cinquefoil and a figure-eight.
-pub const three_roads = """
+pub const three_roads_sketch = """
   ╭╮
   ╰╯╭╮....╭──╮
   ╭─║═╮╭──║─╮│
@@ -81,8 +152,8 @@ pub const three_roads = """
   .╰╯..╰──╯
   """
 
-// Reads a Gauss code, in which a negative number is an underpass.
-pub fn drive_of(code: [Int]) -> List<Pass> {
+// The code lists the crossings that a lap meets, and a negative number is an underpass.
+pub fn from_gauss_code(code: [Int]) -> List<Pass> {
   code.map(number => Pass { crossing: number.abs(), is_over: number > 0 })
 }
 

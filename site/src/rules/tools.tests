@@ -1,6 +1,6 @@
 import ./board { cells, sketched }
 import ./road { closed_roads }
-import ./tangles { Junction, tangle }
+import ./tangles { Junction, ring_sketch, tangle, twisted_ring_sketch }
 
 test "a piece is placed to fit its neighbors, and a second tap turns it" {
   once = tapped(sketched("─.\n.│"), Cell(1, 0), :place(:bend))
@@ -25,8 +25,8 @@ test "a bridge that becomes a tunnel keeps the same strand on top" {
 }
 
 test "a twist needs a bend, and three free cells outside it" {
-  expect tapped(sketched("╭╮\n╰╯"), Cell(1, 1), :twist) == sketched("╭╮\n╰═╮\n.╰╯")
-  crowded = sketched("╭╮\n╰╯\n..─")
+  expect tapped(sketched(ring_sketch), Cell(1, 1), :twist) == sketched(twisted_ring_sketch)
+  crowded = sketched("{ring_sketch}\n..─")
   expect tapped(crowded, each(Cell(0, 0), Cell(1, 1), Cell(2, 2), Cell(5, 5)), :twist) == crowded
 }
 

@@ -1,6 +1,9 @@
 import ./board { cells, sketched }
 import ./road { closed_roads }
-import ./tangles { Junction, sketch_a, sketch_b, sketch_d, sketch_e, slack_tangle, tangle, trefoil }
+import ./tangles {
+  Junction, cinquefoil_sketch, false_trefoil_sketch, reef_sketch, ring_sketch, slack_tangle, tangle,
+  trefoil, undecided_sketch, undone_trefoil_sketch,
+}
 import ./tools { can_twist, tapped }
 
 fn verdict_on(sketch: Str) -> Verdict { closed_roads(sketched(sketch))[0].verdict() }
@@ -11,12 +14,12 @@ test "a knot has no rivals when nothing else fits its number and its crossings" 
 }
 
 test "knots that share a number are told apart" {
-  expect verdict_on(sketch_a) == :named(:cinquefoil, [:figure_eight])
-  expect verdict_on(sketch_b) == :named(:reef, [:stevedore, :granny])
+  expect verdict_on(cinquefoil_sketch) == :named(:cinquefoil, [:figure_eight])
+  expect verdict_on(reef_sketch) == :named(:reef, [:stevedore, :granny])
 }
 
 test "past the end of the table, no knot is named for sure" {
-  left = closed_roads(sketched(sketch_e))[0].without_slack()
+  left = closed_roads(sketched(false_trefoil_sketch))[0].without_slack()
   expect judge(3, left) == :knotted(:trefoil)
   expect judge(3, left).explanation(13)
     == "The trefoil gives this number, but so may a larger knot."
@@ -24,8 +27,8 @@ test "past the end of the table, no knot is named for sure" {
 }
 
 test "a one is undecided, unless no crossing is left" {
-  expect verdict_on(sketch_d) == :undecided
-  expect verdict_on(each("╭╮\n╰╯", ".╭╮\n╭══╮\n╰═╯│\n.╰─╯")) == :plain_ring
+  expect verdict_on(undecided_sketch) == :undecided
+  expect verdict_on(each(ring_sketch, undone_trefoil_sketch)) == :plain_ring
 }
 
 test "a large road is named just when it gives more than 1 with at most seven left" (seed: u32) {

@@ -1,6 +1,8 @@
+import json
 import random
 import test_tabs { BrowserTab, css, open_tab }
 import ../player { close_gap, determinant, drag, draw_ring, lanes, open_page, store_map, tap }
+import ../rules/tangles { ring_sketch }
 
 with test_tabs
 
@@ -52,11 +54,11 @@ test "a map that can't be read is set aside by the next save" {
 
 test "a map that an earlier version saved is built on, and left as it was" {
   tab = open_page()
-  tab.store(:local, "map", `"╭╮\n╰╯"`)
+  tab.store(:local, "map", json.encode(ring_sketch))
   tab.reload()
   tap(tab, 11, 6)
   tab.reload()
-  expect lanes(tab) == 5 and tab.stored(:local, "map") == `"╭╮\n╰╯"`
+  expect lanes(tab) == 5 and tab.stored(:local, "map") == json.encode(ring_sketch)
 }
 
 test "another tab's road shows here, and is a step of its own to undo and redo" {
@@ -72,7 +74,7 @@ test "another tab's road shows here, and is a step of its own to undo and redo" 
 
 test "a tab that has slept through another's road doesn't build over it" {
   tab = open_page()
-  store_map(tab, "╭╮\n╰╯", is_heard: false)
+  store_map(tab, ring_sketch, is_heard: false)
   tap(tab, 11, 6)
   expect lanes(tab) == 5
 }
@@ -84,7 +86,7 @@ test "each kind of edit saves the same, whether or not the tab heard the save be
   saves = [true, false].map(is_heard => {
     tab = open_tab("/", browser: "heard: {is_heard}")
     tap(tab, 11, 0)
-    store_map(tab, "╭╮\n╰╯", is_heard: is_heard)
+    store_map(tab, ring_sketch, is_heard: is_heard)
     match kind {
       :tap => tap(tab, 1, 1)
       :drag => drag(tab, [(1, 1), (4, 1)])

@@ -6,6 +6,7 @@ import ../player {
 import ../rules/board { cells, sketched }
 import ../rules/geometry { Point, middle }
 import ../views/toolbox { Slot }
+import ../windows { open_window, sized }
 
 with test_tabs
 
@@ -38,12 +39,8 @@ test "whatever a second pointer does, and whenever, the first lays just its own 
   expect lanes(tab) == 28 and tab.is_enabled("Undo")
 }
 
-fn open_phone() -> BrowserTab {
-  tab = open_page()
-  tab.resize(390, 800)
-  tab.set_frame_rate(2)
-  tab
-}
+// Fields are small here, so a slip easily leaves one.
+const small_window = sized(390.0, 800.0)
 
 // How many of the map's units there are in a pixel of the screen.
 fn pixel(tab: BrowserTab) -> F64 { 1200.0 / tab.bounding_box(css(".land")).width }
@@ -59,14 +56,14 @@ fn slip(tab: BrowserTab, cell: Cell) -> List<Cell> {
 }
 
 test "a tap that slips off a crossing swaps it" {
-  tab = open_phone()
+  tab = open_window(small_window)
   close_gap(tab)
   expect slip(tab, Cell(6, 2)) == [Cell(6, 2)]
   expect saved_map(tab).at(Cell(6, 2)) == :bridge_down and determinant(tab) == "1"
 }
 
 test "a tap that slips erases one field, or places one bend" {
-  tab = open_phone()
+  tab = open_window(small_window)
   close_gap(tab)
   tab.click("Erase")
   expect slip(tab, Cell(6, 5)) == [Cell(6, 5)] and saved_map(tab).at(Cell(6, 5)) == :meadow
@@ -75,7 +72,7 @@ test "a tap that slips erases one field, or places one bend" {
 }
 
 test "a finger that slides to the middle of the next field lays two straights" {
-  tab = open_phone()
+  tab = open_window(small_window)
   tab.click("Clear")
   drag(tab, [(0, 0), (1, 0)], pointer: :finger)
   expect saved_map(tab) == sketched("──")
@@ -115,7 +112,7 @@ const slips: List<List<(F64, F64)>> = [
 test "with any tool, a press that stays within 10 px does just what a still tap does" {
   set_time_limit(120s)
   pointer = each(Pointer.finger, :mouse)
-  tab = open_phone()
+  tab = open_window(small_window)
   for slot in Slot.all {
     tab.click(slot.label)
     still = wander(tab, pointer, corners[0], [])
@@ -127,7 +124,7 @@ test "with any tool, a press that stays within 10 px does just what a still tap 
 
 test "a press that has gone 10 px is a drag, even if it comes back" {
   pointer = each(Pointer.finger, :mouse)
-  tab = open_phone()
+  tab = open_window(small_window)
   expect wander(tab, pointer, corners[0], [(10.2, 0.0)]).0 == sketched(".\n.╭─")
   expect wander(tab, pointer, corners[0], [(10.2, 0.0), (6.0, 0.0)]).0 == sketched(".\n.╭─")
   expect wander(tab, pointer, corners[0], [(-7.3, -7.3), (0.0, 6.0)]).0 == sketched(".\n.╭\n.│")

@@ -4,11 +4,11 @@ import ../player {
   badges, build, close_gap, close_tour, found_knots, knot_toasts, open_quiet_page, saved_map,
   store_map, tap,
 }
-import ../rules/board { Cell, sketched }
-import ../rules/tours { Tour }
-import ../rules/tools { tapped }
-import ../rules/souvenirs { Badge }
-import ../rules/tangles { sketch_a, sketch_c, sketch_e }
+import ../rules/board { sketched }
+import ../rules/tangles {
+  cinquefoil_sketch, closed_clover, false_trefoil_sketch, slack_trefoil_sketch,
+}
+import ../saves { old_badges, store_badges }
 
 with test_tabs
 
@@ -28,10 +28,10 @@ test "a knot is announced once, even after Undo and a reload" {
 test "a new knot may earn no badge, and a new badge may be no knot" {
   set_time_limit(120s)
   tab = open_quiet_page()
-  build(tab, sketch_e)
+  build(tab, false_trefoil_sketch)
   expect knot_toasts(tab) == [] and found_knots(tab) == [] and badges(tab) == ["3"]
   close_tour(tab, "Climber's Circuit", 3, 5)
-  build(tab, sketch_a)
+  build(tab, cinquefoil_sketch)
   expect knot_toasts(tab) == ["Found: the cinquefoil!", "Found: the figure-eight!"]
   expect badges(tab) == ["3", "5"]
 }
@@ -70,7 +70,7 @@ test "a find and its first map outlast a killed browser, a stale tab's save and 
   mishap = each(Mishap.all)
   tab = open_quiet_page()
   close_tour(tab, "Climber's Circuit", 3, 5)
-  store_map(tab, sketch_a.replace("╰╯", "╰."))
+  store_map(tab, cinquefoil_sketch.replace("╰╯", "╰."))
   tab.set_storage_full(mishap == :no_room)
   tap(tab, 2, 4)
   tab.set_storage_full(false)
@@ -85,16 +85,8 @@ test "a find and its first map outlast a killed browser, a stale tab's save and 
 
   tab.reload()
   for label in ["Clear", "Undo", "Atlas", "Revisit the cinquefoil"] { tab.click(label) }
-  expect saved_map(tab) == sketched(sketch_a) and knot_toasts(tab) == []
+  expect saved_map(tab) == sketched(cinquefoil_sketch) and knot_toasts(tab) == []
 }
-
-const clover = sketched(Tour.clover.sketch.replace("╰──", "╰───╯"))
-const climber = tapped(Tour.climber.map(), Cell(3, 5), :draw)
-
-pub const old_badges = [
-  Badge { determinant: 3, sketch: clover.sketch() },
-  Badge { determinant: 5, sketch: climber.sketch() },
-]
 
 fn expect_old_knots(tab: BrowserTab) {
   expect found_knots(tab) == ["Trefoil", "Figure-eight", "Cinquefoil"]
@@ -103,13 +95,13 @@ fn expect_old_knots(tab: BrowserTab) {
 
 test "in a save from before the atlas, the knots on the map and the badges' maps are found" {
   tab = open_quiet_page()
-  tab.store(:local, "badges", "\{\"badges\":{json.encode(old_badges)}}")
+  store_badges(tab, old_badges)
 
   // The first version saved the map by itself.
   if each(true, false) {
-    store_map(tab, sketch_a)
+    store_map(tab, cinquefoil_sketch)
   } else {
-    tab.store(:local, "map", json.encode(sketch_a))
+    tab.store(:local, "map", json.encode(cinquefoil_sketch))
   }
 
   tab.reload()
@@ -118,7 +110,7 @@ test "in a save from before the atlas, the knots on the map and the badges' maps
   tab.reload()
   expect_old_knots(tab)
   for label in ["Atlas", "Revisit the cinquefoil"] { tab.click(label) }
-  expect saved_map(tab) == sketched(sketch_a) and tab.count(css(".toast")) == 0
+  expect saved_map(tab) == sketched(cinquefoil_sketch) and tab.count(css(".toast")) == 0
 }
 
 test "an old badge counts even if only its record is left, and its map comes before a later one" {
@@ -127,9 +119,9 @@ test "an old badge counts even if only its record is left, and its map comes bef
     tab.store_file("won/{badge.determinant}", json.encode(badge).bytes)
   }
 
-  store_map(tab, sketch_c)
+  store_map(tab, slack_trefoil_sketch)
   tab.reload()
   expect found_knots(tab) == ["Trefoil", "Figure-eight"] and tab.count(css(".toast")) == 0
   for label in ["Atlas", "Revisit the trefoil"] { tab.click(label) }
-  expect saved_map(tab) == clover
+  expect saved_map(tab) == closed_clover
 }

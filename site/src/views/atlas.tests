@@ -5,7 +5,7 @@ import ../player {
 import ../rules/board { cells, sketched }
 import ../rules/geometry { move_to }
 import ../rules/pictures { pictured }
-import ../rules/tangles { sketch_a, sketch_b }
+import ../rules/tangles { cinquefoil_sketch, reef_sketch }
 
 with test_tabs
 
@@ -45,12 +45,12 @@ test "a found card brings back the map that first tied it, as one step" {
   tab.click("Twist")
   tap(tab, 8, 1)
   expect saved_map(tab) != circuit
-  build(tab, sketch_a)
+  build(tab, cinquefoil_sketch)
   expect found_knots(tab) == ["Figure-eight", "Cinquefoil"] and badges(tab) == ["5"]
   for label in ["Atlas", "Revisit the figure-eight"] { tab.click(label) }
   expect tab.count(css("dialog")) == 0 and saved_map(tab) == circuit
   tab.click("Undo")
-  expect saved_map(tab) == sketched(sketch_a)
+  expect saved_map(tab) == sketched(cinquefoil_sketch)
 }
 
 test "of two roads with one number, a card shows its own" {
@@ -65,7 +65,7 @@ test "of two roads with one number, a card shows its own" {
 test "each knot on the way from a reef to a granny is found" {
   set_time_limit(120s)
   tab = open_quiet_page()
-  build(tab, sketch_b)
+  build(tab, reef_sketch)
   for (column, row) in [(3, 1), (4, 1), (4, 2)] { tap(tab, column, row) }
   expect found_knots(tab) == ["Trefoil", "Granny", "Reef knot"]
 }

@@ -1,7 +1,8 @@
-import test_tabs { BrowserTab, css }
+import test_tabs { css }
 import ../player {
   badge_toasts, badges, close_gap, determinant, draw_ring, open_page, store_map, tap,
 }
+import ../saves { open_with_saved }
 
 with test_tabs
 
@@ -58,13 +59,6 @@ test "one piece that closes two roads earns both badges" {
 const three = `{"determinant":3,"sketch":".╭╮\n╭═║╮\n╰║╯│\n.╰─╯"}`
 const five = `{"determinant":5,"sketch":"─"}`
 
-fn open_with_saved(text: Str) -> BrowserTab {
-  tab = open_page()
-  tab.store(:local, "badges", text)
-  tab.reload()
-  tab
-}
-
 test "a damaged collection keeps its badges, and none of them is awarded again" {
   damaged = each(
     "\{\"badges\":[{three},{three},{five}]}",
@@ -73,7 +67,7 @@ test "a damaged collection keeps its badges, and none of them is awarded again" 
     "\{\"badges\":[{three},{five},\{\"determinant\":1",
   )
 
-  tab = open_with_saved(damaged)
+  tab = open_with_saved([("badges", damaged)])
   expect badges(tab) == ["3", "5"]
   close_gap(tab)
   expect determinant(tab) == "3" and badge_toasts(tab) == 0
@@ -84,14 +78,14 @@ test "a damaged collection keeps its badges, and none of them is awarded again" 
 }
 
 test "a saved text with no badge in it is set aside, and a new collection begins" {
-  tab = open_with_saved("scribble")
+  tab = open_with_saved([("badges", "scribble")])
   close_gap(tab)
   tab.reload()
   expect badges(tab) == ["3"] and tab.stored(:local, "badges.unread") == "scribble"
 }
 
 test "a badge that has lost its map leaves the player's map alone" {
-  tab = open_with_saved(`{"badges":[{"determinant":5}]}`)
+  tab = open_with_saved([("badges", `{"badges":[{"determinant":5}]}`)])
   close_gap(tab)
   tab.click("Revisit badge 5, Unnamed")
   expect determinant(tab) == "3"

@@ -3,7 +3,10 @@ import ../player {
   badges, build, close_gap, close_tour, determinant, explanation, figures, headline, open_page,
   reading, tap,
 }
-import ../rules/tangles { sketch_a, sketch_b, sketch_c, sketch_d, sketch_e }
+import ../rules/tangles {
+  cinquefoil_sketch, false_trefoil_sketch, reef_sketch, ring_sketch, slack_trefoil_sketch,
+  undecided_sketch,
+}
 
 with test_tabs
 
@@ -34,7 +37,7 @@ test "where the number didn't settle the name, the words say so" {
   expect reading(tab) == "15: You tied the endless knot!"
   expect figures(tab) == "32 km, 7 crossings, 0 simple twists, 7 left"
   expect explanation(tab) == unsettled
-  build(tab, sketch_a)
+  build(tab, cinquefoil_sketch)
   expect reading(tab) == "5: You tied the cinquefoil!"
   expect figures(tab) == "24 km, 6 crossings, 0 simple twists, 6 left"
   expect explanation(tab) == unsettled
@@ -42,7 +45,7 @@ test "where the number didn't settle the name, the words say so" {
 
 test "three swaps turn a reef into a trefoil, and that into a granny" {
   tab = open_page()
-  build(tab, sketch_b)
+  build(tab, reef_sketch)
   expect reading(tab) == "9: You tied the reef knot!"
   expect figures(tab) == "26 km, 6 crossings, 0 simple twists, 6 left"
   tap(tab, 3, 1)
@@ -56,14 +59,14 @@ test "three swaps turn a reef into a trefoil, and that into a granny" {
 
 test "spare crossings don't hide a trefoil, and a larger knot isn't taken for one" {
   tab = open_page()
-  build(tab, sketch_c)
+  build(tab, slack_trefoil_sketch)
   expect reading(tab) == "3: You tied the trefoil!"
   expect figures(tab) == "46 km, 8 crossings, 0 simple twists, 3 left"
   tab.click("Twist")
   tap(tab, 9, 1)
   expect reading(tab) == "3: You tied the trefoil!"
   expect figures(tab) == "50 km, 9 crossings, 1 simple twist, 3 left"
-  build(tab, sketch_e)
+  build(tab, false_trefoil_sketch)
   expect reading(tab) == "3: Properly knotted!"
   expect figures(tab) == "70 km, 13 crossings, 2 simple twists, 9 left"
 }
@@ -75,10 +78,10 @@ test "a 1 is a plain ring only when no crossing is left" {
   expect reading(tab) == "1: A plain ring"
   expect figures(tab) == "26 km, 3 crossings, 0 simple twists, 0 left"
   expect badges(tab) == ["1", "3"]
-  build(tab, "╭╮\n╰╯")
+  build(tab, ring_sketch)
   expect headline(tab) == "A plain ring"
   expect explanation(tab) == "It never crosses itself. A 1 alone wouldn't show that it's a ring."
-  build(tab, sketch_d)
+  build(tab, undecided_sketch)
   expect reading(tab) == "1: Knotted? It could go either way"
   expect figures(tab) == "24 km, 6 crossings, 0 simple twists, 6 left"
   close_tour(tab, "Impostor's Gorge", 4, 4)
