@@ -25,7 +25,7 @@ pub fn open_empty_map() -> BrowserTab {
 pub type Pointer = mouse | finger
 
 // A point is in the map's own units, of which a field has 100.
-fn move_to(tab: BrowserTab, pointer: Pointer, point: Point) {
+fn move_pointer(tab: BrowserTab, pointer: Pointer, point: Point) {
   match pointer {
     :mouse => tab.point_at(css(".land"), point.x, point.y)
     :finger => tab.finger_move(css(".land"), point.x, point.y)
@@ -36,13 +36,13 @@ fn move_to(tab: BrowserTab, pointer: Pointer, point: Point) {
 fn hold_through(tab: BrowserTab, pointer: Pointer, points: [Point]) {
   match pointer {
     :mouse => {
-      move_to(tab, pointer, points[0])
+      move_pointer(tab, pointer, points[0])
       tab.pointer_down()
     }
     :finger => tab.finger_down(css(".land"), points[0].x, points[0].y)
   }
 
-  for point in points[1..] { move_to(tab, pointer, point) }
+  for point in points[1..] { move_pointer(tab, pointer, point) }
 }
 
 pub fn drag_through(tab: BrowserTab, pointer: Pointer, points: [Point]) {
@@ -75,7 +75,7 @@ pub fn begin_drag(tab: BrowserTab, fields: [(Int, Int)]) {
 }
 
 pub fn drag_on(tab: BrowserTab, column: Int, row: Int) {
-  move_to(tab, :mouse, middle(Cell(column, row)))
+  move_pointer(tab, :mouse, middle(Cell(column, row)))
 }
 
 // The first map is a trefoil with a gap. Its crossings are at (4, 2), (6, 2) and (4, 4).

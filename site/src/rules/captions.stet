@@ -42,7 +42,7 @@ pub fn caption(badge: Badge) -> Caption {
 
   // No number makes a plain ring by itself, and no name goes under another knot's number.
   claim if result == :plain_ring {
-    any road in roads { road.without_slack().is_empty() }
+    any road in roads { road.passes_left().is_empty() }
   }
 
   claim if result is :named(knot) { knot.determinant == badge.determinant }

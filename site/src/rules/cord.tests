@@ -5,7 +5,7 @@ import ./tangles {
   undone_trefoil_sketch,
 }
 
-fn tightened(road: Road) -> Cord {
+fn pulled_taut(road: Road) -> Cord {
   var cord = Cord(road)
   while not cord.is_taut() {
     cord.pull()
@@ -17,12 +17,12 @@ fn tightened(road: Road) -> Cord {
 
 // The shortest trefoil that anyone has found is 16.4 thicknesses long. This cord gives a little.
 test "a trefoil is pulled about as tight as a trefoil can be" {
-  cord = tightened(closed_roads(trefoil)[0])
+  cord = pulled_taut(closed_roads(trefoil)[0])
   expect 14.5 < length(cord.beads) < 17.0 and seen_determinant(cord.points()) == 3
 }
 
 test "a twisted loop opens into a flat, round ring" {
-  cord = tightened(
+  cord = pulled_taut(
     closed_roads(sketched(each(ring_sketch, twisted_ring_sketch, undone_trefoil_sketch)))[0]
   )
   radius = length(cord.beads) / (2.0 * math.pi)
@@ -33,12 +33,12 @@ test "a twisted loop opens into a flat, round ring" {
 }
 
 test "the largest road keeps its knot" {
-  expect seen_determinant(tightened(closed_roads(largest)[0]).points()) == 1_606_806_171
+  expect seen_determinant(pulled_taut(closed_roads(largest)[0]).points()) == 1_606_806_171
 }
 
 test "pulling never changes the knot" (junctions: [Junction; 9]) {
   set_time_limit(120s)
   for road in closed_roads(tangle(junctions)) {
-    expect seen_determinant(tightened(road).points()) == road.determinant()
+    expect seen_determinant(pulled_taut(road).points()) == road.determinant()
   }
 }

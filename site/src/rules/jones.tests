@@ -1,6 +1,6 @@
 import ./board { sketched }
 import ./road { Road, closed_roads }
-import ./slack { tightened }
+import ./slack { without_slack }
 import ./tangles { Junction, reef_sketch, ring_sketch, tangle, twisted_ring_sketch }
 
 fn polynomial(road: Road, drive: [Pass]) -> List<Int> { jones(signed(drive, road.right_handed())) }
@@ -31,7 +31,7 @@ test "taking out slack keeps the polynomial, whose value at −1 is the determin
   set_time_limit(120s)
   for road in closed_roads(tangle(junctions)) {
     whole = polynomial(road, road.drive())
-    expect polynomial(road, tightened(road.drive())) == whole
+    expect polynomial(road, without_slack(road.drive())) == whole
     at_minus_one = List.filled_by(whole.size, i => if i % 2 == 0 { whole[i] } else { -whole[i] })
     expect at_minus_one.sum().abs() == road.determinant()
   }

@@ -1,6 +1,6 @@
 import ./determinant { determinant }
 import ./jones { jones, signed }
-import ./slack { tightened }
+import ./slack { without_slack }
 import ./twists { Pass, untwist }
 import ./verdict { judge }
 
@@ -93,7 +93,7 @@ test "every drawing of up to seven crossings is named, unless it gives 1" {
       for swaps in 0..(1 << (size - 1)) {
         swapped = List.filled_by(size, i => i).filter(i => ((swaps >> i) & 1) == 1)
         drive = woven.map(pass => if swapped.has(pass.crossing) { pass.partner() } else { pass })
-        if tightened(drive).size < drive.size or determinant(drive) == 1 { continue }
+        if without_slack(drive).size < drive.size or determinant(drive) == 1 { continue }
         hands = List.filled_by(size, i => i).filter(i => right_handed.has(i) != swapped.has(i))
         named.add(judge(determinant(drive), signed(drive, hands)).knot() else panic("no name"))
       }

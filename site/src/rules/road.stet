@@ -3,7 +3,7 @@ import ./board { Board, Cell, cells }
 import ./determinant { determinant, knot_determinant, untwisting_changes_nothing }
 import ./jones { SignedPass, jones, signed }
 import ./knot_table { Knot, most_crossings_listed }
-import ./slack { slides_to, tightened }
+import ./slack { slides_to, without_slack }
 import ./tile { Level, Side, opposite }
 import ./twists { Pass, is_evenly_spaced, is_new_to, is_paired, untwist, untwisted, with_twist }
 import ./verdict { Verdict, judge }
@@ -185,12 +185,15 @@ pub fn Road.crossing_count(self) -> Int { @drive().size / 2 }
 pub fn Road.twist_count(self) -> Int { @crossing_count() - untwist(@drive()).size / 2 }
 
 // How many are left once all the slack is out.
-pub fn Road.left_count(self) -> Int { tightened(@drive()).size / 2 }
+pub fn Road.left_count(self) -> Int { without_slack(@drive()).size / 2 }
 
-pub fn Road.without_slack(self) -> List<SignedPass> { signed(tightened(@drive()), @right_handed()) }
+// The lap over those crossings, with the hand of each.
+pub fn Road.passes_left(self) -> List<SignedPass> {
+  signed(without_slack(@drive()), @right_handed())
+}
 
 pub fn Road.verdict(self) -> Verdict {
-  spec left = tightened(@drive())
+  spec left = without_slack(@drive())
   claim result == judge(@determinant(), signed(left, @right_handed()))
 
   // It's only a plain ring if every crossing can be slid out.
@@ -204,7 +207,7 @@ pub fn Road.verdict(self) -> Verdict {
       and knot.has_polynomial(jones(signed(left, @right_handed())))
   }
 
-  judge(@determinant(), @without_slack())
+  judge(@determinant(), @passes_left())
 }
 
 // Adding a simple twist never changes a road's name, or anything else in its verdict. The old
@@ -225,7 +228,7 @@ pub proof fn twist_keeps_the_name(plain: Road, twisted: Road, at: Int, pass: Pas
   twists.twist_at_start_comes_out(drive, pass)
   slack.twists_come_out_first(drive, twisted.drive())
   prove twisted.determinant() == plain.determinant()
-  prove twisted.without_slack() == plain.without_slack()
+  prove twisted.passes_left() == plain.passes_left()
 }
 
 // This spares a large road its determinant, which is slow.

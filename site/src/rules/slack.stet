@@ -44,22 +44,22 @@ pub spec fn slides_to(drive: [Pass], left: [Pass]) -> Bool {
 }
 
 // What's left of a drive once it has no slack.
-pub fn tightened(drive: [Pass]) -> List<Pass> {
+pub fn without_slack(drive: [Pass]) -> List<Pass> {
   claim slides_to(untwisted(drive), result) and has_no_slack(result)
   claim every pass in result { drive.has(pass) }
 
-  without_slack(untwist(drive))
+  slide_out_rest(untwist(drive))
 }
 
 // Taking out some slack can uncover more.
-fn without_slack(drive: [Pass]) -> List<Pass> {
+fn slide_out_rest(drive: [Pass]) -> List<Pass> {
   decreases drive.size
   claim slides_to(drive, result) and has_no_slack(result)
   claim every pass in result { drive.has(pass) }
   claim terminates
 
   (first, second) = find_slack(drive) else return drive
-  without_slack(
+  slide_out_rest(
     drive.filter(pass => pass.crossing != first.crossing and pass.crossing != second.crossing)
   )
 }
@@ -100,5 +100,5 @@ fn are_in_turn(drive: [Pass], first: Pass, second: Pass) -> Bool {
 
 pub proof fn twists_come_out_first(plain: [Pass], twisted: [Pass]) {
   require untwisted(twisted) == untwisted(plain)
-  claim tightened(twisted) == tightened(plain)
+  claim without_slack(twisted) == without_slack(plain)
 }

@@ -9,17 +9,17 @@ test "an overlap comes out in either order, wherever the lap starts" {
   under = from_gauss_code(each([-8, -9], [-9, -8]))
   drive = trefoil[..2] + from_gauss_code([8, 9]) + trefoil[2..] + under
   start = each(0..10)
-  expect tightened(drive[start..] + drive[..start]).size == 6
+  expect without_slack(drive[start..] + drive[..start]).size == 6
 }
 
 test "a clasp isn't slack, and nor are two bridges whose underpasses are apart" {
   drive = from_gauss_code(each([1, -2, 3, -1, 2, -3], [1, 2, -3, -1, 4, 3, -2, -4]))
-  expect tightened(drive) == drive
+  expect without_slack(drive) == drive
 }
 
 test "a twist can hide an overlap, which can hide another twist" {
   hidden = from_gauss_code([7, 8, 6, -6, 9, -7])
-  expect tightened(hidden + trefoil[..4] + from_gauss_code([-8, -9]) + trefoil[4..]) == trefoil
+  expect without_slack(hidden + trefoil[..4] + from_gauss_code([-8, -9]) + trefoil[4..]) == trefoil
 }
 
 // The crossings that could go next, found by measuring round the lap.
@@ -53,5 +53,5 @@ test "in whatever order slack comes out, as many crossings are left, with one nu
   }
 
   expect road.left_count() == drive.size / 2
-  expect determinant(tightened(road.drive())) == road.determinant()
+  expect determinant(without_slack(road.drive())) == road.determinant()
 }

@@ -19,7 +19,7 @@ test "knots that share a number are told apart" {
 }
 
 test "past the end of the table, no knot is named for sure" {
-  left = closed_roads(sketched(false_trefoil_sketch))[0].without_slack()
+  left = closed_roads(sketched(false_trefoil_sketch))[0].passes_left()
   expect judge(3, left) == :knotted(:trefoil)
   expect judge(3, left).explanation(13)
     == "The trefoil gives this number, but so may a larger knot."

@@ -32,7 +32,7 @@ view Findings(road: Road) {
   live determinant = road.determinant()
 
   (crossings, twists) = (road.crossing_count(), road.twist_count())
-  verdict = judge(@determinant, road.without_slack())
+  verdict = judge(@determinant, road.passes_left())
 
   <div class="reading">
     <Roundel number={@determinant.with_commas()}/>
