@@ -1,8 +1,8 @@
 import test_tabs { css }
 import ./rules/tangles { largest }
 import ./player {
-  begin_drag, close_gap, determinant, drag, drag_on, draw_ring, figures, headline, lanes, open_page,
-  open_quiet_page, store_map, tap,
+  begin_drag, close_gap, determinant, drag, drag_on, draw_ring, explanation, figures, headline,
+  lanes, open_page, open_quiet_page, reading, store_map, tap,
 }
 
 with test_tabs
@@ -20,6 +20,15 @@ test "closing the gap paves the road, and makes a trefoil" {
   expect determinant(tab) == "3" and headline(tab) == "You tied the trefoil!"
   expect figures(tab) == "26 km, 3 crossings, 0 simple twists, 3 left"
   expect tab.count(css(".barrier")) == 0 and tab.count(css(".land .lane.paved")) == 26
+}
+
+test "the README's first knot is tied by a tap on each of the two marked fields" {
+  tab = open_page()
+  expect tab.count(css(".gap")) == 2
+  for column in each([7, 8], [8, 7]) { tap(tab, column, 5) }
+  expect reading(tab) == "3: You tied the trefoil!"
+  expect explanation(tab) == "No other knot gives this number with so few crossings."
+  expect figures(tab) == "26 km, 3 crossings, 0 simple twists, 3 left"
 }
 
 test "a tap swaps a crossing, and the trefoil slides out into a plain ring" {
