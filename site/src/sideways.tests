@@ -37,7 +37,9 @@ test "a swipe beside the map reaches the tours, the Guidebook and the badges" {
   tap_within(tab, "The Grand Tour", menu)
   expect saved_map(tab) == Tour.grand.map()
   tap_within(tab, "Guidebook", window)
-  for _ in 0..3 { swipe_up(tab, css("dialog"), 280.0) }
+
+  // The end is 900 px down, and on a busy machine a swipe may scroll only 250.
+  for _ in 0..4 { swipe_up(tab, css("dialog"), 280.0) }
   expect is_inside(tab.bounding_box(css("dialog .keys")), window)
   tap_within(tab, "Close", window)
   tap_within(tab, "Revisit badge 3, Trefoil", window)
